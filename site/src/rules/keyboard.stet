@@ -1,0 +1,83 @@
+// Where each key is on a measured keyboard. Every length is a whole number of micrometers from the
+// left edge of A0, and is worked out from there, so rounding never adds up along the strip.
+import json { Json }
+import ./notes { Note }
+
+pub const mm = 1000
+pub const inch = 25_400
+
+// These allow for narrow keyboards, and refuse a width that was typed in the wrong unit.
+pub const min_width = 900 * mm
+pub const max_width = 1400 * mm
+
+pub type Width = Int where min_width <= it <= max_width
+
+// The keys that the tape was laid across. Many older pianos stop at A7.
+pub table Compass | label: Str           | white_keys: Int {
+  to_c8           | "A0 to C8 (88 keys)" | 52
+  to_a7           | "A0 to A7 (85 keys)" | 50
+}
+
+pub data Keyboard is Json { width: Width = 1225 * mm, compass: Compass = :to_c8 }
+
+// The strip meets the keys at their tails, where the black ones lie between the white ones. There,
+// C to E share three white keys' width among five, and F to B share four among seven. With 70 parts
+// to a white key, both shares are whole numbers.
+const white_parts = 70
+const c_to_e_parts = 42
+const f_to_b_parts = 40
+const whites_below_a0 = 5
+
+fn parts_to_tail(note: Note) -> Int {
+  if note == notes.lowest { return 0 }
+  place = notes.pitch_class(note)
+  in_octave = min(place, 5) * c_to_e_parts + max(place - 5, 0) * f_to_b_parts
+  (notes.octave(note) * 7 - whites_below_a0) * white_parts + in_octave
+}
+
+fn parts_past_tail(note: Note) -> Int {
+  if note == notes.highest { 52 * white_parts } else { parts_to_tail(note + 1) }
+}
+
+fn Keyboard.length_of(self, parts: Int) -> Int {
+  @width * parts / (@compass.white_keys * white_parts)
+}
+
+pub fn Keyboard.tail_left(self, note: Note) -> Int { @length_of(parts_to_tail(note)) }
+
+pub fn Keyboard.tail_right(self, note: Note) -> Int { @length_of(parts_past_tail(note)) }
+
+// Where a note's mark goes, which is the middle of its key's tail.
+pub fn Keyboard.mark(self, note: Note) -> Int {
+  claim @tail_left(note) + 4 * mm < result < @tail_right(note) - 4 * mm
+
+  (@tail_left(note) + @tail_right(note)) / 2
+}
+
+// The length of all 88 keys, even if fewer were measured.
+pub fn Keyboard.length(self) -> Int { @tail_right(notes.highest) }
+
+fn whites_below(note: Note) -> Int {
+  place = notes.pitch_class(note)
+  notes.octave(note) * 7 - whites_below_a0 + (if place < 5 { place + 1 } else { place + 2 }) / 2
+}
+
+// The left and right edges of a key where it's played. A white key is wider there than at its tail.
+pub fn Keyboard.front(self, note: Note) -> (Int, Int) {
+  if notes.is_black(note) { return (@tail_left(note), @tail_right(note)) }
+  parts = whites_below(note) * white_parts
+  (@length_of(parts), @length_of(parts + white_parts))
+}
+
+// The keys fill exactly the width that was measured, with no gaps between them.
+pub proof fn keys_fill_the_width(keyboard: Keyboard, note: Note) {
+  claim keyboard.tail_left(1) == 0
+  claim if note < 88 { keyboard.tail_right(note) == keyboard.tail_left(note + 1) }
+  claim if keyboard.compass == :to_c8 { keyboard.tail_right(88) == keyboard.width }
+  claim if keyboard.compass == :to_a7 { keyboard.front(85).1 == keyboard.width }
+}
+
+// An apprentice who follows a mark toward herself never ends up on a neighboring key.
+pub proof fn mark_is_over_its_key(keyboard: Keyboard, note: Note) {
+  claim keyboard.front(note).0 < keyboard.mark(note) < keyboard.front(note).1
+}
