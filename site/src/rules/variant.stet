@@ -1,0 +1,76 @@
+// One design of a strip: its name, its tuning and its steps.
+import json { Json }
+import ./notes { Note }
+import ./sequence { Action, Pin, Step }
+import ./tuning { Tuning }
+
+pub type Variant {
+  pub readonly name: Text,
+  pub readonly tuning: Tuning = Tuning {},
+  pub readonly steps: List<Step>,
+}
+  // allow(slow-guard): a piano has 88 notes, so a sequence has a few hundred steps at most.
+  claim every a in 0..@steps.size {
+    every b in 0..@steps.size { a == b or @steps[a].id != @steps[b].id }
+  }
+
+pub Variant is Json
+
+pub fn Variant.new(name: Str) -> Variant { Variant { name, steps: [] } }
+
+pub fn Variant.rename(edit self, name: Str) { @name = name }
+
+pub fn Variant.title(self) -> Text {
+  if @name.is_blank() { "Untitled" } else { @name.trim() }
+}
+
+pub fn Variant.flags(self) -> List<Note?> { sequence.flags(@steps, @tuning.reference.fork.note) }
+
+pub fn Variant.position(self, id: Int) -> Size? { @steps.find_where(step => step.id == id) }
+
+// Steps hold no rates, so every rate follows the new tuning with nothing rewritten.
+pub fn Variant.retune(edit self, tuning: Tuning) {
+  claim @tuning == tuning
+  claim @steps == old @steps and @name == old @name
+
+  @tuning = tuning
+}
+
+fn unused_id(steps: [Step]) -> Int {
+  claim every step in steps { step.id != result }
+
+  var id = steps.size + 1
+  while steps.any(step => step.id == id) { id += 1 }
+  id
+}
+
+// Adds a step at a position, or at the end if that's past it, and returns the step's id.
+pub fn Variant.insert(edit self, at: Size, action: Action, wording: Str = "") -> ignorable Int {
+  id = unused_id(@steps)
+  @steps.insert(min(at, @steps.size), Step { id, action, wording })
+  id
+}
+
+pub fn Variant.remove(edit self, id: Int) { _ = @steps.remove(@position(id) else return) }
+
+pub fn Variant.move(edit self, id: Int, to: Size) {
+  claim is_permutation(@steps, old @steps)
+
+  step = @steps.remove(@position(id) else return)
+  @steps.insert(min(to, @steps.size), step)
+}
+
+pub fn Variant.reword(edit self, id: Int, wording: Str) {
+  at = @position(id) else return
+  @steps[at].wording = wording
+}
+
+pub fn Variant.set_action(edit self, id: Int, action: Action) {
+  at = @position(id) else return
+  @steps[at].action = action
+}
+
+pub fn Variant.pin(edit self, id: Int, pin: Pin?) {
+  at = @position(id) else return
+  @steps[at].pin = pin
+}
