@@ -1,0 +1,43 @@
+// What is said about each step. The list and the strip both read from here, so they can't disagree.
+import ./beats { Beat }
+import ./notes { Note }
+import ./sequence { Step }
+import ./variant { Variant }
+
+pub data Caption { number: Int, step: Step, beat: Beat?, unset: Note? }
+
+pub fn of(variant: Variant) -> List<Caption> {
+  claim result.size == variant.steps.size
+  claim every at in 0..result.size {
+    result[at].number == at + 1 and result[at].step == variant.steps[at]
+  }
+
+  // A step that tunes from a note that's neither the fork's nor tuned earlier carries its flag.
+  claim every at in 0..result.size {
+    if variant.steps[at].action is :tune(pair) {
+      (result[at].unset is none)
+        == (pair.from == variant.tuning.reference.fork.note
+          or any earlier in 0..at { variant.steps[earlier].sets(pair.from) })
+    }
+  }
+
+  flags = variant.flags()
+  List.filled_by(variant.steps.size, at => {
+    step = variant.steps[at]
+    beat = step.action.pair().map(pair => beats.between(variant.tuning, pair.from, pair.to))
+    Caption { number: at + 1, step, beat, unset: flags[at] }
+  })
+}
+
+// Such as "A3 → D4", "check F3 – A3" or "at A4".
+pub fn Caption.subject(self) -> Text {
+  match @step.action {
+    :tune(pair) => "{notes.name(pair.from)} → {notes.name(pair.to)}"
+    :check(pair) => "check {notes.name(pair.from)} – {notes.name(pair.to)}"
+    :remind(note) => "at {notes.name(note)}"
+  }
+}
+
+pub fn Caption.headline(self) -> Text { @beat?.label() else "Reminder" }
+
+pub fn Caption.warning(self) -> Text? { "{notes.name(try @unset)} isn’t set yet" }

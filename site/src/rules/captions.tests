@@ -1,0 +1,11 @@
+import ./starters { Starter }
+
+test "captions give each step's notes, rate and warning" {
+  var made = Starter.circle.variant()
+  made.remove(made.steps[1].id)
+  said = of(made).map(it => "{it.number}|{it.subject()}|{it.headline()}|{it.warning() else ""}")
+  expect said[0] == "1|at A4|Reminder|"
+  expect said[1] == "2|A3 → D4|1.0 wide|A3 isn’t set yet"
+  expect said[3] == "4|D4 → G3|0.7 narrow|"
+  expect said[7] == "8|check F3 – A3|6.9 wide|A3 isn’t set yet"
+}
