@@ -57,6 +57,13 @@ pub fn Keyboard.mark(self, note: Note) -> Int {
 // The length of all 88 keys, even if fewer were measured.
 pub fn Keyboard.length(self) -> Int { @tail_right(notes.highest) }
 
+// The note whose tail is at this place, or the nearest one if it's off the end.
+pub fn Keyboard.note_at(self, place: Int) -> Note {
+  var note: Note = notes.lowest
+  while note < notes.highest and @tail_right(note) <= place { note += 1 }
+  note
+}
+
 fn whites_below(note: Note) -> Int {
   place = notes.pitch_class(note)
   notes.octave(note) * 7 - whites_below_a0 + (if place < 5 { place + 1 } else { place + 2 }) / 2

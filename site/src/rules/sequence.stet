@@ -12,7 +12,12 @@ pub Action is Json
 // their marks. It's relative so that the label stays with its notes on any keyboard.
 pub data Pin is Json { across: i32, up: i32 }
 
-pub data Step is Json { key id: Int, action: Action, wording: Text = "", pin: Pin? = none }
+// Any more than this wouldn't fit on a label.
+pub const max_wording = 100
+
+pub type Wording = Text where it.char_count() <= max_wording
+
+pub data Step is Json { key id: Int, action: Action, wording: Wording = "", pin: Pin? = none }
 
 pub fn Action.pair(self) -> Pair? {
   match self {

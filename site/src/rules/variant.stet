@@ -1,7 +1,7 @@
 // One design of a strip: its name, its tuning and its steps.
 import json { Json }
 import ./notes { Note }
-import ./sequence { Action, Pin, Step }
+import ./sequence { Action, Pin, Step, Wording }
 import ./tuning { Tuning }
 
 pub type Variant {
@@ -45,7 +45,7 @@ fn unused_id(steps: [Step]) -> Int {
 }
 
 // Adds a step at a position, or at the end if that's past it, and returns the step's id.
-pub fn Variant.insert(edit self, at: Size, action: Action, wording: Str = "") -> ignorable Int {
+pub fn Variant.insert(edit self, at: Size, action: Action, wording: Wording = "") -> ignorable Int {
   id = unused_id(@steps)
   @steps.insert(min(at, @steps.size), Step { id, action, wording })
   id
@@ -60,7 +60,7 @@ pub fn Variant.move(edit self, id: Int, to: Size) {
   @steps.insert(min(to, @steps.size), step)
 }
 
-pub fn Variant.reword(edit self, id: Int, wording: Str) {
+pub fn Variant.reword(edit self, id: Int, wording: Wording) {
   at = @position(id) else return
   @steps[at].wording = wording
 }

@@ -1,0 +1,150 @@
+// Lays a variant out as a strip. Lengths are in micrometers. x runs along the keyboard from the
+// left edge of A0, and y runs down from the top of the strip.
+import ./captions { Caption }
+import ./keyboard { Keyboard, mm }
+import ./lettering
+import ./notes { Span }
+import ./placing { Frame, Wish }
+import ./sequence { Pin }
+import ./variant { Variant }
+
+pub const face_height = 110 * mm
+pub const foot_height = 32 * mm
+
+// Arcs stand on this line, and the keys' names are below it.
+pub const baseline = 97 * mm
+
+const title_height = 14 * mm
+pub const title_width = 130 * mm
+pub const edge_padding = 4 * mm
+
+// A label has its number at the left, beside its rate and its notes. Any wording goes below.
+pub const badge_width = 7600
+pub const label_padding = 1500
+pub const heading_height = 8800
+pub const line_height = 3400
+pub const headline_size = 3500
+pub const small_size = 2800
+const max_wording_width = 36 * mm
+
+// One step as it's drawn. `from_x` and `to_x` are its notes' marks.
+pub data Figure { caption: Caption, lines: List<Text>, from_x: Int, to_x: Int, label: Frame }
+
+pub data Strip {
+  keyboard: Keyboard,
+  title: Text,
+  tuning: Text,
+  fork: notes.Note,
+  figures: List<Figure>,
+}
+
+fn label_area(keyboard: Keyboard) -> Frame {
+  height = baseline - 7 * mm - title_height
+  Frame {
+    x: keyboard.length() / 2,
+    y: title_height + height / 2,
+    width: keyboard.length() - 2 * mm,
+    height,
+  }
+}
+
+fn label_size(caption: Caption, lines: [Text]) -> (Int, Int) {
+  // Bold letters are about a tenth wider.
+  headline = lettering.width(caption.headline(), headline_size * 11 / 10)
+  var width = badge_width + max(headline, lettering.width(caption.subject(), small_size))
+  var height = heading_height + lines.size * line_height
+  for line in lines {
+    width = max(width, label_padding + lettering.width(line, small_size))
+  }
+
+  if caption.warning() is some(warning) {
+    width = max(width, badge_width + lettering.width(warning, small_size))
+    height += line_height + mm
+  }
+
+  (width + label_padding, height)
+}
+
+// A wider interval would like a taller arc, so that arcs nest.
+fn ideal_figure(caption: Caption, keyboard: Keyboard) -> Figure {
+  (from, to) = caption.step.action.ends()
+  (from_x, to_x) = (keyboard.mark(from), keyboard.mark(to))
+  lines = lettering.wrap(caption.step.wording, small_size, max_wording_width)
+  (width, height) = label_size(caption, lines)
+  rise = 12 * mm + (from_x - to_x).abs() * 3 / 8
+  label = Frame { x: 0, y: 0, width, height }.moved_to(
+    (from_x + to_x) / 2,
+    baseline - rise,
+    label_area(keyboard),
+  )
+  Figure { caption, lines, from_x, to_x, label }
+}
+
+fn Figure.middle(self) -> Int { (@from_x + @to_x) / 2 }
+
+// The same figure with its label moved, as far as the strip's edges allow.
+pub fn Figure.nudged(self, across: Int, down: Int, keyboard: Keyboard) -> Figure {
+  Figure {
+    ..self,
+    label: @label.moved_to(@label.x + across, @label.y + down, label_area(keyboard)),
+  }
+}
+
+// The pin that would hold the label where it is now.
+pub fn Figure.pin(self) -> Pin {
+  Pin { across: i32(@label.x - @middle()), up: i32(baseline - @label.y) }
+}
+
+fn Figure.wish(self, area: Frame) -> Wish {
+  pinned = @caption.step.pin.map(
+    pin => @label.moved_to(@middle() + pin.across, baseline - Int(pin.up), area)
+  )
+  Wish { ideal: @label, pinned }
+}
+
+pub fn lay_out(variant: Variant, keyboard: Keyboard) -> Strip {
+  claim result.figures.size == variant.steps.size
+
+  // Wherever its label goes, an arc stands on its own notes' marks, and keeps its caption.
+  claim every at in 0..variant.steps.size {
+    result.figures[at].from_x == keyboard.mark(variant.steps[at].action.ends().0)
+      and result.figures[at].to_x == keyboard.mark(variant.steps[at].action.ends().1)
+      and identical(result.figures[at].caption, captions.of(variant)[at])
+  }
+
+  area = label_area(keyboard)
+  ideals = captions.of(variant).map(caption => ideal_figure(caption, keyboard))
+  frames = placing.place(ideals.map(figure => figure.wish(area)), area)
+  Strip {
+    keyboard,
+    title: variant.title(),
+    tuning: variant.tuning.summary(),
+    fork: variant.tuning.reference.fork.note,
+    figures: List.filled_by(ideals.size, at => Figure { ..ideals[at], label: frames[at] }),
+  }
+}
+
+// The numbers of the steps whose labels lie on one another.
+pub fn Strip.crowded(self) -> List<Int> {
+  frames = @figures.map(figure => figure.label)
+  @figures
+    .map(figure => figure.caption.number)
+    .filter(number => placing.is_covered(frames, number - 1))
+}
+
+// The numbers of the steps that lean on a note that isn't set.
+pub fn Strip.flagged(self) -> List<Int> {
+  @figures.filter(figure => figure.caption.unset is not none).map(figure => figure.caption.number)
+}
+
+// The fewest keys that the fork's note, every arc, every label and the title fit above.
+pub fn Strip.used_keys(self) -> Span {
+  var left = @keyboard.mark(@fork), right = left
+  for figure in @figures {
+    left = min(min(left, figure.label.left()), min(figure.from_x, figure.to_x))
+    right = max(max(right, figure.label.right()), max(figure.from_x, figure.to_x))
+  }
+
+  spare = edge_padding + max(0, title_width - (right - left)) / 2
+  Span { first: @keyboard.note_at(left - spare), last: @keyboard.note_at(right + spare) }
+}

@@ -1,0 +1,44 @@
+import ./sequence { Action, Pair }
+import ./starters { Starter }
+
+test "no starter has labels that overlap, on any keyboard" (keyboard: Keyboard, starter: Starter) {
+  expect lay_out(starter.variant(), keyboard).crowded() == []
+}
+
+test "nothing is drawn off the strip" (keyboard: Keyboard, steps: [(Action, Pin?); 6]) {
+  var made = Variant("Test")
+  for at, (action, pin) in steps {
+    made.pin(made.insert(at, action, wording: "Listen well"), pin)
+  }
+
+  strip = lay_out(made, keyboard)
+  (left, right) =
+    (keyboard.tail_left(strip.used_keys().first), keyboard.tail_right(strip.used_keys().last))
+  expect right - left >= title_width
+  for figure in strip.figures {
+    expect left <= figure.label.left() and figure.label.right() <= right
+    expect title_height <= figure.label.top() and figure.label.bottom() < baseline
+    expect left < figure.from_x < right and left < figure.to_x < right
+  }
+}
+
+test "a label stays where it's dropped, and only those that it covers make way" {
+  var made = Starter.circle.variant()
+  before = lay_out(made, Keyboard {}).figures
+  dragged = before[2].nudged(-20 * mm, -9 * mm, Keyboard {})
+  made.pin(dragged.caption.step.id, dragged.pin())
+  after = lay_out(made, Keyboard {})
+  expect after.figures[2].label == dragged.label
+  expect after.crowded() == []
+  for at, figure in before {
+    if at == 2 { continue }
+    expect (after.figures[at].label != figure.label) == figure.label.is_within(0, dragged.label)
+  }
+}
+
+test "labels that can't all fit are reported" {
+  var made = Variant("Test")
+  for at in 0..70 { made.insert(at, :tune(Pair { from: 49, to: 42 })) }
+
+  expect lay_out(made, Keyboard {}).crowded().has(70)
+}

@@ -1,0 +1,87 @@
+// Finds a place for each label. Lengths are in micrometers, and y runs down from the strip's top.
+import ./keyboard { mm }
+
+// A rectangle, by its middle and its size.
+pub data Frame { x: Int, y: Int, width: Int, height: Int }
+
+pub fn Frame.left(self) -> Int { @x - @width / 2 }
+pub fn Frame.right(self) -> Int { @left() + @width }
+pub fn Frame.top(self) -> Int { @y - @height / 2 }
+pub fn Frame.bottom(self) -> Int { @top() + @height }
+
+pub fn Frame.is_within(self, gap: Int, other: Frame) -> Bool {
+  (@x - other.x).abs() * 2 < @width + other.width + 2 * gap
+    and (@y - other.y).abs() * 2 < @height + other.height + 2 * gap
+}
+
+// The same frame, as near to a point as it can be without leaving the area.
+pub fn Frame.moved_to(self, x: Int, y: Int, area: Frame) -> Frame {
+  claim if @width <= area.width {
+    area.left() <= result.left() and result.right() <= area.right()
+  }
+
+  claim if @height <= area.height {
+    area.top() <= result.top() and result.bottom() <= area.bottom()
+  }
+
+  left = max(area.left(), min(x - @width / 2, area.right() - @width))
+  top = max(area.top(), min(y - @height / 2, area.bottom() - @height))
+  Frame { ..self, x: left + @width / 2, y: top + @height / 2 }
+}
+
+// Where a label would like to be, and where it was dragged to, if it was.
+pub data Wish { ideal: Frame, pinned: Frame? }
+
+const spacing = 1 * mm
+const stride = 3 * mm
+const max_strides = 28
+
+// The moves to try, shortest first. Going sideways counts for more, since it skews the arc.
+const moves = all_moves()
+
+fn all_moves() -> List<(Int, Int)> {
+  var found = List<(Int, Int)>()
+  for across in -max_strides..=max_strides {
+    for down in -max_strides..=max_strides { found.push((across * stride, down * stride)) }
+  }
+
+  found.sorted_by(((across, down)) => 2 * across * across + down * down)
+}
+
+// If there's no room anywhere near, the label stays where it wanted to be.
+fn nearest_free(ideal: Frame, taken: [Frame], area: Frame) -> Frame {
+  nearby = taken.filter(other => ideal.is_within(max_strides * stride + spacing, other))
+  for (across, down) in moves {
+    tried = ideal.moved_to(ideal.x + across, ideal.y + down, area)
+    if not nearby.any(other => tried.is_within(spacing, other)) { return tried }
+  }
+
+  ideal
+}
+
+// Labels are first placed as if none had been dragged, and then only those that a dragged one
+// covers are moved. So dragging one label doesn't shuffle all the others.
+pub fn place(wishes: [Wish], area: Frame) -> List<Frame> {
+  var frames = List<Frame>()
+  for wish in wishes { frames.push(nearest_free(wish.ideal, frames, area)) }
+
+  for at, wish in wishes {
+    if wish.pinned is some(pinned) { frames[at] = pinned }
+  }
+
+  for at, wish in wishes {
+    if wish.pinned is none and is_covered(frames, at) {
+      frames[at] = nearest_free(frames[at], frames[..at] + frames[at + 1..], area)
+    }
+  }
+
+  frames
+}
+
+pub fn is_covered(frames: [Frame], at: Size) -> Bool {
+  for other, frame in frames {
+    if other != at and frames[at].is_within(0, frame) { return true }
+  }
+
+  false
+}
