@@ -5,7 +5,8 @@ import ./keyboard { Keyboard, mm }
 import ./lettering
 import ./notes { Span }
 import ./placing { Frame, Wish }
-import ./sequence { Pin }
+import ./sequence { Action, Pin }
+import ./tuning { Tuning }
 import ./variant { Variant }
 
 pub const face_height = 110 * mm
@@ -80,6 +81,14 @@ fn ideal_figure(caption: Caption, keyboard: Keyboard) -> Figure {
   Figure { caption, lines, from_x, to_x, label }
 }
 
+// How a step would look by itself, to show before it's added.
+pub fn sketch(action: Action, tuning: Tuning, keyboard: Keyboard) -> Figure {
+  var alone = Variant("")
+  alone.retune(tuning)
+  alone.insert(0, action)
+  lay_out(alone, keyboard).figures[0]
+}
+
 fn Figure.middle(self) -> Int { (@from_x + @to_x) / 2 }
 
 // The same figure with its label moved, as far as the strip's edges allow.
@@ -135,6 +144,11 @@ pub fn Strip.crowded(self) -> List<Int> {
 // The numbers of the steps that lean on a note that isn't set.
 pub fn Strip.flagged(self) -> List<Int> {
   @figures.filter(figure => figure.caption.unset is not none).map(figure => figure.caption.number)
+}
+
+// The first step that tunes a note.
+pub fn Strip.first_to_set(self, note: notes.Note) -> Caption? {
+  @figures.first_where(figure => figure.caption.step.sets(note))?.caption
 }
 
 // The fewest keys that the fork's note, every arc, every label and the title fit above.

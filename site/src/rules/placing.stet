@@ -32,7 +32,7 @@ pub fn Frame.moved_to(self, x: Int, y: Int, area: Frame) -> Frame {
 // Where a label would like to be, and where it was dragged to, if it was.
 pub data Wish { ideal: Frame, pinned: Frame? }
 
-const spacing = 1 * mm
+const spacing = 2 * mm
 const stride = 3 * mm
 const max_strides = 28
 

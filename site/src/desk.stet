@@ -1,0 +1,58 @@
+// The tuner's saved work, what follows from it, and its history.
+import storage
+import extra/undo
+import ./rules/book { Book }
+import ./rules/layout
+import ./rules/variant { Variant }
+
+// Undo would erase what another tab has saved, so its history starts over then.
+live saved = storage.slot("tuning-strips", Book(), on.outside_change: forget_history())
+
+var history = undo.History<Book>.new()
+
+// The field that the last change was typed in, if it was.
+var typing_in: Text? = none
+
+pub live work = @saved.value
+pub live variant = @work.variant()
+pub live keyboard = @work.keyboard
+pub live strip = layout.lay_out(@variant, @keyboard)
+pub live can_undo = @history.can_undo()
+pub live can_redo = @history.can_redo()
+pub live is_unreadable = @saved.is_unreadable
+
+// Saves a change as a step that can be undone. A run of changes from one `field` is a single step.
+pub fn change(make_change: pure fn(edit Book), field: Text? = none) {
+  before = @saved.change(it => {
+    was = copy it
+    make_change(edit it)
+    was
+  })
+
+  if before == @work { return }
+  if field is none or field != @typing_in { @history.record(before) }
+  @typing_in = field
+}
+
+pub fn change_variant(make_change: pure fn(edit Variant), field: Text? = none) {
+  change(it => it.change_variant(make_change), field: field)
+}
+
+pub fn stop_typing() { @typing_in = none }
+
+pub fn go_back() {
+  var earlier = copy @work
+  if @history.undo(edit earlier) { @saved.set(earlier) }
+  stop_typing()
+}
+
+pub fn go_forward() {
+  var later = copy @work
+  if @history.redo(edit later) { @saved.set(later) }
+  stop_typing()
+}
+
+fn forget_history() {
+  @history.clear()
+  stop_typing()
+}

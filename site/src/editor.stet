@@ -1,0 +1,59 @@
+// What the tuner is in the middle of: her tool, a pair of keys that's half picked, and her
+// selection.
+import ./desk
+import ./rules/notes { Note }
+import ./rules/sequence { Action, Pair }
+
+pub table Tool | label: Str {
+  tune         | "Tune"
+  check        | "Check"
+  remind       | "Reminder"
+}
+
+pub var tool = Tool.tune
+pub var first_key: Note? = none
+pub var selected_id: Int? = none
+
+pub live selected =
+  desk.strip.figures.first_where(it => it.caption.step.id == @selected_id)?.caption
+
+pub fn choose_tool(chosen: Tool) {
+  @tool = chosen
+  @first_key = none
+}
+
+// The step that pressing this key would add.
+pub fn action_for(note: Note) -> Action? {
+  if @tool == :remind { return :remind(note) }
+  from = try @first_key
+  if from == note { return none }
+  pair = Pair { from, to: note }
+  if @tool == :tune { :tune(pair) } else { :check(pair) }
+}
+
+// Pressing the first key of a pair again lets it go.
+pub fn press_key(note: Note) {
+  if action_for(note) is some(wanted) {
+    desk.change_variant(it => it.insert(it.steps.size, wanted))
+    select(desk.variant.steps.last()?.id)
+  } else {
+    @first_key = if @first_key is none { note } else { none }
+    @selected_id = none
+  }
+}
+
+pub fn select(id: Int?) {
+  @first_key = none
+  @selected_id = id
+  if id is some(shown) { Window.scroll_into_view("step-{shown}") }
+}
+
+pub fn undo() {
+  @first_key = none
+  desk.go_back()
+}
+
+pub fn redo() {
+  @first_key = none
+  desk.go_forward()
+}

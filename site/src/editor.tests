@@ -1,0 +1,67 @@
+import test_tabs { css, open_blank_tab, open_tab, role }
+import ./helpers { on_strip, open_empty, piano_key, play }
+
+with test_tabs
+
+test "pairs of keys become numbered steps, which outlast a reload" {
+  tab = open_empty()
+  play(tab, "A4 A3 A3 E4")
+  tab.click("Check")
+  play(tab, "E4 A4")
+  tab.click("Reminder")
+  play(tab, "C4")
+  tab.reload()
+  expect on_strip(tab, "step-number") == ["1", "2", "3", "4"]
+  expect on_strip(tab, "subject") == ["A4 → A3", "A3 → E4", "check E4 – A4", "at C4"]
+  expect on_strip(tab, "headline") == ["pure", "0.7 narrow", "1.5 wide", "Reminder"]
+  expect tab.texts(css(".set-by")) == ["1", "2", "FORK"]
+  expect tab.texts(css(`[data-note="E4"] .set-by`)) == ["2"]
+}
+
+test "half a pair is let go by a second click, another tool or an undo" {
+  tab = open_empty()
+  play(tab, "A4")
+  expect tab.texts(css("#prompt")) == ["Step 1. From A4: now click the key to tune."]
+  play(tab, "A4 C4")
+  tab.click("Check")
+  play(tab, "F3 A3 G3")
+  expect on_strip(tab, "subject") == ["check F3 – A3"]
+  tab.click("Undo")
+  expect tab.texts(css("#prompt")) == ["Step 1. Click the two keys to play together."]
+  expect tab.is_disabled("Undo")
+  tab.click("Redo")
+  expect on_strip(tab, "flag") == ["F3 isn’t set yet"]
+}
+
+test "the rate shows before the second key is clicked" {
+  tab = open_empty()
+  play(tab, "F3")
+  tab.hover(piano_key("D4"))
+  expect tab.texts(css(".sketch text")) == ["major sixth, 7.9 wide"]
+}
+
+test "two tabs add to the same strip, and neither can undo the other's work" {
+  first = open_empty()
+  second = open_tab("/")
+  play(first, "A4 A3 A3")
+  play(second, "A3 D4")
+  expect first.is_disabled("Undo")
+  play(first, "E4")
+  expect on_strip(second, "subject") == ["A4 → A3", "A3 → D4", "A3 → E4"]
+  first.click("Undo")
+  expect on_strip(second, "subject") == ["A4 → A3", "A3 → D4"]
+}
+
+test "the page says so if what was saved can't be read" {
+  tab = open_blank_tab()
+  tab.store(:local, "tuning-strips", `{"variants":[]}`)
+  tab.visit("/")
+  expect tab.has_text(role(:alert), "couldn’t be read")
+}
+
+test "work goes on while the browser's storage is full" {
+  tab = open_empty()
+  tab.set_storage_full(true)
+  play(tab, "A4 A3 A3 D4")
+  expect on_strip(tab, "subject") == ["A4 → A3", "A3 → D4"]
+}

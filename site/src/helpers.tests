@@ -1,0 +1,27 @@
+// Steps that many page tests take.
+import json
+import test_tabs { BrowserTab, css, open_blank_tab }
+import ./rules/book { Book }
+import ./rules/notes
+import ./rules/variant { Variant }
+
+pub fn open_with(book: Book) -> BrowserTab {
+  tab = open_blank_tab()
+  tab.store(:local, "tuning-strips", json.encode(book))
+  tab.visit("/")
+  tab
+}
+
+pub fn open_empty() -> BrowserTab { open_with(Book { variants: [Variant("Lesson")] }) }
+
+pub fn piano_key(name: Str) -> Text { css("#key-{notes.named(name)}") }
+
+// Clicks each of some keys, such as "A4 A3".
+pub fn play(tab: BrowserTab, names: Str) {
+  for name in names.words() { tab.click(piano_key(name)) }
+}
+
+// One part of every label on the editor's strip, such as its "headline".
+pub fn on_strip(tab: BrowserTab, part: Str) -> List<Text> {
+  tab.texts(css(".standing .label .{part}"))
+}

@@ -1,0 +1,141 @@
+// Draws a strip in SVG, where one unit is a millimeter along the keyboard. The editor and the
+// printed sheets use these same views.
+import ../rules/captions { Caption }
+import ../rules/curves { in_mm }
+import ../rules/keyboard { mm }
+import ../rules/layout { Figure, Strip, baseline, face_height }
+import ../rules/lettering
+import ../rules/notes { Note, Span }
+import ../rules/sequence { Action }
+
+const ink_count = 8
+
+pub fn ink(caption: Caption) -> Int { (caption.number - 1) % ink_count }
+
+pub table kind(action: Action) -> Literal {
+  :tune(_)   => "tune"
+  :check(_)  => "check"
+  :remind(_) => "remind"
+}
+
+// The paper, with its title and the names of its keys.
+pub view Face(strip: Strip, keys: Span) {
+  left = strip.keyboard.tail_left(keys.first)
+  width = strip.keyboard.tail_right(keys.last) - left
+
+  <rect class="paper" x={in_mm(left)} width={in_mm(width)} height={in_mm(face_height)}/>
+  <Title strip={strip}/>
+  for note in keys.first..=keys.last {
+    <KeyMark strip={strip} note={note}/>
+  }
+}
+
+// A long title is set smaller, so that it fits on the shortest strip.
+fn title_size(title: Str) -> Int {
+  room = layout.title_width - layout.edge_padding
+  min(4600, room * mm / max(1, lettering.width(title, 1200)))
+}
+
+view Title(strip: Strip) {
+  x = in_mm(strip.keyboard.tail_left(strip.used_keys().first) + layout.edge_padding)
+
+  <text class="strip-title" x={x} y="7.4" font-size={in_mm(title_size(strip.title))}>
+    {strip.title}
+  </text>
+  <text class="strip-tuning" x={x} y="11.8">"{strip.tuning} · rates in beats a second"</text>
+}
+
+// Under a key's name is the number of the step that sets it, so nobody has to trace an arc for
+// that.
+view KeyMark(strip: Strip, note: Note) {
+  is_fork = note == strip.fork
+  (left, right) = (strip.keyboard.tail_left(note), strip.keyboard.tail_right(note))
+  x = in_mm(strip.keyboard.mark(note))
+
+  <g
+    class="key-mark"
+    class.black={notes.is_black(note)}
+    class.fork={is_fork}
+    data-note={notes.name(note)}
+    transform="translate(0 {in_mm(baseline)})"
+  >
+    <rect x={in_mm(left)} width={in_mm(right - left)} height={in_mm(face_height - baseline)}/>
+    <circle class="dot" cx={x} r="0.9"/>
+    <text x={x} y="5.4">{notes.name(note)}</text>
+    <path d="M {x} 11.4 v 1.6"/>
+    if is_fork {
+      <text class="set-by" x={x} y="9.9">"FORK"</text>
+    } else if strip.first_to_set(note) is some(caption) {
+      <circle class="disc ink-{ink(caption)}" cx={x} cy="8.9" r="2.4"/>
+      <text class="set-by on-disc" x={x} y="9.9">"{caption.number}"</text>
+    }
+  </g>
+}
+
+pub view Arc(figure: Figure, ...g) {
+  <g
+    class="arc {kind(figure.caption.step.action)} ink-{ink(figure.caption)}"
+    data-step={figure.caption.number}
+    ...
+  >
+    <path class="curve" d={curves.arc(figure)}/>
+    if curves.leader(figure) is some(leader) { <path class="leader" d={leader}/> }
+    if figure.caption.step.action is :tune(_) {
+      <path
+        class="arrow"
+        d="M -0.4 0 l -4.6 -1.6 l 0.9 1.6 l -0.9 1.6 z"
+        transform={curves.arrow_transform(figure)}
+      />
+    }
+  </g>
+}
+
+pub view Label(figure: Figure, ...g) {
+  (caption, frame) = (figure.caption, figure.label)
+  beside_badge = in_mm(layout.badge_width)
+  <g
+    class="label {kind(caption.step.action)} ink-{ink(caption)}"
+    data-step={caption.number}
+    transform="translate({in_mm(frame.left())} {in_mm(frame.top())})"
+    font-size={in_mm(layout.small_size)}
+    ...
+  >
+    <rect
+      class="plate"
+      width={in_mm(frame.width)}
+      height={in_mm(frame.height)}
+      rx={if caption.step.action is :tune(_) { 2.4 } else { 0.4 }}
+    />
+    <Badge caption={caption}/>
+    <text class="headline" x={beside_badge} y="4.1" font-size={in_mm(layout.headline_size)}>
+      {caption.headline()}
+    </text>
+    <text class="subject" x={beside_badge} y="7.3">{caption.subject()}</text>
+    for at, line in figure.lines key at {
+      y = layout.heading_height + (at + 1) * layout.line_height - layout.label_padding
+      <text class="wording" x={in_mm(layout.label_padding)} y={in_mm(y)}>{line}</text>
+    }
+    if caption.warning() is some(warning) {
+      <g class="flag" transform="translate(0 {in_mm(frame.height)})">
+        <rect x="0.7" y="-4.4" width={in_mm(frame.width) - 1.4} height="3.7" rx="1.7"/>
+        <path d="M 3 -1.1 v -2.8 l 2.6 0.9 l -2.6 0.9"/>
+        <text x={beside_badge} y="-1.6">{warning}</text>
+      </g>
+    }
+  </g>
+}
+
+// A tuning step's number is in a solid disc and any other's in an open square, which tells them
+// apart without color.
+view Badge(caption: Caption) {
+  <g class="step-number" transform="translate(4 4.4)">
+    if caption.step.action is :tune(_) {
+      <circle r="2.8"/>
+    } else {
+      <rect x="-2.5" y="-2.5" width="5" height="5"/>
+    }
+    <text y="1.15" font-size={if caption.number < 100 { 3.3 } else { 2.6 }}>
+      "{caption.number}"
+    </text>
+  </g>
+}

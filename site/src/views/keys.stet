@@ -1,0 +1,56 @@
+// The 88 keys, drawn to the same scale as the strip above them.
+import ../desk
+import ../editor
+import ../rules/notes { Note }
+
+fn percent(length: Int) -> F64 { F64(length) * 100.0 / F64(desk.keyboard.length()) }
+
+// `on.aim` hears which key the pointer or the focus is on.
+pub view Keys(on.aim: Note?) {
+  // Tab stops at just one key, and the arrows move along from it.
+  var tab_stop = desk.strip.fork
+
+  fn move_focus(by: Int) {
+    Window.focus("key-{(@tab_stop + by).clamp(notes.lowest, notes.highest)}")
+  }
+
+  <div
+    class="keys"
+    role="group"
+    aria-label="Piano keys"
+    on.keydown.left.prevent={move_focus(-1)}
+    on.keydown.right.prevent={move_focus(1)}
+    on.pointerleave={on.aim(none)}
+  >
+    for note in notes.lowest..=notes.highest {
+      <PianoKey
+        note={note}
+        tabindex={if note == @tab_stop { 0 } else { -1 }}
+        on.pointerenter={on.aim(note)}
+        on.focus={
+          @tab_stop = note
+          on.aim(note)
+        }
+      />
+    }
+  </div>
+}
+
+view PianoKey(note: Note, ...button) {
+  (left, right) = desk.keyboard.front(note)
+  ends = editor.selected?.step.action.ends()
+  <button
+    id="key-{note}"
+    class="plain key"
+    class.black={notes.is_black(note)}
+    class.in-step={ends is some((from, to)) and (note == from or note == to)}
+    style.left="{percent(left)}%"
+    style.width="{percent(right - left)}%"
+    aria-label={notes.name(note)}
+    aria-pressed={editor.first_key == note}
+    on.click={editor.press_key(note)}
+    ...
+  >
+    <span>{notes.name(note)}</span>
+  </button>
+}
