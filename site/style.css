@@ -25,3 +25,9 @@ html, body { background: light-dark(#f6f1e7, #1c1917) }
 
 .bench { display: grid; grid-template-columns: minmax(0, 1fr); gap: 0.7rem; align-content: start }
 .tools p { margin: 0 }
+
+.design { display: grid; grid-template-columns: minmax(0, 1fr); gap: 1rem }
+
+@media (width >= 60rem) {
+  .design { grid-template-columns: minmax(0, 1fr) 20rem }
+}

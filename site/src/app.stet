@@ -2,7 +2,9 @@ import icons { Icon }
 import widgets/tooltips
 import ./desk
 import ./editor
+import ./views/icon_button { IconButton }
 import ./views/piano { Piano }
+import ./views/steps { Steps }
 import ./views/tools { Tools }
 
 view Page() {
@@ -13,10 +15,7 @@ view Page() {
         "Your saved strips couldn’t be read, so this is a fresh start."
       </p>
     }
-    <main class="bench">
-      <Tools/>
-      <Piano/>
-    </main>
+    <main><Design/></main>
     <tooltips.Tooltips/>
   </div>
 }
@@ -25,24 +24,28 @@ view Masthead() {
   <header class="masthead">
     <h1><Icon name={icons.piano}/>"Tuning Strip Maker"</h1>
     <div class="row history">
-      <button
-        class="ghost icon"
-        aria-label="Undo"
-        data-tip="Undo"
+      <IconButton
+        icon={icons.undo_2}
+        label="Undo"
         disabled={not desk.can_undo}
         on.click={editor.undo()}
-      >
-        <Icon name={icons.undo_2}/>
-      </button>
-      <button
-        class="ghost icon"
-        aria-label="Redo"
-        data-tip="Redo"
+      />
+      <IconButton
+        icon={icons.redo_2}
+        label="Redo"
         disabled={not desk.can_redo}
         on.click={editor.redo()}
-      >
-        <Icon name={icons.redo_2}/>
-      </button>
+      />
     </div>
   </header>
+}
+
+view Design() {
+  <div class="design">
+    <div class="bench">
+      <Tools/>
+      <Piano/>
+    </div>
+    <Steps/>
+  </div>
 }

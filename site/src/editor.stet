@@ -36,6 +36,7 @@ pub fn press_key(note: Note) {
   if action_for(note) is some(wanted) {
     desk.change_variant(it => it.insert(it.steps.size, wanted))
     select(desk.variant.steps.last()?.id)
+    if @tool == :remind { Window.focus("wording") }
   } else {
     @first_key = if @first_key is none { note } else { none }
     @selected_id = none
@@ -45,7 +46,22 @@ pub fn press_key(note: Note) {
 pub fn select(id: Int?) {
   @first_key = none
   @selected_id = id
-  if id is some(shown) { Window.scroll_into_view("step-{shown}") }
+}
+
+// Goes forward or back through the sequence, and round from either end.
+pub fn select_next(by: Int) {
+  steps = desk.variant.steps
+  if steps.is_empty() { return }
+  at = @selected.map(caption => caption.number - 1 + by) else min(by, 0)
+  select(steps[at.floor_mod(steps.size)].id)
+}
+
+pub fn move(id: Int, to: Size) { desk.change_variant(it => it.move(id, to)) }
+
+pub fn delete_selected() {
+  id = @selected_id else return
+  desk.change_variant(it => it.remove(id))
+  select(none)
 }
 
 pub fn undo() {

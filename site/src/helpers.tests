@@ -25,3 +25,5 @@ pub fn play(tab: BrowserTab, names: Str) {
 pub fn on_strip(tab: BrowserTab, part: Str) -> List<Text> {
   tab.texts(css(".standing .label .{part}"))
 }
+
+pub fn step_row(number: Int) -> Text { css(".step[data-step='{number}']") }

@@ -38,6 +38,14 @@ pub fn Caption.subject(self) -> Text {
   }
 }
 
+pub fn Caption.instruction(self) -> Text {
+  match @step.action {
+    :tune(pair) => "Tune {notes.name(pair.to)} from {notes.name(pair.from)}"
+    :check(pair) => "Check {notes.name(pair.from)} with {notes.name(pair.to)}"
+    :remind(note) => "Reminder at {notes.name(note)}"
+  }
+}
+
 pub fn Caption.headline(self) -> Text { @beat?.label() else "Reminder" }
 
 pub fn Caption.warning(self) -> Text? { "{notes.name(try @unset)} isn’t set yet" }

@@ -10,6 +10,10 @@
 .case { min-width: 100%; padding-block: 14px 8px }
 .standing { --paper: #fffdf7; display: block; width: 100% }
 
+.standing :global(.selected) { --arc-width: 1.2; --plate-edge: 0.9 }
+.standing :global(.arc) { transition: opacity 150ms }
+.has-selection :global(.arc:not(.selected)) { opacity: 0.3 }
+
 .sketch { pointer-events: none; stroke-linecap: round; stroke-linejoin: round }
 .sketch path { fill: none; stroke: #1d1a17; stroke-width: 0.9 }
 .sketch .halo { stroke: #ffdf8a; stroke-width: 2.8 }

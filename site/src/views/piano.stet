@@ -37,13 +37,23 @@ pub view Piano() {
 view StandingStrip(aimed_at: Note?) {
   <svg
     class="standing"
+    class.has-selection={editor.selected is not none}
     viewBox="0 0 {in_mm(desk.keyboard.length())} {in_mm(face_height)}"
     role="group"
     aria-label="The strip"
   >
     <Face strip={desk.strip} keys={desk.strip.used_keys()}/>
-    for figure in desk.strip.figures key figure.caption.step.id { <Arc figure={figure}/> }
-    for figure in desk.strip.figures key figure.caption.step.id { <Label figure={figure}/> }
+    for figure in desk.strip.figures key figure.caption.step.id {
+      <Arc figure={figure} class.selected={editor.selected_id == figure.caption.step.id}/>
+    }
+    for figure in desk.strip.figures key figure.caption.step.id {
+      id = figure.caption.step.id
+      <Label
+        figure={figure}
+        class.selected={editor.selected_id == id}
+        on.click={editor.select(id)}
+      />
+    }
     if aimed_at is some(note) { <Sketch note={note}/> }
   </svg>
 }

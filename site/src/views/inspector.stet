@@ -1,0 +1,78 @@
+// The selected step, and what can be done to it.
+import icons
+import ../desk
+import ../editor
+import ../rules/captions { Caption }
+import ../rules/sequence { Pair, Step, Wording }
+import ./drawing { ink }
+import ./icon_button { IconButton }
+
+pub view Inspector(caption: Caption) {
+  <section class="inspector ink-{ink(caption)}" aria-label="Selected step">
+    <div class="row">
+      <h3>"{caption.number}. {caption.instruction()}"</h3>
+      <IconButton
+        icon={icons.chevron_left}
+        label="Previous step"
+        on.click={editor.select_next(-1)}
+      />
+      <IconButton icon={icons.chevron_right} label="Next step" on.click={editor.select_next(1)}/>
+    </div>
+    <WordingField step={caption.step} key={caption.step.id}/>
+    <StepButtons caption={caption}/>
+  </section>
+}
+
+// This saves at each key, so there's never a draft to lose.
+view WordingField(step: Step) {
+  fn save(id: Int, typed: Str) {
+    wording = Wording.of(typed) else return
+    desk.change_variant(it => it.reword(id, wording), field: "wording {id}")
+  }
+
+  <input
+    id="wording"
+    aria-label="Your wording"
+    placeholder="Your words for the apprentice"
+    autocomplete="off"
+    maxlength={sequence.max_wording}
+    value="{step.wording}"
+    on.input={save(step.id, value)}
+    on.blur={desk.stop_typing()}
+  />
+}
+
+view StepButtons(caption: Caption) {
+  (id, at) = (caption.step.id, caption.number - 1)
+
+  <div class="row">
+    <IconButton
+      icon={icons.arrow_up}
+      label="Move earlier"
+      disabled={at == 0}
+      on.click={editor.move(id, at - 1)}
+    />
+    <IconButton
+      icon={icons.arrow_down}
+      label="Move later"
+      disabled={caption.number == desk.variant.steps.size}
+      on.click={editor.move(id, at + 1)}
+    />
+    if caption.step.action is :tune(pair) {
+      <IconButton
+        icon={icons.arrow_left_right}
+        label="Swap its notes"
+        on.click={desk.change_variant(it => it.set_action(id, :tune(Pair {
+          from: pair.to,
+          to: pair.from,
+        })))}
+      />
+    }
+    <IconButton
+      class="end"
+      icon={icons.trash_2}
+      label="Delete step"
+      on.click={editor.delete_selected()}
+    />
+  </div>
+}

@@ -1,0 +1,44 @@
+.steps {
+  display: flex;
+  flex-direction: column;
+  max-height: 85dvh;
+  overflow: hidden;
+  border: 1px solid var(--border);
+  border-radius: 12px;
+  background: var(--card);
+}
+
+@media (width >= 60rem) {
+  .steps { position: sticky; top: 0.75rem; height: calc(100dvh - 4.6rem); max-height: 60rem }
+}
+
+header { display: flex; flex: none; align-items: center; justify-content: space-between; height: 3rem; padding-inline: 0.9rem }
+h2 { margin: 0; font-size: 1.15rem }
+
+.step-list { position: relative; flex: 1; min-height: 5rem; overflow-y: auto; padding: 0 0.4rem 0.4rem; outline: 0 }
+.step-list :global(ul) { gap: 0 }
+.step-list :global(li) { gap: 0; padding: 0; border: 0 }
+.hint { margin: 0; padding: 0.6rem 0.9rem; border-top: 1px solid var(--border); font-size: 0.85rem }
+
+.step {
+  display: grid;
+  flex: 1;
+  grid-template-columns: 1.5rem minmax(0, 1fr) auto;
+  gap: 0 0.55rem;
+  align-items: center;
+  width: 100%;
+  padding: 0.28rem 0.5rem;
+  border-radius: 8px;
+  text-align: start;
+}
+
+.step:hover { background: color-mix(in srgb, var(--ink) 8%, transparent) }
+.step[aria-pressed="true"] { background: color-mix(in srgb, var(--ink) 18%, transparent) }
+
+.ordinal { display: grid; place-items: center; height: 1.5rem; border: 2px solid var(--ink); font-size: 0.75rem; font-weight: bold; line-height: 1 }
+.tune .ordinal { border-radius: 50%; background: var(--ink); color: #fff }
+.headline { font-weight: 600; font-variant-numeric: tabular-nums }
+.remind .headline { color: var(--muted-foreground); font-weight: normal }
+.wording, .flag { grid-column: 2 / -1; font-size: 0.85rem; overflow-wrap: anywhere }
+.wording { color: var(--muted-foreground); font-style: italic }
+.flag { display: flex; align-items: center; gap: 0.3rem; color: light-dark(#a3140f, #ff9a90); font-weight: 600 }

@@ -1,0 +1,75 @@
+import test_tabs { BrowserTab, css, open_tab }
+import ../helpers { on_strip, open_empty, play, step_row }
+
+with test_tabs
+
+// Each flag with its step's number, once the list and the strip have been seen to agree.
+fn flags(tab: BrowserTab) -> List<Text> {
+  numbers = tab.texts(css(".step:has(.flag) .ordinal"))
+  warnings = tab.texts(css(".step .flag"))
+  expect tab.texts(css(".standing .label:has(.flag) .step-number")) == numbers
+  expect on_strip(tab, "flag") == warnings
+  List.filled_by(numbers.size, at => "{numbers[at]}: {warnings[at]}")
+}
+
+test "flags follow reordering, deleting, undo and redo" {
+  tab = open_empty()
+  play(tab, "A4 A3 A3 D4 D4 G3")
+  expect flags(tab) == [] and tab.texts(css("#flag-count")) == ["In order"]
+  tab.click("Move earlier")
+  expect flags(tab) == ["2: D4 isn’t set yet"]
+  tab.click(step_row(1))
+  tab.click("Delete step")
+  expect flags(tab) == ["1: D4 isn’t set yet", "2: A3 isn’t set yet"]
+  expect tab.texts(css("#flag-count")) == ["2 flagged"]
+  tab.click("Undo")
+  expect flags(tab) == ["2: D4 isn’t set yet"]
+  tab.click("Undo")
+  expect flags(tab) == []
+  tab.click("Redo")
+  tab.click("1 flagged")
+  expect tab.texts(css(".inspector h3")) == ["2. Tune G3 from D4"]
+  tab.click("Move later")
+  expect flags(tab) == []
+  tab.click("Swap its notes")
+  expect flags(tab) == ["3: G3 isn’t set yet"]
+}
+
+test "dragging a row renumbers the steps, and flags what it leaves stranded" {
+  tab = open_empty()
+  play(tab, "A4 A3 A3 D4 D4 G3")
+  tab.hover(css(".step-list li:first-child button:not(.step)"))
+  tab.pointer_down()
+  tab.point_at(css("#step-list"), 20.0, 60.0)
+  tab.point_at(css("#step-list"), 20.0, 110.0)
+  tab.pointer_up()
+  expect tab.texts(css(".step .subject")) == ["A3 → D4", "D4 → G3", "A4 → A3"]
+  expect tab.texts(css(".step .headline")) == ["1.0 wide", "0.7 narrow", "pure"]
+  expect flags(tab) == ["1: A3 isn’t set yet"]
+}
+
+test "wording stays with its own step, and is undone all at once" {
+  tab = open_empty()
+  play(tab, "A4 A3 A3 D4")
+  tab.type("Your wording", "Slow roll")
+  tab.click("Previous step")
+  expect tab.value("Your wording") == ""
+  tab.type("Your wording", "Dead still")
+  expect on_strip(tab, "wording") == ["Dead still", "Slow roll"]
+  tab.click("Undo")
+  expect on_strip(tab, "wording") == ["Slow roll"] and tab.value("Your wording") == ""
+}
+
+test "a new reminder is ready to be written" {
+  tab = open_empty()
+  tab.click("Reminder")
+  play(tab, "C4")
+  expect tab.is_focused("Your wording")
+}
+
+test "a label selects its step, and lights its keys" {
+  tab = open_tab("/")
+  tab.click(css(`.standing .label[data-step="9"]`))
+  expect tab.texts(css(".inspector h3")) == ["9. Check F3 with A3"]
+  expect tab.texts(css(".key.in-step")) == ["F3", "A3"]
+}
