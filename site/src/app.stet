@@ -4,6 +4,7 @@ import ./desk
 import ./editor
 import ./views/icon_button { IconButton }
 import ./views/piano { Piano }
+import ./views/setup { Setup }
 import ./views/steps { Steps }
 import ./views/tools { Tools }
 
@@ -45,6 +46,7 @@ view Design() {
     <div class="bench">
       <Tools/>
       <Piano/>
+      <Setup/>
     </div>
     <Steps/>
   </div>

@@ -27,3 +27,8 @@ pub fn on_strip(tab: BrowserTab, part: Str) -> List<Text> {
 }
 
 pub fn step_row(number: Int) -> Text { css(".step[data-step='{number}']") }
+
+pub fn enter_in(tab: BrowserTab, field: Str, text: Str) {
+  tab.type(field, text)
+  tab.press("enter")
+}

@@ -1,11 +1,16 @@
 // Everything that the page saves: the keyboard, the variants, and how they're printed.
 import json { Json }
+import ./entries { Unit }
 import ./keyboard { Keyboard }
 import ./starters { Starter }
 import ./variant { Variant }
 
-pub data Book is Json { keyboard: Keyboard = Keyboard {}, variants: List<Variant>, open: Size = 0 }
-  where open < variants.size
+pub data Book is Json {
+  keyboard: Keyboard = Keyboard {},
+  variants: List<Variant>,
+  open: Size = 0,
+  unit: Unit = :millimeters,
+} where open < variants.size
 
 pub fn Book.new() -> Book { Book { variants: [Starter.circle.variant()] } }
 

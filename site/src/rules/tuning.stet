@@ -64,6 +64,12 @@ pub fn Tuning.change_fork(edit self, fork: Fork) {
   @reference = Reference { fork, hertz }
 }
 
+// Makes the current temperament's offsets the tuner's own, so that she can adjust them.
+pub fn Tuning.adopt_offsets(edit self) {
+  @own_offsets = @offsets()
+  @temperament = :own
+}
+
 // Writes 440.00 as "440", and 442.50 as "442.5".
 pub fn without_zeros(number: Hundredths) -> Text {
   places = if number.units % 100 == 0 { 0 } else if number.units % 10 == 0 { 1 } else { 2 }

@@ -1,0 +1,136 @@
+// The keyboard's width, the reference pitch and the temperament.
+import ../desk
+import ../rules/entries { Unit }
+import ../rules/keyboard { Compass }
+import ../rules/notes { PitchClass }
+import ../rules/tuning { Cents, Fork, Temperament, Tuning, without_zeros }
+
+// Why the last entry was refused.
+var problem: Text? = none
+
+live current = desk.variant.tuning
+
+task clear_problem {
+  restart on desk.work
+
+  @problem = none
+}
+
+fn retune(make_change: fn(edit Tuning)) {
+  var changed = copy @current
+  make_change(edit changed)
+  desk.change_variant(it => it.retune(changed))
+}
+
+fn enter(store: fn() fails entries.Refusal) {
+  @problem = none
+  store() catch refusal { @problem = refusal.reason }
+}
+
+fn set_width(typed: Str) {
+  width = entries.read_width(typed, desk.work.unit)
+  desk.change(it => it.keyboard.width = width)
+}
+
+fn set_pitch(typed: Str) {
+  reference = entries.read_pitch(typed, @current.reference.fork)
+  retune(it => it.reference = reference)
+}
+
+fn set_offset(place: PitchClass, typed: Str) {
+  cents = entries.read_offset(typed)
+  retune(it => it.own_offsets[place] = cents)
+}
+
+pub view Setup() {
+  <section class="setup" aria-label="Keyboard and tuning">
+    <div class="settings">
+      <KeyboardFields/>
+      <PitchFields/>
+      <fieldset>
+        <legend>"Temperament"</legend>
+        <select
+          id="temperament"
+          aria-label="Temperament"
+          value={@current.temperament}
+          on.change={retune(it => it.temperament = value)}
+        >
+          for choice in Temperament.all { <option value={choice.name}>{choice.label}</option> }
+        </select>
+      </fieldset>
+    </div>
+    if @problem is some(reason) { <p class="alert danger" role="alert">{reason}</p> }
+    if @current.temperament != :equal { <OffsetFields/> }
+  </section>
+}
+
+view KeyboardFields() {
+  <fieldset>
+    <legend>"Keyboard width"</legend>
+    <input
+      aria-label="Measured width"
+      value={entries.show_width(desk.keyboard.width, desk.work.unit)}
+      on.change={enter(() => set_width(value))}
+    />
+    <select aria-label="Unit" value={desk.work.unit} on.change={desk.change(it => it.unit = value)}>
+      for unit in Unit.all { <option value={unit.name}>{unit.label}</option> }
+    </select>
+    <select
+      aria-label="Measured across"
+      value={desk.keyboard.compass}
+      on.change={desk.change(it => it.keyboard.compass = value)}
+    >
+      for compass in Compass.all { <option value={compass.name}>{compass.label}</option> }
+    </select>
+    <small>"Measure across all the white keys, edge to edge."</small>
+  </fieldset>
+}
+
+view PitchFields() {
+  <fieldset>
+    <legend>"Reference pitch"</legend>
+    <select
+      aria-label="Fork’s note"
+      value={@current.reference.fork}
+      on.change={retune(it => it.change_fork(value))}
+    >
+      for fork in Fork.all {
+        <option value={fork.name}>{notes.name(fork.note)}</option>
+      }
+    </select>
+    <input
+      aria-label="Pitch in hertz"
+      inputmode="decimal"
+      value={without_zeros(@current.reference.hertz)}
+      on.change={enter(() => set_pitch(value))}
+    />
+    "Hz"
+    <small>"This note is set before step 1."</small>
+  </fieldset>
+}
+
+view OffsetFields() {
+  <div class="offsets" role="group" aria-label="Offsets">
+    for place, cents in @current.offsets() key place { <Offset place={place} cents={cents}/> }
+  </div>
+  <div class="row">
+    <small>"Cents from equal temperament, in every octave."</small>
+    if @current.temperament != :own {
+      <button class="small end" on.click={retune(it => it.adopt_offsets())}>
+        "Replace my own offsets with these"
+      </button>
+    }
+  </div>
+}
+
+view Offset(place: PitchClass, cents: Cents) {
+  <label class="offset">
+    {notes.letters[place]}
+    <input
+      aria-label="Offset of {notes.letters[place]}"
+      readonly={@current.temperament != :own}
+      value={without_zeros(cents)}
+      on.change={enter(() => set_offset(place, value))}
+    />
+  </label>
+}

@@ -1,0 +1,59 @@
+import test_tabs { BrowserTab, css, role }
+import ../helpers { enter_in, on_strip, open_empty, play }
+
+with test_tabs
+
+fn open_lesson() -> BrowserTab {
+  tab = open_empty()
+  play(tab, "A4 A3 A3 E4 A3 F3")
+  tab.type("Your wording", "6.9 at A440")
+  tab
+}
+
+test "pitch and temperament change every rate, and none of the wording" {
+  tab = open_lesson()
+  expect on_strip(tab, "headline") == ["pure", "0.7 narrow", "6.9 wide"]
+  enter_in(tab, "Pitch in hertz", "466")
+  expect on_strip(tab, "headline") == ["pure", "0.8 narrow", "7.3 wide"]
+  tab.type(css("#temperament"), "Quarter-comma meantone")
+  expect on_strip(tab, "headline") == ["pure", "2.2 narrow", "pure"]
+  expect tab.texts(css(".step .headline")) == ["pure", "2.2 narrow", "pure"]
+  expect on_strip(tab, "wording") == ["6.9 at A440"]
+  tab.click("Undo")
+  tab.click("Undo")
+  expect on_strip(tab, "headline") == ["pure", "0.7 narrow", "6.9 wide"]
+  expect tab.value("Pitch in hertz") == "440"
+}
+
+test "her own offsets are used, and are still there after she tries another temperament" {
+  tab = open_lesson()
+  tab.type(css("#temperament"), "My own offsets")
+  enter_in(tab, "Offset of E", "1.96")
+  enter_in(tab, "Offset of F", "20")
+  expect on_strip(tab, "headline") == ["pure", "pure", "3.2 narrow"]
+  tab.type(css("#temperament"), "Vallotti")
+  tab.type(css("#temperament"), "My own offsets")
+  expect tab.value("Offset of F") == "20"
+  tab.type(css("#temperament"), "Vallotti")
+  tab.click("Replace my own offsets with these")
+  expect tab.value("Offset of F") == "7.82" and tab.attribute("Offset of F", "readonly") is none
+}
+
+test "changing the fork flags the step that started from the old one" {
+  tab = open_lesson()
+  tab.type("Fork’s note", "C5")
+  expect tab.value("Pitch in hertz") == "523.25"
+  expect on_strip(tab, "flag") == ["A4 isn’t set yet"]
+}
+
+test "a width in the wrong unit is refused with a reason, and accepted in the right one" {
+  tab = open_empty()
+  enter_in(tab, "Measured width", "48 1/4")
+  expect tab.texts(role(:alert)) == ["“48 1/4” wasn’t used. Enter a width from 900 to 1400 mm."]
+  expect tab.value("Measured width") == "1225"
+  tab.type("Unit", "inches")
+  expect tab.count(role(:alert)) == 0
+  enter_in(tab, "Measured width", "48 1/4")
+  tab.type("Unit", "mm")
+  expect tab.value("Measured width") == "1225.55"
+}
