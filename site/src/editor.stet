@@ -14,8 +14,7 @@ pub var tool = Tool.tune
 pub var first_key: Note? = none
 pub var selected_id: Int? = none
 
-pub live selected =
-  desk.strip.figures.first_where(it => it.caption.step.id == @selected_id)?.caption
+pub live selected = desk.strip.figure(@selected_id)?.caption
 
 pub fn choose_tool(chosen: Tool) {
   @tool = chosen
@@ -57,6 +56,12 @@ pub fn select_next(by: Int) {
 }
 
 pub fn move(id: Int, to: Size) { desk.change_variant(it => it.move(id, to)) }
+
+pub fn move_label(id: Int, across: Int, down: Int) {
+  if across == 0 and down == 0 { return }
+  pin = desk.strip.nudged(id, across, down).figure(id)?.pin()
+  desk.change_variant(it => it.pin(id, pin))
+}
 
 pub fn delete_selected() {
   id = @selected_id else return

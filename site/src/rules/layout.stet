@@ -91,12 +91,19 @@ pub fn sketch(action: Action, tuning: Tuning, keyboard: Keyboard) -> Figure {
 
 fn Figure.middle(self) -> Int { (@from_x + @to_x) / 2 }
 
-// The same figure with its label moved, as far as the strip's edges allow.
-pub fn Figure.nudged(self, across: Int, down: Int, keyboard: Keyboard) -> Figure {
-  Figure {
-    ..self,
-    label: @label.moved_to(@label.x + across, @label.y + down, label_area(keyboard)),
+// The same strip with one step's label moved, as far as the strip's edges allow.
+pub fn Strip.nudged(self, id: Int, across: Int, down: Int) -> Strip {
+  var moved = self
+  if edit moved.figures.first_where(it => it.caption.step.id == id) is some(figure) {
+    (x, y) = (figure.label.x + across, figure.label.y + down)
+    figure.label = figure.label.moved_to(x, y, label_area(@keyboard))
   }
+
+  moved
+}
+
+pub fn Strip.figure(self, id: Int?) -> Figure? {
+  @figures.first_where(it => it.caption.step.id == id)
 }
 
 // The pin that would hold the label where it is now.

@@ -25,8 +25,9 @@ test "nothing is drawn off the strip" (keyboard: Keyboard, steps: [(Action, Pin?
 test "a label stays where it's dropped, and only those that it covers make way" {
   var made = Starter.circle.variant()
   before = lay_out(made, Keyboard {}).figures
-  dragged = before[2].nudged(-20 * mm, -9 * mm, Keyboard {})
-  made.pin(dragged.caption.step.id, dragged.pin())
+  id = made.steps[2].id
+  dragged = lay_out(made, Keyboard {}).nudged(id, -20 * mm, -9 * mm).figures[2]
+  made.pin(id, dragged.pin())
   after = lay_out(made, Keyboard {})
   expect after.figures[2].label == dragged.label
   expect after.crowded() == []

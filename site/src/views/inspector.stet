@@ -68,6 +68,13 @@ view StepButtons(caption: Caption) {
         })))}
       />
     }
+    if caption.step.pin is not none {
+      <IconButton
+        icon={icons.pin_off}
+        label="Put its label back"
+        on.click={desk.change_variant(it => it.pin(id, none))}
+      />
+    }
     <IconButton
       class="end"
       icon={icons.trash_2}

@@ -1,3 +1,5 @@
+.piano-frame { position: relative }
+
 .piano {
   overflow-x: auto;
   border-radius: 12px;
@@ -8,13 +10,5 @@
 }
 
 .case { min-width: 100%; padding-block: 14px 8px }
-.standing { --paper: #fffdf7; display: block; width: 100% }
 
-.standing :global(.selected) { --arc-width: 1.2; --plate-edge: 0.9 }
-.standing :global(.arc) { transition: opacity 150ms }
-.has-selection :global(.arc:not(.selected)) { opacity: 0.3 }
-
-.sketch { pointer-events: none; stroke-linecap: round; stroke-linejoin: round }
-.sketch path { fill: none; stroke: #1d1a17; stroke-width: 0.9 }
-.sketch .halo { stroke: #ffdf8a; stroke-width: 2.8 }
-.sketch text { fill: #1d1a17; stroke: #ffdf8a; stroke-width: 3.4; paint-order: stroke; font-size: 4.6px; font-weight: bold; text-anchor: middle }
+.zoom { position: absolute; top: 0; right: 0; width: 9rem; height: 3.3rem }
