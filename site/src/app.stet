@@ -2,11 +2,14 @@ import icons { Icon }
 import widgets/tooltips
 import ./desk
 import ./editor
+import ./speaker { Speaker, WebAudio }
 import ./views/icon_button { IconButton }
 import ./views/piano { Piano }
 import ./views/setup { Setup }
 import ./views/steps { Steps }
 import ./views/tools { Tools }
+
+with Speaker = WebAudio {}
 
 view Page() {
   <div class="app">

@@ -1,9 +1,12 @@
 // The selected step, and what can be done to it.
-import icons
+import icons { Icon }
 import ../desk
 import ../editor
+import ../listening
+import ../rules/beats { Beat }
 import ../rules/captions { Caption }
 import ../rules/sequence { Pair, Step, Wording }
+import ../rules/tones
 import ./drawing { ink }
 import ./icon_button { IconButton }
 
@@ -18,9 +21,46 @@ pub view Inspector(caption: Caption) {
       />
       <IconButton icon={icons.chevron_right} label="Next step" on.click={editor.select_next(1)}/>
     </div>
+    if caption.beat is some(beat) and caption.step.action.pair() is some(pair) {
+      <Pulse pair={pair} beat={beat}/>
+    }
     <WordingField step={caption.step} key={caption.step.id}/>
     <StepButtons caption={caption}/>
   </section>
+}
+
+const swell_width = 900
+
+view Pulse(pair: Pair, beat: Beat) {
+  name = beats.interval_name(pair.from, pair.to)
+
+  <p class="partials">
+    "{name[..1].upper_ascii()}{name[1..]} · partials {beat.partials.lower}:{beat.partials.upper}"
+    " · listen at {((beat.of_lower + beat.of_upper) / 2.0).to_fixed(0)} Hz"
+    if beat.rate() > tones.fastest_pulse { " · too fast to count" }
+  </p>
+  <div class="pulse">
+    <button class="listen" on.click={listening.toggle()}>
+      if listening.is_on {
+        <Icon name={icons.square}/>"Stop"
+      } else {
+        <Icon name={icons.volume_2}/>"Listen"
+      }
+    </button>
+    <svg
+      class="swell"
+      viewBox="0 0 {swell_width} 1"
+      preserveAspectRatio="none"
+      role="img"
+      aria-label="{listening.seconds} seconds of the beat"
+    >
+      outline = tones.swell(beat, F64(listening.seconds), swell_width)
+      <path d={outline}/>
+      if listening.is_on {
+        <path class="heard" d={outline} style.animation-duration="{listening.seconds}s"/>
+      }
+    </svg>
+  </div>
 }
 
 // This saves at each key, so there's never a draft to lose.
