@@ -31,3 +31,8 @@ html, body { background: light-dark(#f6f1e7, #1c1917) }
 @media (width >= 60rem) {
   .design { grid-template-columns: minmax(0, 1fr) 20rem }
 }
+
+.variant-bar { display: flex; flex-wrap: wrap; align-items: center; gap: 0.25rem 0.5rem; margin-bottom: 0.7rem; border-bottom: 1px solid var(--border) }
+.variant-bar [role="tablist"] { max-width: 100%; margin: 0 0.75rem 0 0; border: 0; box-shadow: none }
+[role="tabpanel"] { margin: 0; padding: 0 }
+.toasts { --toasts-inset: auto auto 1rem 1rem }

@@ -1,4 +1,5 @@
 import icons { Icon }
+import widgets/toasts
 import widgets/tooltips
 import ./desk
 import ./editor
@@ -8,6 +9,7 @@ import ./views/piano { Piano }
 import ./views/setup { Setup }
 import ./views/steps { Steps }
 import ./views/tools { Tools }
+import ./views/variants { Variants }
 
 with Speaker = WebAudio {}
 
@@ -19,7 +21,8 @@ view Page() {
         "Your saved strips couldn’t be read, so this is a fresh start."
       </p>
     }
-    <main><Design/></main>
+    <main><Variants><Design/></Variants></main>
+    <toasts.ToastList/>
     <tooltips.Tooltips/>
   </div>
 }

@@ -38,6 +38,13 @@ pub fn change_variant(make_change: pure fn(edit Variant), field: Text? = none) {
   change(it => it.change_variant(make_change), field: field)
 }
 
+pub fn add_variant(added: Variant) { change(it => it = it.with_added(added)) }
+
+// Looking at another variant isn't a step to undo.
+pub fn open_variant(at: Size) {
+  @saved.change(it => if at < it.variants.size { it.open = at })
+}
+
 pub fn stop_typing() { @typing_in = none }
 
 pub fn go_back() {

@@ -16,6 +16,13 @@ pub var selected_id: Int? = none
 
 pub live selected = desk.strip.figure(@selected_id)?.caption
 
+// An undo or another tab can open a different variant, where the same id is some other step.
+task start_afresh {
+  restart on desk.work.open, desk.work.variants.size
+
+  select(none)
+}
+
 pub fn choose_tool(chosen: Tool) {
   @tool = chosen
   @first_key = none

@@ -1,6 +1,6 @@
 // Steps that many page tests take.
 import json
-import test_tabs { BrowserTab, css, open_blank_tab }
+import test_tabs { BrowserTab, css, open_blank_tab, role }
 import ./rules/book { Book }
 import ./rules/notes
 import ./rules/variant { Variant }
@@ -32,3 +32,10 @@ pub fn enter_in(tab: BrowserTab, field: Str, text: Str) {
   tab.type(field, text)
   tab.press("enter")
 }
+
+pub fn add_variant(tab: BrowserTab, choice: Str) {
+  tab.click("New variant")
+  tab.click(role(:menuitem, choice))
+}
+
+pub fn variant_names(tab: BrowserTab) -> List<Text> { tab.texts(css(".variant-bar [role=tab]")) }

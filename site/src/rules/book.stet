@@ -19,3 +19,26 @@ pub fn Book.variant(self) -> Variant { @variants[@open] }
 pub fn Book.change_variant(edit self, make_change: pure fn(edit Variant)) {
   make_change(edit @variants[@open])
 }
+
+fn Book.unused_name(self, wanted: Str) -> Text {
+  var name: Text = wanted, number = 1
+  while @variants.any(other => other.title() == name) {
+    number += 1
+    suffix = " {number}"
+    name = "{wanted.first_bytes(variant.max_name - suffix.size)}{suffix}"
+  }
+
+  name
+}
+
+// The new variant is opened, and is numbered if another has its name.
+pub fn Book.with_added(self, take added: Variant) -> Book {
+  added.rename(@unused_name(added.title()))
+  Book { ..self, variants: @variants + [added], open: @variants.size }
+}
+
+// The last variant stays, since the page always shows one.
+pub fn Book.without_open(self) -> Book {
+  if @variants.size == 1 { return self }
+  Book { ..self, variants: @variants[..@open] + @variants[@open + 1..], open: max(@open - 1, 0) }
+}

@@ -4,8 +4,13 @@ import ./notes { Note }
 import ./sequence { Action, Pin, Step, Wording }
 import ./tuning { Tuning }
 
+// Any more than this couldn't be read on the shortest strip.
+pub const max_name = 48
+
+pub type Name = Text where it.char_count() <= max_name
+
 pub type Variant {
-  pub readonly name: Text,
+  pub readonly name: Name,
   pub readonly tuning: Tuning = Tuning {},
   pub readonly steps: List<Step>,
 }
@@ -16,9 +21,9 @@ pub type Variant {
 
 pub Variant is Json
 
-pub fn Variant.new(name: Str) -> Variant { Variant { name, steps: [] } }
+pub fn Variant.new(name: Name) -> Variant { Variant { name, steps: [] } }
 
-pub fn Variant.rename(edit self, name: Str) { @name = name }
+pub fn Variant.rename(edit self, name: Name) { @name = name }
 
 pub fn Variant.title(self) -> Text {
   if @name.is_blank() { "Untitled" } else { @name.trim() }
@@ -74,3 +79,5 @@ pub fn Variant.pin(edit self, id: Int, pin: Pin?) {
   at = @position(id) else return
   @steps[at].pin = pin
 }
+
+pub fn Variant.unpin_all(edit self) { @steps = @steps.map(step => Step { ..step, pin: none }) }

@@ -9,7 +9,7 @@
 }
 
 @media (width >= 60rem) {
-  .steps { position: sticky; top: 0.75rem; height: calc(100dvh - 4.6rem); max-height: 60rem }
+  .steps { position: sticky; top: 0.75rem; height: calc(100dvh - 7.6rem); max-height: 60rem }
 }
 
 header { display: flex; flex: none; align-items: center; justify-content: space-between; height: 3rem; padding-inline: 0.9rem }

@@ -1,0 +1,11 @@
+test "copies get names of their own, even from the longest name" {
+  long = Variant("é".repeat(variant.max_name))
+  book = Book().with_added(long).with_added(long).with_added(long)
+  expect Set.of(book.variants.map(it => it.title())).size == 4
+  expect book.open == 3
+}
+
+test "deleting the first variant opens the next" {
+  book = Book { variants: [Variant("a"), Variant("b")] }.without_open()
+  expect book.variant().name == "b" and book.without_open() == book
+}

@@ -1,0 +1,78 @@
+// The row of variants, with the menus that add to it and change it.
+import icons { Icon }
+import widgets/dialog
+import widgets/menus { Menu, MenuItem }
+import widgets/tabs
+import widgets/toasts
+import ../desk
+import ../rules/starters { Starter }
+import ../rules/variant { Name }
+
+// `children` shows the open variant.
+pub view Variants(children: view()) {
+  var is_renaming = false
+
+  <div class="variant-bar">
+    <tabs.Tabs
+      id="variants"
+      aria-label="Variants"
+      items={List.filled_by(desk.work.variants.size, at => at)}
+      selected={desk.work.open}
+      on.select={desk.open_variant(value)}
+    >
+      view label(at) { {desk.work.variants.get(at)?.title() else ""} }
+    </tabs.Tabs>
+    <NewMenu/>
+    <Menu class="ghost small">
+      view label() { <Icon name={icons.pencil}/>"This variant" }
+      <MenuItem on.click={@is_renaming = true}>"Rename…"</MenuItem>
+      <MenuItem on.click={desk.change_variant(it => it.unpin_all())}>
+        "Put all labels back"
+      </MenuItem>
+      <MenuItem disabled={desk.work.variants.size == 1} on.click={delete_open()}>"Delete"</MenuItem>
+    </Menu>
+  </div>
+  <tabs.Panel id="variants">children()</tabs.Panel>
+  if @is_renaming {
+    <RenameDialog key={desk.work.open} on.close={@is_renaming = false}/>
+  }
+}
+
+view NewMenu() {
+  <Menu class="ghost small">
+    view label() { <Icon name={icons.plus}/>"New variant" }
+    <MenuItem on.click={desk.add_variant(desk.variant)}>"Copy of this one"</MenuItem>
+    <hr/>
+    for starter in Starter.all {
+      <MenuItem on.click={desk.add_variant(starter.variant())}>{starter.label}</MenuItem>
+    }
+  </Menu>
+}
+
+fn delete_open() {
+  toasts.show("Deleted “{desk.variant.title()}”. Undo brings it back.")
+  desk.change(it => it = it.without_open())
+}
+
+view RenameDialog(on.close) {
+  var typed = desk.variant.title()
+
+  fn rename() {
+    name = Name.of(@typed.trim()) else return
+    desk.change_variant(it => it.rename(name))
+    on.close()
+  }
+
+  <dialog.Dialog aria-label="Rename this variant" on.close={on.close()}>
+    <form on.submit={rename()}>
+      <label>
+        "Name"
+        <input autofocus required maxlength={variant.max_name} value={edit @typed}/>
+      </label>
+      <footer>
+        <button type="button" on.click={on.close()}>"Cancel"</button>
+        <button class="primary" disabled={@typed.is_blank()}>"Rename"</button>
+      </footer>
+    </form>
+  </dialog.Dialog>
+}

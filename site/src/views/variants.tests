@@ -1,0 +1,52 @@
+import test_tabs { css, open_tab, role }
+import ../helpers { add_variant, enter_in, on_strip, open_empty, play, step_row, variant_names }
+
+with test_tabs
+
+test "a copy is changed without changing its original" {
+  tab = open_empty()
+  play(tab, "A4 F4")
+  add_variant(tab, "Copy of this one")
+  enter_in(tab, "Pitch in hertz", "415")
+  tab.click("This variant")
+  tab.click("Rename…")
+  enter_in(tab, "Name", "Baroque")
+  tab.reload()
+  expect variant_names(tab) == ["Lesson", "Baroque"]
+  expect on_strip(tab, "headline") == ["13.1 wide"]
+  tab.click(role(:tab, "Lesson"))
+  expect on_strip(tab, "headline") == ["13.9 wide"]
+}
+
+test "what's half done in one variant doesn't land in another" {
+  tab = open_empty()
+  add_variant(tab, "Blank strip")
+  play(tab, "A4")
+  tab.type("Pitch in hertz", "442")
+  tab.click(role(:tab, "Lesson"))
+  play(tab, "A3")
+  expect on_strip(tab, "subject") == [] and tab.value("Pitch in hertz") == "440"
+  tab.click(role(:tab, "Blank strip"))
+  expect tab.value("Pitch in hertz") == "442"
+}
+
+test "a deleted variant comes back with undo, and the last one can't be deleted" {
+  tab = open_empty()
+  add_variant(tab, "Copy of this one")
+  tab.click("This variant")
+  tab.click("Delete")
+  tab.click("This variant")
+  expect variant_names(tab) == ["Lesson"] and tab.is_disabled("Delete")
+  tab.press("escape")
+  tab.click("Undo")
+  expect variant_names(tab) == ["Lesson", "Lesson 2"]
+}
+
+test "an undo that goes to another variant lets the selection go" {
+  tab = open_tab("/")
+  add_variant(tab, "Ladder of thirds")
+  tab.click(step_row(2))
+  expect tab.is_visible(css(".inspector"))
+  tab.click("Undo")
+  expect not tab.is_visible(css(".inspector"))
+}
