@@ -25,6 +25,7 @@ pub const label_padding = 1500
 pub const heading_height = 8800
 pub const line_height = 3400
 pub const headline_size = 3500
+pub const headline_width = 20 * mm
 pub const small_size = 2800
 const max_wording_width = 36 * mm
 
@@ -49,10 +50,9 @@ fn label_area(keyboard: Keyboard) -> Frame {
   }
 }
 
+// Every rate gets the same room, so labels stay put when the tuning changes.
 fn label_size(caption: Caption, lines: [Text]) -> (Int, Int) {
-  // Bold letters are about a tenth wider.
-  headline = lettering.width(caption.headline(), headline_size * 11 / 10)
-  var width = badge_width + max(headline, lettering.width(caption.subject(), small_size))
+  var width = badge_width + max(headline_width, lettering.width(caption.subject(), small_size))
   var height = heading_height + lines.size * line_height
   for line in lines {
     width = max(width, label_padding + lettering.width(line, small_size))

@@ -43,3 +43,10 @@ test "labels that can't all fit are reported" {
 
   expect lay_out(made, Keyboard {}).crowded().has(70)
 }
+
+test "labels stay put when the temperament changes" (temperament: tuning.Temperament) {
+  var made = Starter.circle.variant()
+  before = lay_out(made, Keyboard {}).figures.map(figure => figure.label)
+  made.retune(Tuning { temperament })
+  expect lay_out(made, Keyboard {}).figures.map(figure => figure.label) == before
+}

@@ -20,6 +20,11 @@ pub fn width(text: Str, font_size: Int) -> Int {
   hundredths * font_size / 100
 }
 
+// The size at which bold text fits a width. Bold letters are up to an eighth wider.
+pub fn bold_size_to_fit(text: Str, max_size: Int, max_width: Int) -> Int {
+  min(max_size, max_width * 1000 / max(1, width(text, 1125)))
+}
+
 // Breaks text into lines at its spaces, and inside any word that's longer than a line.
 pub fn wrap(text: Str, font_size: Int, max_width: Int) -> List<Text> {
   var lines = List<Text>(), line = ""

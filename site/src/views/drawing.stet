@@ -2,7 +2,6 @@
 // printed sheets use these same views.
 import ../rules/captions { Caption }
 import ../rules/curves { in_mm }
-import ../rules/keyboard { mm }
 import ../rules/layout { Figure, Strip, baseline, face_height }
 import ../rules/lettering
 import ../rules/notes { Note, Span }
@@ -30,18 +29,11 @@ pub view Face(strip: Strip, keys: Span) {
   }
 }
 
-// A long title is set smaller, so that it fits on the shortest strip.
-fn title_size(title: Str) -> Int {
-  room = layout.title_width - layout.edge_padding
-  min(4600, room * mm / max(1, lettering.width(title, 1200)))
-}
-
 view Title(strip: Strip) {
+  size = lettering.bold_size_to_fit(strip.title, 4600, layout.title_width - 2 * layout.edge_padding)
   x = in_mm(strip.keyboard.tail_left(strip.used_keys().first) + layout.edge_padding)
 
-  <text class="strip-title" x={x} y="7.4" font-size={in_mm(title_size(strip.title))}>
-    {strip.title}
-  </text>
+  <text class="strip-title" x={x} y="7.4" font-size={in_mm(size)}>{strip.title}</text>
   <text class="strip-tuning" x={x} y="11.8">"{strip.tuning} · rates in beats a second"</text>
 }
 
@@ -93,6 +85,8 @@ pub view Arc(figure: Figure, ...g) {
 pub view Label(figure: Figure, ...g) {
   (caption, frame) = (figure.caption, figure.label)
   beside_badge = in_mm(layout.badge_width)
+  headline_size =
+    lettering.bold_size_to_fit(caption.headline(), layout.headline_size, layout.headline_width)
   <g
     class="label {kind(caption.step.action)} ink-{ink(caption)}"
     data-step={caption.number}
@@ -107,7 +101,7 @@ pub view Label(figure: Figure, ...g) {
       rx={if caption.step.action is :tune(_) { 2.4 } else { 0.4 }}
     />
     <Badge caption={caption}/>
-    <text class="headline" x={beside_badge} y="4.1" font-size={in_mm(layout.headline_size)}>
+    <text class="headline" x={beside_badge} y="4.1" font-size={in_mm(headline_size)}>
       {caption.headline()}
     </text>
     <text class="subject" x={beside_badge} y="7.3">{caption.subject()}</text>
