@@ -36,3 +36,29 @@ html, body { background: light-dark(#f6f1e7, #1c1917) }
 .variant-bar [role="tablist"] { max-width: 100%; margin: 0 0.75rem 0 0; border: 0; box-shadow: none }
 [role="tabpanel"] { margin: 0; padding: 0 }
 .toasts { --toasts-inset: auto auto 1rem 1rem }
+
+.masthead [role="tablist"] { gap: 0.2rem; margin: 0; border: 0; box-shadow: none }
+.masthead [role="tab"] { min-height: 2.1rem; margin: 0; padding: 0 1rem; border: 0; border-radius: 2rem; box-shadow: none; font-weight: 600 }
+.masthead [role="tab"][aria-selected="true"] { background: var(--primary); color: var(--primary-foreground) }
+
+/* These margins are narrower than the sheets' own, so a browser never has to shrink one to fit. */
+@page { margin: 8mm }
+@page a4 { size: A4 landscape }
+@page letter { size: letter landscape }
+@page legal { size: legal landscape }
+@page a3 { size: A3 landscape }
+
+:root:has(.paper-a4) { page: a4 }
+:root:has(.paper-letter) { page: letter }
+:root:has(.paper-legal) { page: legal }
+:root:has(.paper-a3) { page: a3 }
+
+@media screen {
+  .print-only { display: none }
+}
+
+@media print {
+  html, body { background: none }
+  body, main, .app { margin: 0; padding: 0 }
+  .masthead, .variant-bar, .screen-only, .alert, .toasts { display: none }
+}

@@ -1,4 +1,5 @@
 import icons { Icon }
+import widgets/tabs
 import widgets/toasts
 import widgets/tooltips
 import ./desk
@@ -6,12 +7,20 @@ import ./editor
 import ./speaker { Speaker, WebAudio }
 import ./views/icon_button { IconButton }
 import ./views/piano { Piano }
+import ./views/printing { Printing, Sheets }
 import ./views/setup { Setup }
 import ./views/steps { Steps }
 import ./views/tools { Tools }
 import ./views/variants { Variants }
 
 with Speaker = WebAudio {}
+
+table Screen | label: Str {
+  design     | "Design"
+  print      | "Print"
+}
+
+var screen = Screen.design
 
 view Page() {
   <div class="app">
@@ -21,7 +30,16 @@ view Page() {
         "Your saved strips couldn’t be read, so this is a fresh start."
       </p>
     }
-    <main><Variants><Design/></Variants></main>
+    <main class.screen-only={@screen != :print}>
+      <tabs.Panel id="screens">
+        match @screen {
+          :design => <Variants><Design/></Variants>
+          :print => <Variants><Printing/></Variants>
+        }
+      </tabs.Panel>
+    </main>
+    // The browser's own Print command gives the sheets from any screen.
+    if @screen != :print { <div class="print-only"><Sheets/></div> }
     <toasts.ToastList/>
     <tooltips.Tooltips/>
   </div>
@@ -30,6 +48,15 @@ view Page() {
 view Masthead() {
   <header class="masthead">
     <h1><Icon name={icons.piano}/>"Tuning Strip Maker"</h1>
+    <tabs.Tabs
+      id="screens"
+      aria-label="Screens"
+      items={Screen.all}
+      selected={@screen}
+      on.select={@screen = value}
+    >
+      view label(choice) { {choice.label} }
+    </tabs.Tabs>
     <div class="row history">
       <IconButton
         icon={icons.undo_2}

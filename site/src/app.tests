@@ -4,7 +4,7 @@ with test_tabs
 
 test "the first visit shows a finished strip, with its rates" {
   tab = open_tab("/")
-  expect tab.texts(css(".strip-tuning"))
+  expect tab.texts(css(".standing .strip-tuning"))
     == ["A4 = 440 Hz · Equal temperament · rates in beats a second"]
   expect tab.texts(css(".label .subject"))[..4] == ["at A4", "A4 → A3", "A3 → D4", "A3 → E4"]
   expect tab.texts(css(".label .headline"))[..4] == ["Reminder", "pure", "1.0 wide", "0.7 narrow"]

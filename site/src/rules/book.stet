@@ -2,6 +2,7 @@
 import json { Json }
 import ./entries { Unit }
 import ./keyboard { Keyboard }
+import ./sheets { Paper }
 import ./starters { Starter }
 import ./variant { Variant }
 
@@ -10,6 +11,8 @@ pub data Book is Json {
   variants: List<Variant>,
   open: Size = 0,
   unit: Unit = :millimeters,
+  paper: Paper = :a4,
+  prints_every_key: Bool = false,
 } where open < variants.size
 
 pub fn Book.new() -> Book { Book { variants: [Starter.circle.variant()] } }

@@ -13,9 +13,9 @@ pub const max_width = 1400 * mm
 pub type Width = Int where min_width <= it <= max_width
 
 // The keys that the tape was laid across. Many older pianos stop at A7.
-pub table Compass | label: Str           | white_keys: Int {
-  to_c8           | "A0 to C8 (88 keys)" | 52
-  to_a7           | "A0 to A7 (85 keys)" | 50
+pub table Compass | label: Str           | white_keys: Int | top: Note {
+  to_c8           | "A0 to C8 (88 keys)" | 52              | 88
+  to_a7           | "A0 to A7 (85 keys)" | 50              | 85
 }
 
 pub data Keyboard is Json { width: Width = 1225 * mm, compass: Compass = :to_c8 }

@@ -169,3 +169,8 @@ pub fn Strip.used_keys(self) -> Span {
   spare = edge_padding + max(0, title_width - (right - left)) / 2
   Span { first: @keyboard.note_at(left - spare), last: @keyboard.note_at(right + spare) }
 }
+
+// Every key that was measured, and any above those that a step needs.
+pub fn Strip.every_key(self) -> Span {
+  Span { first: notes.lowest, last: max(@keyboard.compass.top, @used_keys().last) }
+}

@@ -50,3 +50,6 @@ test "labels stay put when the temperament changes" (temperament: tuning.Tempera
   made.retune(Tuning { temperament })
   expect lay_out(made, Keyboard {}).figures.map(figure => figure.label) == before
 }
+
+expect lay_out(Variant("Test"), Keyboard { compass: :to_a7 }).every_key()
+  == Span { first: 1, last: 85 }

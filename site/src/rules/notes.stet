@@ -30,5 +30,3 @@ pub fn named(wanted: Str) -> Note {
 
 // A run of neighboring notes, with both of its ends.
 pub data Span { first: Note, last: Note } where first <= last
-
-pub const all = Span { first: lowest, last: highest }

@@ -31,6 +31,11 @@ pub fn Piece.cut_width(self) -> Int {
   @join_at() + (if @has_tab { tab_width } else { 0 })
 }
 
+// The tab shows the start of the next piece.
+pub fn Piece.keys_with_tab(self) -> Span {
+  Span { first: @keys.first, last: @keys.last + (if @has_tab { 1 } else { 0 }) }
+}
+
 fn longest_piece(keyboard: Keyboard, rest: Span, paper: Paper) -> Piece {
   claim result.cut_width() <= paper.room()
 

@@ -8,7 +8,7 @@ fn describe(pieces: [Piece]) -> Text {
 }
 
 test "a whole keyboard takes five sheets of A4" {
-  pieces = split(wide, notes.all, :a4)
+  pieces = split(wide, Span { first: 1, last: 88 }, :a4)
 
   // There's room for 261 mm beside a tab. C♯2 ends at 249.9 mm, and D2 at 264.6.
   expect describe(pieces) == "A0-C♯2 D2-G3 G♯3-C♯5 D5-G6 G♯6-C8"

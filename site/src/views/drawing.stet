@@ -17,6 +17,12 @@ pub table kind(action: Action) -> Literal {
   :remind(_) => "remind"
 }
 
+pub view Drawing(strip: Strip, keys: Span) {
+  <Face strip={strip} keys={keys}/>
+  for figure in strip.figures key figure.caption.step.id { <Arc figure={figure}/> }
+  for figure in strip.figures key figure.caption.step.id { <Label figure={figure}/> }
+}
+
 // The paper, with its title and the names of its keys.
 pub view Face(strip: Strip, keys: Span) {
   left = strip.keyboard.tail_left(keys.first)

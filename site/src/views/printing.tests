@@ -1,0 +1,76 @@
+import test_tabs { BrowserTab, css, open_tab, role }
+import ../helpers { enter_in, open_empty, play }
+
+with test_tabs
+
+// CSS defines a printed inch as 96 pixels.
+const pixels_per_mm = 96.0 / 25.4
+
+// How far the middle of something is from its sheet's left cut, in printed millimeters.
+fn from_cut(tab: BrowserTab, sheet: Int, selector: Str) -> F64 {
+  cut = tab.bounding_box(css("[data-sheet='{sheet}'] .cut"))
+  box = tab.bounding_box(css("[data-sheet='{sheet}'] {selector}"))
+  (box.x + box.width / 2.0 - cut.x) / pixels_per_mm
+}
+
+// Where a note's mark ends up once the pieces are glued, measured from what the browser prints.
+fn glued_mark(tab: BrowserTab, sheet: Int, note: Str) -> F64 {
+  var place = from_cut(tab, sheet, "[data-note='{note}'] .dot")
+  for earlier in 1..sheet { place += from_cut(tab, earlier, ".join + .diamond") }
+
+  place
+}
+
+test "printed marks are over the measured keys, across every join" {
+  set_time_limit(120s)
+  tab = open_empty()
+
+  // Each white key of this keyboard is 24.5 mm wide, and a D's mark is at the middle of its key.
+  enter_in(tab, "Measured width", "1274")
+  tab.click(role(:tab, "Print"))
+  tab.click("Cover the whole keyboard")
+  expect tab.texts(css("#print-summary"))
+    == ["The strip is 1274 mm long, for a keyboard that measures 1274 mm."]
+  tab.set_printing(true)
+  expect tab.count(css(".leaf")) == 5 and tab.count(css(".overlap")) == 4
+  for (sheet, note, whites) in [
+    (1, "D1", 3.5), (2, "D2", 10.5), (3, "D4", 24.5), (4, "D6", 38.5), (5, "D7", 45.5),
+  ] {
+    expect glued_mark(tab, sheet, note).is_near(whites * 24.5, 0.05)
+  }
+
+  for (scale, length) in [(".metric", "200.0"), (".imperial", "177.8")] {
+    lengths = tab.bounding_boxes(css(scale)).map(box => (box.width / pixels_per_mm).to_fixed(1))
+    expect lengths.size == 5 and lengths.all(printed => printed == length)
+  }
+}
+
+test "a printed arc runs from one note's mark to the other's, with its arrow at the one to tune" {
+  tab = open_empty()
+  play(tab, "A4 D4")
+  tab.set_printing(true)
+  (low, high) = (glued_mark(tab, 1, "D4"), glued_mark(tab, 1, "A4"))
+  expect from_cut(tab, 1, ".curve").is_near((low + high) / 2.0, 0.05)
+  expect (tab.bounding_box(css(".leaf .curve")).width / pixels_per_mm).is_near(high - low, 0.05)
+  expect from_cut(tab, 1, ".arrow").is_near(low, 2.0)
+}
+
+test "a narrower paper takes another sheet" {
+  tab = open_tab("/")
+  tab.click(role(:tab, "Print"))
+  expect tab.texts(css(".sheet-heading")) == ["Sheet 1 of 1 · F3 to B4 · Fourths and fifths"]
+  expect tab.has_text(css(".placing"), "left side of F3,")
+  tab.type("Paper", "US Letter")
+  expect tab.texts(css(".choices h2")) == ["2 sheets"]
+  expect tab.texts(css(".sheet-heading"))[1] == "Sheet 2 of 2 · A♯4 to B4 · Fourths and fifths"
+  expect tab.has_text(css(".tab-words"), "Glue sheet 2 here")
+}
+
+test "a flag is warned of, and printed" {
+  tab = open_empty()
+  play(tab, "A4 D4 C4 G4")
+  tab.click(role(:tab, "Print"))
+  expect tab.texts(css(".alert")) == ["A note isn’t set yet in step 2. Flags are printed too."]
+  tab.set_printing(true)
+  expect tab.texts(css(".flag")) == ["C4 isn’t set yet"]
+}
