@@ -35,7 +35,7 @@ fn Book.unused_name(self, wanted: Str) -> Text {
 }
 
 // The new variant is opened, and is numbered if another has its name.
-pub fn Book.with_added(self, take added: Variant) -> Book {
+pub fn Book.with_added(take self, take added: Variant) -> Book {
   added.rename(@unused_name(added.title()))
   Book { ..self, variants: @variants + [added], open: @variants.size }
 }
