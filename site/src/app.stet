@@ -5,6 +5,7 @@ import widgets/tooltips
 import ./desk
 import ./editor
 import ./speaker { Speaker, WebAudio }
+import ./views/compare { Compare }
 import ./views/icon_button { IconButton }
 import ./views/piano { Piano }
 import ./views/printing { Printing, Sheets }
@@ -17,6 +18,7 @@ with Speaker = WebAudio {}
 
 table Screen | label: Str {
   design     | "Design"
+  compare    | "Compare"
   print      | "Print"
 }
 
@@ -34,6 +36,7 @@ view Page() {
       <tabs.Panel id="screens">
         match @screen {
           :design => <Variants><Design/></Variants>
+          :compare => <Compare on.open={@screen = :design}/>
           :print => <Variants><Printing/></Variants>
         }
       </tabs.Panel>

@@ -49,3 +49,9 @@ pub fn Caption.instruction(self) -> Text {
 pub fn Caption.headline(self) -> Text { @beat?.label() else "Reminder" }
 
 pub fn Caption.warning(self) -> Text? { "{notes.name(try @unset)} isn’t set yet" }
+
+// Such as "step 3" or "steps 3, 7".
+pub fn step_numbers(numbers: [Int]) -> Text {
+  noun = if numbers.size == 1 { "step" } else { "steps" }
+  "{noun} {numbers.map(number => "{number}").join(", ")}"
+}

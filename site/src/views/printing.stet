@@ -1,6 +1,7 @@
 // The print preview, and the choices beside it.
 import icons { Icon }
 import ../desk
+import ../rules/captions { step_numbers }
 import ../rules/curves { in_mm }
 import ../rules/entries
 import ../rules/sheets { Paper }
@@ -80,11 +81,6 @@ view Choices() {
       <li>"Fold the foot back, and stand the strip behind the keys."</li>
     </ol>
   </aside>
-}
-
-fn step_numbers(numbers: [Int]) -> Text {
-  noun = if numbers.size == 1 { "step" } else { "steps" }
-  "{noun} {numbers.map(number => "{number}").join(", ")}"
 }
 
 view Warnings() {
