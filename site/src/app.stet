@@ -1,11 +1,14 @@
 import icons { Icon }
+import widgets/shortcuts
 import widgets/tabs
 import widgets/toasts
 import widgets/tooltips
+import ./commands
 import ./desk
 import ./editor
 import ./speaker { Speaker, WebAudio }
 import ./views/compare { Compare }
+import ./views/help { Help }
 import ./views/icon_button { IconButton }
 import ./views/piano { Piano }
 import ./views/printing { Printing, Sheets }
@@ -23,9 +26,20 @@ table Screen | label: Str {
 }
 
 var screen = Screen.design
+var listener = shortcuts.Listener()
+
+fn press(event: KeyEvent) {
+  offered = if @screen == :design {
+    commands.in_design + commands.anywhere
+  } else {
+    commands.anywhere
+  }
+
+  if @listener.press(event, offered) is some(shortcut) { commands.run(shortcut) }
+}
 
 view Page() {
-  <div class="app">
+  <div class="app" on.keydown={press(event)}>
     <Masthead/>
     if desk.is_unreadable {
       <p class="alert warning" role="alert">
@@ -49,6 +63,8 @@ view Page() {
 }
 
 view Masthead() {
+  var shows_help = false
+
   <header class="masthead">
     <h1><Icon name={icons.piano}/>"Tuning Strip Maker"</h1>
     <tabs.Tabs
@@ -73,7 +89,9 @@ view Masthead() {
         disabled={not desk.can_redo}
         on.click={editor.redo()}
       />
+      <IconButton icon={icons.circle_question_mark} label="Help" on.click={@shows_help = true}/>
     </div>
+    if @shows_help { <Help on.close={@shows_help = false}/> }
   </header>
 }
 

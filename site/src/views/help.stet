@@ -1,0 +1,23 @@
+import widgets/dialog
+import widgets/shortcuts
+import ../commands
+
+pub view Help(on.close) {
+  <dialog.Dialog aria-label="How it works" on.close={on.close()}>
+    <div class="stack">
+      <header class="row">
+        <h2>"How it works"</h2>
+        <button class="end" on.click={on.close()}>"Close"</button>
+      </header>
+      <p>
+        "This makes a true-size paper strip that stands behind a piano’s keys. Enter the keyboard’s "
+        "width, and click pairs of keys in the order that you tune them. Drag a label, and its arc follows."
+      </p>
+      <p>
+        "A rate is the difference between the two notes’ nearest shared partials, for ideal strings. "
+        "Real strings are stiff, so a real piano will differ a little."
+      </p>
+      <shortcuts.Sheet commands={commands.in_design + commands.anywhere}/>
+    </div>
+  </dialog.Dialog>
+}
