@@ -1,5 +1,6 @@
 // The row of variants, with the menus that add to it and change it.
 import icons { Icon }
+import uploads
 import widgets/dialog
 import widgets/menus { Menu, MenuItem }
 import widgets/tabs
@@ -7,6 +8,7 @@ import widgets/toasts
 import ../desk
 import ../rules/starters { Starter }
 import ../rules/variant { Name }
+import ../sharing
 
 // `children` shows the open variant.
 pub view Variants(children: view()) {
@@ -23,14 +25,14 @@ pub view Variants(children: view()) {
       view label(at) { {desk.work.variants.get(at)?.title() else ""} }
     </tabs.Tabs>
     <NewMenu/>
-    <Menu class="ghost small">
-      view label() { <Icon name={icons.pencil}/>"This variant" }
-      <MenuItem on.click={@is_renaming = true}>"Rename…"</MenuItem>
-      <MenuItem on.click={desk.change_variant(it => it.unpin_all())}>
-        "Put all labels back"
-      </MenuItem>
-      <MenuItem disabled={desk.work.variants.size == 1} on.click={delete_open()}>"Delete"</MenuItem>
-    </Menu>
+    <VariantMenu on.rename={@is_renaming = true}/>
+    <uploads.FileButton
+      class="ghost small"
+      accept=".json"
+      on.files={for file in value { sharing.open_file(file) }}
+    >
+      <Icon name={icons.folder_open}/>"Open a file"
+    </uploads.FileButton>
   </div>
   <tabs.Panel id="variants">children()</tabs.Panel>
   if @is_renaming {
@@ -46,6 +48,16 @@ view NewMenu() {
     for starter in Starter.all {
       <MenuItem on.click={desk.add_variant(starter.variant())}>{starter.label}</MenuItem>
     }
+  </Menu>
+}
+
+view VariantMenu(on.rename) {
+  <Menu class="ghost small">
+    view label() { <Icon name={icons.pencil}/>"This variant" }
+    <MenuItem on.click={on.rename()}>"Rename…"</MenuItem>
+    <MenuItem on.click={sharing.save_file()}>"Save as a file"</MenuItem>
+    <MenuItem on.click={desk.change_variant(it => it.unpin_all())}>"Put all labels back"</MenuItem>
+    <MenuItem disabled={desk.work.variants.size == 1} on.click={delete_open()}>"Delete"</MenuItem>
   </Menu>
 }
 

@@ -1,0 +1,33 @@
+import test_tabs { css, open_tab }
+import ./helpers { enter_in, on_strip, open_empty, play, variant_names }
+
+with test_tabs
+
+test "a saved variant opens in another browser, beside what's there" {
+  teacher = open_empty()
+  play(teacher, "A4 F4")
+  teacher.type("Your wording", "Très vite")
+  enter_in(teacher, "Pitch in hertz", "415")
+  teacher.click("This variant")
+  teacher.click("Save as a file")
+  saved = teacher.downloads()[0]
+
+  apprentice = open_tab("/", browser: "apprentice")
+  apprentice.add_file(saved.name, "application/json", saved.body)
+  apprentice.type("Open a file", "Lesson.strip.json")
+  expect variant_names(apprentice) == ["Fourths and fifths", "Lesson"]
+  expect on_strip(apprentice, "headline") == ["13.1 wide"]
+  expect on_strip(apprentice, "wording") == ["Très vite"]
+}
+
+test "any other file is refused, and changes nothing" {
+  tab = open_empty()
+  tab.add_file(
+    "odd.json",
+    "application/json",
+    `{"name":"x","steps":[{"id":1,"action":{"remind":89}}]}`,
+  )
+  tab.type("Open a file", "odd.json")
+  expect tab.is_visible("“odd.json” isn’t a strip that this page saved.")
+  expect variant_names(tab) == ["Lesson"]
+}
