@@ -28,6 +28,11 @@ html, body { background: light-dark(#f6f1e7, #1c1917) }
 
 .design { display: grid; grid-template-columns: minmax(0, 1fr); gap: 1rem }
 
+/* This leaves room for the selected step, which is fixed to the bottom of a narrow screen. */
+@media (width < 60rem) and (height >= 44rem) {
+  .design:has(.inspector) { padding-bottom: 12rem }
+}
+
 @media (width >= 60rem) {
   .design { grid-template-columns: minmax(0, 1fr) 20rem }
 }
@@ -40,6 +45,23 @@ html, body { background: light-dark(#f6f1e7, #1c1917) }
 .masthead [role="tablist"] { gap: 0.2rem; margin: 0; border: 0; box-shadow: none }
 .masthead [role="tab"] { min-height: 2.1rem; margin: 0; padding: 0 1rem; border: 0; border-radius: 2rem; box-shadow: none; font-weight: 600 }
 .masthead [role="tab"][aria-selected="true"] { background: var(--primary); color: var(--primary-foreground) }
+
+.tagline { margin: 0; font-family: var(--font-heading); font-size: 1.05rem; font-style: italic }
+
+@media (width < 72rem) {
+  .tagline { display: none }
+}
+
+@media screen and (width < 40rem) {
+  .app { padding-inline: 0.6rem }
+  .masthead { column-gap: 0 }
+  .masthead h1 { font-size: 1.2rem }
+  .masthead [role="tablist"] { order: 1; width: 100% }
+  .masthead [role="tab"] { flex: 1; justify-content: center }
+  .variant-bar { column-gap: 0 }
+  .variant-bar [role="tablist"] { order: 1; width: 100%; margin: 0 }
+  .tools p { width: 100%; min-height: 2lh }
+}
 
 /* These margins are narrower than the sheets' own, so a browser never has to shrink one to fit. */
 @page { margin: 8mm }

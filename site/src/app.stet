@@ -76,6 +76,7 @@ view Masthead() {
     >
       view label(choice) { {choice.label} }
     </tabs.Tabs>
+    <p class="tagline muted">"Your method at true size, right behind the keys."</p>
     <div class="row history">
       <IconButton
         icon={icons.undo_2}

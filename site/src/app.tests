@@ -1,4 +1,5 @@
-import test_tabs { css, open_tab }
+import test_tabs { css, open_blank_tab, open_tab, role }
+import ./helpers { open_empty, play, step_row }
 
 with test_tabs
 
@@ -16,4 +17,30 @@ test "on the screen, a black key's mark is over the middle of that key" {
   black = tab.bounding_box(css("#key-41"))
   expect (mark.x + mark.width / 2.0).is_near(black.x + black.width / 2.0, 0.5)
   expect 0.0 < mark.x < 1280.0
+}
+
+test "choosing a step that's out of sight scrolls the piano to it" {
+  tab = open_empty()
+  play(tab, "A1 A0 A4 D4")
+  label = css(`.standing .label[data-step="1"]`)
+  expect tab.bounding_box(label).x < 0.0
+  tab.click(step_row(1))
+
+  // This octave is too near the end to be centered, so the piano stops with A0 at its left edge.
+  expect tab.bounding_box(css("#key-1")).x == tab.bounding_box(css("#piano")).x
+}
+
+test "every screen fits a phone" {
+  tab = open_blank_tab()
+  tab.resize(390, 800)
+  tab.visit("/")
+  for name in ["Design", "Compare", "Print"] {
+    tab.click(role(:tab, name))
+    expect not tab.overflows_horizontally(css("html"))
+  }
+}
+
+test "the page survives being used at random" {
+  set_time_limit(180s)
+  open_tab("/").run_random_steps(60)
 }

@@ -89,6 +89,10 @@ pub fn sketch(action: Action, tuning: Tuning, keyboard: Keyboard) -> Figure {
   lay_out(alone, keyboard).figures[0]
 }
 
+pub fn Figure.left(self) -> Int { min(@label.left(), min(@from_x, @to_x)) }
+
+pub fn Figure.right(self) -> Int { max(@label.right(), max(@from_x, @to_x)) }
+
 fn Figure.middle(self) -> Int { (@from_x + @to_x) / 2 }
 
 // The same strip with one step's label moved, as far as the strip's edges allow.
@@ -162,8 +166,8 @@ pub fn Strip.first_to_set(self, note: notes.Note) -> Caption? {
 pub fn Strip.used_keys(self) -> Span {
   var left = @keyboard.mark(@fork), right = left
   for figure in @figures {
-    left = min(min(left, figure.label.left()), min(figure.from_x, figure.to_x))
-    right = max(max(right, figure.label.right()), max(figure.from_x, figure.to_x))
+    left = min(left, figure.left())
+    right = max(right, figure.right())
   }
 
   spare = edge_padding + max(0, title_width - (right - left)) / 2

@@ -20,3 +20,8 @@ input { width: 100% }
   from { clip-path: inset(0 100% 0 0) }
   to { clip-path: inset(0) }
 }
+
+/* The list is far below the keys on a narrow screen, so this stays in reach. */
+@media (width < 60rem) and (height >= 44rem) {
+  .inspector { position: fixed; inset: auto 0 0; z-index: 5; box-shadow: 0 -4px 16px #0003 }
+}

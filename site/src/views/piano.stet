@@ -2,6 +2,7 @@
 import browser
 import extra/zoomable/buttons
 import ../desk
+import ../editor
 import ../rules/curves { in_mm }
 import ../rules/notes { Note }
 import ./keys { Keys }
@@ -11,23 +12,53 @@ import ./standing { StandingStrip }
 // window, so the least scale shows all 88 keys.
 const scales = [0.0, 1.9, 3.3, 5.0]
 
+const phone_width = 600
+
+fn pixels_to(frame: Element, place: Int) -> F64 {
+  F64(place) * F64(frame.scroll_width) / F64(desk.keyboard.length())
+}
+
+fn center_on(frame: Element, place: Int) {
+  frame.scroll_left = pixels_to(frame, place) - F64(frame.client_width) / 2.0
+}
+
+// A blank strip opens on the octave where a temperament is usually set.
 fn center_the_strip() {
   frame = document.query_selector("#piano") else return
+  if desk.strip.figures.is_empty() {
+    return center_on(frame, desk.keyboard.mark(notes.named("E4")))
+  }
+
   used = desk.strip.used_keys()
-  middle = (desk.keyboard.mark(used.first) + desk.keyboard.mark(used.last)) / 2
-  share = F64(middle) / F64(desk.keyboard.length())
-  frame.scroll_left = share * F64(frame.scroll_width) - F64(frame.client_width) / 2.0
+  center_on(frame, (desk.keyboard.mark(used.first) + desk.keyboard.mark(used.last)) / 2)
+}
+
+// This does nothing if any of the step is in sight, so keys never move from under a click.
+fn show_selected_step() {
+  frame = document.query_selector("#piano") else return
+  figure = desk.strip.figure(editor.selected_id) else return
+  (left, right) = (pixels_to(frame, figure.left()), pixels_to(frame, figure.right()))
+  if right < frame.scroll_left or left > frame.scroll_left + F64(frame.client_width) {
+    center_on(frame, figure.label.x)
+  }
 }
 
 pub view Piano() {
   var aimed_at: Note? = none
-  var zoom = 2
+  var zoom = if Window.size().0 < phone_width { 1 } else { 2 }
 
   task show_the_strip {
     restart on @zoom, desk.work.open
 
     await next_draw()
     center_the_strip()
+  }
+
+  task follow_selection {
+    restart on editor.selected_id
+
+    await next_draw()
+    show_selected_step()
   }
 
   fn zoom_by(factor: F64) {

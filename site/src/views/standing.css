@@ -9,4 +9,5 @@
 .sketch { pointer-events: none; stroke-linecap: round; stroke-linejoin: round }
 .sketch path { fill: none; stroke: #1d1a17; stroke-width: 0.9 }
 .sketch .halo { stroke: #ffdf8a; stroke-width: 2.8 }
-.sketch text { fill: #1d1a17; stroke: #ffdf8a; stroke-width: 3.4; paint-order: stroke; font-size: 4.6px; font-weight: bold; text-anchor: middle }
+.sketch rect { fill: #ffdf8a; stroke: #1d1a17; stroke-width: 0.4 }
+.sketch text { fill: #1d1a17; font: bold 4.2px Arial, "Liberation Sans", sans-serif; text-anchor: middle }

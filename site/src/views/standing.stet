@@ -7,6 +7,7 @@ import ../rules/beats
 import ../rules/curves { in_mm }
 import ../rules/keyboard { mm }
 import ../rules/layout { Figure, face_height }
+import ../rules/lettering
 import ../rules/notes { Note }
 import ./drawing { Arc, Face, Label }
 
@@ -123,11 +124,15 @@ view Sketch(note: Note) {
   pair = wanted.pair() else return
   figure = layout.sketch(wanted, desk.variant.tuning, desk.keyboard)
 
+  words = "{beats.interval_name(pair.from, pair.to)}, {figure.caption.headline()}"
+  width = in_mm(lettering.width(words, 4400) + 6 * mm)
+
   <g class="sketch">
     <path class="halo" d={curves.arc(figure)}/>
     <path d={curves.arc(figure)}/>
-    <text x={in_mm(figure.label.x)} y={in_mm(figure.label.y) - 3.0}>
-      "{beats.interval_name(pair.from, pair.to)}, {figure.caption.headline()}"
-    </text>
+    <g transform="translate({in_mm(figure.label.x)} {in_mm(figure.label.y)})">
+      <rect x={-width / 2.0} y="-4" width={width} height="8" rx="4"/>
+      <text y="1.5">{words}</text>
+    </g>
   </g>
 }
