@@ -157,6 +157,12 @@ pub fn Strip.flagged(self) -> List<Int> {
   @figures.filter(figure => figure.caption.unset is not none).map(figure => figure.caption.number)
 }
 
+// The figures that have any part above these keys, allowing for the thickness of their lines.
+pub fn Strip.figures_above(self, keys: Span) -> List<Figure> {
+  (left, right) = (@keyboard.tail_left(keys.first) - mm, @keyboard.tail_right(keys.last) + mm)
+  @figures.filter(figure => figure.left() < right and left < figure.right())
+}
+
 // The first step that tunes a note.
 pub fn Strip.first_to_set(self, note: notes.Note) -> Caption? {
   @figures.first_where(figure => figure.caption.step.sets(note))?.caption

@@ -52,7 +52,11 @@ fn all_moves() -> List<(Int, Int)> {
 fn nearest_free(ideal: Frame, taken: [Frame], area: Frame) -> Frame {
   nearby = taken.filter(other => ideal.is_within(max_strides * stride + spacing, other))
   for (across, down) in moves {
-    tried = ideal.moved_to(ideal.x + across, ideal.y + down, area)
+    (x, y) = (ideal.x + across, ideal.y + down)
+    tried = ideal.moved_to(x, y, area)
+
+    // A move that overshoots the top or the bottom would only repeat a shorter one.
+    if (tried.y - y).abs() >= stride { continue }
     if not nearby.any(other => tried.is_within(spacing, other)) { return tried }
   }
 

@@ -18,9 +18,11 @@ pub table kind(action: Action) -> Literal {
 }
 
 pub view Drawing(strip: Strip, keys: Span) {
+  live figures = strip.figures_above(keys)
+
   <Face strip={strip} keys={keys}/>
-  for figure in strip.figures key figure.caption.step.id { <Arc figure={figure}/> }
-  for figure in strip.figures key figure.caption.step.id { <Label figure={figure}/> }
+  for figure in @figures key figure.caption.step.id { <Arc figure={figure}/> }
+  for figure in @figures key figure.caption.step.id { <Label figure={figure}/> }
 }
 
 // The paper, with its title and the names of its keys.

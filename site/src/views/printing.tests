@@ -74,3 +74,12 @@ test "a flag is warned of, and printed" {
   tab.set_printing(true)
   expect tab.texts(css(".flag")) == ["C4 isn’t set yet"]
 }
+
+test "an arc is drawn on every sheet that it passes over" {
+  tab = open_empty()
+  play(tab, "A4 A1")
+  tab.click(role(:tab, "Print"))
+  tab.click("Cover the whole keyboard")
+  arcs = List.filled_by(5, at => tab.count(css("[data-sheet='{at + 1}'] .curve")))
+  expect arcs == [1, 1, 1, 0, 0]
+}
