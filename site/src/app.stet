@@ -29,11 +29,7 @@ var screen = Screen.design
 var listener = shortcuts.Listener()
 
 fn press(event: KeyEvent) {
-  offered = if @screen == :design {
-    commands.in_design + commands.anywhere
-  } else {
-    commands.anywhere
-  }
+  offered = if @screen == :design { commands.in_design } else { commands.anywhere }
 
   if @listener.press(event, offered) is some(shortcut) { commands.run(shortcut) }
 }

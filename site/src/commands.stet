@@ -10,7 +10,7 @@ pub const anywhere: List<Command<Shortcut>> = [
   Command { id: :redo, label: "Redo", keys: "mod+shift+z" },
 ]
 
-pub const in_design: List<Command<Shortcut>> = [
+const editing: List<Command<Shortcut>> = [
   Command { id: :tool(:tune), label: "Add tuning steps", keys: "t" },
   Command { id: :tool(:check), label: "Add checks", keys: "c" },
   Command { id: :tool(:remind), label: "Add reminders", keys: "r" },
@@ -20,6 +20,8 @@ pub const in_design: List<Command<Shortcut>> = [
   Command { id: :delete, label: "Delete the step", keys: "delete" },
   Command { id: :let_go, label: "Let go of a key or a step", keys: "escape" },
 ]
+
+pub const in_design = editing + anywhere
 
 pub fn run(shortcut: Shortcut) {
   match shortcut {

@@ -17,7 +17,7 @@ pub view Help(on.close) {
         "A rate is the difference between the two notes’ nearest shared partials, for ideal strings. "
         "Real strings are stiff, so a real piano will differ a little."
       </p>
-      <shortcuts.Sheet commands={commands.in_design + commands.anywhere}/>
+      <shortcuts.Sheet commands={commands.in_design}/>
     </div>
   </dialog.Dialog>
 }

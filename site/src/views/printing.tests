@@ -1,5 +1,8 @@
 import test_tabs { BrowserTab, css, open_tab, role }
-import ../helpers { enter_in, open_empty, play }
+import ../helpers { enter_in, open_empty, open_with, play }
+import ../rules/book { Book }
+import ../rules/sequence { Pin }
+import ../rules/variant { Variant }
 
 with test_tabs
 
@@ -82,4 +85,16 @@ test "an arc is drawn on every sheet that it passes over" {
   tab.click("Cover the whole keyboard")
   arcs = List.filled_by(5, at => tab.count(css("[data-sheet='{at + 1}'] .curve")))
   expect arcs == [1, 1, 1, 0, 0]
+}
+
+test "labels that were dragged onto each other are warned of" {
+  var made = Variant("Lesson")
+  made.insert(0, :remind(30))
+  for at in 1..3 {
+    made.pin(made.insert(at, :remind(49)), Pin { across: 0, up: 40_000 })
+  }
+
+  tab = open_with(Book { variants: [made] })
+  tab.click(role(:tab, "Print"))
+  expect tab.texts(css(".alert")) == ["Labels overlap in steps 2, 3. Drag them apart first."]
 }

@@ -62,3 +62,18 @@ test "the arrow keys move a label, and it can be put back" {
   tab.click("Put its label back")
   expect tab.bounding_box(label) == before
 }
+
+test "long wording and a very fast rate stay inside their label" {
+  tab = open_empty()
+  play(tab, "A♯7 B7")
+  tab.paste(
+    "Your wording",
+    "MUTE THE WOUND STRINGS, écoutez, and remember Hammerklavierstimmungsanweisungen",
+  )
+  plate = tab.bounding_box(css(".standing .plate"))
+  expect tab.count(css(".standing .wording")) > 3
+  for words in tab.bounding_boxes(css(".standing .label text")) {
+    expect words.x + words.width < plate.x + plate.width
+    expect words.y + words.height < plate.y + plate.height
+  }
+}
