@@ -98,3 +98,15 @@ test "labels that were dragged onto each other are warned of" {
   tab.click(role(:tab, "Print"))
   expect tab.texts(css(".alert")) == ["Labels overlap in steps 2, 3. Drag them apart first."]
 }
+
+test "the fold is at the foot of the key names, and the ruler's numbers are at their ticks" {
+  tab = open_empty()
+  tab.set_printing(true)
+  names = tab.bounding_box(css(".leaf .fork rect"))
+  expect tab.bounding_box(css(".fold")).y.is_near(names.y + names.height, 0.2)
+  for (number, length) in [("150", 150.0), ("5", 127.0)] {
+    box = tab.bounding_box(css(".ruler text", text: number))
+    from_zero = box.x + box.width / 2.0 - tab.bounding_box(css(".metric")).x
+    expect (from_zero / pixels_per_mm).is_near(length, 0.2)
+  }
+}

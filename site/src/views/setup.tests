@@ -57,3 +57,9 @@ test "a width in the wrong unit is refused with a reason, and accepted in the ri
   tab.type("Unit", "mm")
   expect tab.value("Measured width") == "1225.55"
 }
+
+test "an entry that changes nothing isn't a step to undo" {
+  tab = open_empty()
+  enter_in(tab, "Pitch in hertz", "440.0")
+  expect tab.is_disabled("Undo")
+}

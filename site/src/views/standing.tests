@@ -29,6 +29,7 @@ test "a label follows the pointer at any zoom, and its drag is one step to undo"
   tab.pointer_up()
   after = tab.bounding_box(label)
   expect after.x.is_near(before.x + 60.0, 1.0) and after.y.is_near(before.y - 40.0, 1.0)
+  expect tab.bounding_box(css(".standing .curve")).y.is_near(after.y + after.height / 2.0, 1.0)
   tab.click("Undo")
   expect tab.bounding_box(label) == before
 }
