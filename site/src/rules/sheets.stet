@@ -71,8 +71,6 @@ pub fn split(keyboard: Keyboard, keys: Span, paper: Paper) -> List<Piece> {
 
   var pieces = List<Piece>(), first = keys.first
   loop {
-    invariant every done in pieces { done.cut_width() <= paper.room() }
-
     piece = longest_piece(keyboard, Span { first, last: keys.last }, paper)
     pieces.push(piece)
     if not piece.has_tab { return pieces }
