@@ -42,4 +42,4 @@
 .key.black:is(.in-step, [aria-pressed="true"]) { --top: #6b5630; --front: #e5b748 }
 .key:focus-visible { outline: 3px solid #1668d9; outline-offset: -3px }
 
-@container (width < 26px) { .key span { display: none } }
+@container (width < 32px) { .key span { display: none } }
