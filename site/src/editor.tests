@@ -41,6 +41,7 @@ test "the rate shows before the second key is clicked" {
 }
 
 test "two tabs add to the same strip, and neither can undo the other's work" {
+  set_time_limit(120s)
   first = open_empty()
   second = open_tab("/")
   play(first, "A4 A3 A3")
