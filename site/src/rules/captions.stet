@@ -12,13 +12,10 @@ pub fn of(variant: Variant) -> List<Caption> {
     result[at].number == at + 1 and result[at].step == variant.steps[at]
   }
 
-  // A step that tunes from a note that's neither the fork's nor tuned earlier carries its flag.
+  // A tuning step or a check is flagged just when it needs a note that's neither the fork's nor
+  // tuned earlier, and the flag names that note.
   claim every at in 0..result.size {
-    if variant.steps[at].action is :tune(pair) {
-      (result[at].unset is none)
-        == (pair.from == variant.tuning.reference.fork.note
-          or any earlier in 0..at { variant.steps[earlier].sets(pair.from) })
-    }
+    sequence.is_right_flag(variant.steps, variant.tuning.reference.fork.note, at, result[at].unset)
   }
 
   flags = variant.flags()
@@ -48,7 +45,12 @@ pub fn Caption.instruction(self) -> Text {
 
 pub fn Caption.headline(self) -> Text { @beat?.label() else "Reminder" }
 
-pub fn Caption.warning(self) -> Text? { "{notes.name(try @unset)} isn’t set yet" }
+pub fn Caption.warning(self) -> Text? {
+  claim (result is none) == (@unset is none)
+  claim if @unset is some(note) and result is some(words) { words.starts_with(notes.name(note)) }
+
+  "{notes.name(try @unset)} isn’t set yet"
+}
 
 // Such as "step 3" or "steps 3, 7".
 pub fn step_numbers(numbers: [Int]) -> Text {

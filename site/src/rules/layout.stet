@@ -154,6 +154,11 @@ pub fn Strip.crowded(self) -> List<Int> {
 
 // The numbers of the steps that lean on a note that isn't set.
 pub fn Strip.flagged(self) -> List<Int> {
+  claim result.size == @figures.count(figure => figure.caption.unset is not none)
+  claim every figure in @figures {
+    if figure.caption.unset is not none { result.has(figure.caption.number) }
+  }
+
   @figures.filter(figure => figure.caption.unset is not none).map(figure => figure.caption.number)
 }
 

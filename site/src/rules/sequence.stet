@@ -53,19 +53,22 @@ spec fn was_set_before(steps: [Step], reference: Note, at: Int, note: Note) -> B
   }
 }
 
+// The note that a step's flag has to name, if it has to have one. A check that lacks both of its
+// notes names the first.
+pub spec fn is_right_flag(steps: [Step], reference: Note, at: Size, flag: Note?) -> Bool {
+  step = steps.get(at) else return false
+  match step.action {
+    :tune(pair) | :check(pair) if not was_set_before(steps, reference, at, pair.from) =>
+      flag == pair.from
+    :check(pair) if not was_set_before(steps, reference, at, pair.to) => flag == pair.to
+    else => flag is none
+  }
+}
+
 // For each step, a note that it needs and that nobody has set by then.
 pub fn flags(steps: [Step], reference: Note) -> List<Note?> {
   claim result.size == steps.size
-  claim every at in 0..steps.size {
-    match steps[at].action {
-      :tune(pair) => result[at]
-        == if was_set_before(steps, reference, at, pair.from) { none } else { some(pair.from) }
-      :check(pair) => (result[at] is none)
-        == (was_set_before(steps, reference, at, pair.from)
-          and was_set_before(steps, reference, at, pair.to))
-      :remind(_) => result[at] is none
-    }
-  }
+  claim every at in 0..steps.size { is_right_flag(steps, reference, at, result[at]) }
 
   List.filled_by(steps.size, at => unset_note(steps[at].action, reference, steps[..at]))
 }

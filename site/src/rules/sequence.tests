@@ -25,6 +25,14 @@ test "a check needs both of its notes, and sets neither" {
   expect flagged([check("A4", "F4"), check("F4", "A4"), tune("F4", "C4")]) == "F4 F4 F4"
 }
 
+test "a check that lacks both of its notes names the first" {
+  expect flagged([check("F3", "D4"), check("D4", "F3")]) == "F3 D4"
+}
+
+test "a reminder needs no note, and sets none" {
+  expect flagged([Step { id: 0, action: :remind(named("C4")) }, tune("C4", "G4")]) == "- C4"
+}
+
 test "two notes can't vouch for each other" {
   expect flagged([tune("C4", "G4"), tune("G4", "C4")]) == "C4 -"
 }

@@ -11,6 +11,8 @@ test "the reference note agrees with the fork, whatever its offset" (fork: Fork,
   expect tuning.frequency(fork.note) == to_float(fork.highest)
 }
 
+expect Fork.all.map(fork => notes.name(fork.note)) == ["A4", "C5", "A3", "C4"]
+
 test "changing the fork leaves the piano at its pitch" {
   var tuning = Tuning {}
   tuning.change_fork(:c5)
