@@ -72,6 +72,12 @@ pub type Tempering = narrow | pure | wide
 pub data Beat { partials: Partials, of_lower: F64, of_upper: F64 }
 
 pub fn between(tuning: Tuning, a: Note, b: Note) -> Beat {
+  spec low = if a < b { a } else { b }
+  spec high = if a < b { b } else { a }
+  claim result.partials == shared_partials(a, b)
+  claim identical(result.of_lower, tuning.frequency(low) * F64(result.partials.lower))
+  claim identical(result.of_upper, tuning.frequency(high) * F64(result.partials.upper))
+
   partials = shared_partials(a, b)
   Beat {
     partials,

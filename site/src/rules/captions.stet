@@ -18,6 +18,15 @@ pub fn of(variant: Variant) -> List<Caption> {
     sequence.is_right_flag(variant.steps, variant.tuning.reference.fork.note, at, result[at].unset)
   }
 
+  // Each beat is that of the step's own two notes, in the tuning that the variant has now.
+  claim every at in 0..result.size {
+    match variant.steps[at].action {
+      :tune(pair) | :check(pair) =>
+        identical(result[at].beat, some(beats.between(variant.tuning, pair.from, pair.to)))
+      :remind(_) => result[at].beat is none
+    }
+  }
+
   flags = variant.flags()
   List.filled_by(variant.steps.size, at => {
     step = variant.steps[at]
@@ -43,7 +52,11 @@ pub fn Caption.instruction(self) -> Text {
   }
 }
 
-pub fn Caption.headline(self) -> Text { @beat?.label() else "Reminder" }
+pub fn Caption.headline(self) -> Text {
+  claim if @beat is some(beat) { result == beat.label() }
+
+  @beat?.label() else "Reminder"
+}
 
 pub fn Caption.warning(self) -> Text? {
   claim (result is none) == (@unset is none)

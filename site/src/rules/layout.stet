@@ -125,6 +125,10 @@ fn Figure.wish(self, area: Frame) -> Wish {
 pub fn lay_out(variant: Variant, keyboard: Keyboard) -> Strip {
   claim result.figures.size == variant.steps.size
 
+  // The strip names the keyboard and the tuning that it was worked out from.
+  claim result.keyboard == keyboard and result.tuning == variant.tuning.summary()
+  claim result.fork == variant.tuning.reference.fork.note
+
   // Wherever its label goes, an arc stands on its own notes' marks, and keeps its caption.
   claim every at in 0..variant.steps.size {
     result.figures[at].from_x == keyboard.mark(variant.steps[at].action.ends().0)
