@@ -1,5 +1,5 @@
 import ./notes { named }
-import ./tuning { Reference }
+import ./tuning { Fork, Hundredths, Offsets, Reference }
 
 fn label(tuning: Tuning, a: Str, b: Str) -> Text { between(tuning, named(a), named(b)).label() }
 
@@ -12,6 +12,29 @@ test "equal temperament beats as the tuners' tables say" {
   expect label(equal, "F3", "C♯4") == "11.0 narrow"
   expect label(equal, "F3", "D4") == "7.9 wide"
   expect label(equal, "F3", "F4") == "pure"
+}
+
+// The pairs of partials for twelve intervals above a note, from the narrowest.
+fn partials_above(note: Note, narrowest: Int) -> Text {
+  pairs = List.filled_by(12, at => shared_partials(note, note + narrowest + at))
+  pairs.map(pair => "{pair.lower}:{pair.upper}").join(" ")
+}
+
+test "each interval up to two octaves is heard at its usual partials, anywhere on the keyboard" {
+  for note in 1..=88 - 12 {
+    expect partials_above(note, 1) == "16:15 9:8 6:5 5:4 4:3 7:5 3:2 8:5 5:3 7:4 15:8 2:1"
+  }
+
+  for note in 1..=88 - 24 {
+    expect partials_above(note, 13) == "15:7 9:4 12:5 5:2 8:3 14:5 3:1 16:5 10:3 7:2 15:4 4:1"
+  }
+}
+
+// These were worked out from A3's 220 Hz. For instance, G4 is 391.995, and 4 × that − 7 × 220
+// is 28.
+test "the intervals that tuners' tables leave out" {
+  expect ["A♯3", "B3", "D♯4", "G4", "G♯4"].map(note => label(Tuning {}, "A3", note))
+    == ["23.8 narrow", "4.5 narrow", "15.6 wide", "28.0 wide", "22.4 wide"]
 }
 
 test "a third, its tenth and its seventeenth beat alike" {
@@ -52,6 +75,54 @@ test "no lower pair of partials is nearer than the shared pair" {
       // Partials that are a semitone apart are two pitches, however few hertz lie between them.
       is_shared = (of_upper / of_lower).log2().abs() * 1200.0 < 99.0
       if is_shared { expect (of_upper - of_lower).abs() >= beat.rate() }
+    }
+  }
+}
+
+test "an interval wider than an octave skips no lower pair that's as close as 7:4 is" {
+  for semitones in 12..88 {
+    ratio = (F64(semitones) / 12.0).exp2()
+    for upper in 1..shared_partials(1, 1 + semitones).upper {
+      exact = ratio * F64(upper)
+      expect (exact / exact.round()).log2().abs() * 1200.0 > 31.2
+    }
+  }
+}
+
+// A plain model of a note's frequency, which walks there from the fork a key at a time.
+fn walked_to(note: Note, reference: Reference, offsets: Offsets) -> F64 {
+  var hertz = F64(reference.hertz.units) / 100.0
+  for below in min(note, reference.fork.note)..max(note, reference.fork.note) {
+    // The offsets start at C, and key 4 is a C.
+    stretch = offsets[(below - 3).floor_mod(12)].units - offsets[(below - 4).floor_mod(12)].units
+    ratio = (F64(10_000 + stretch) / 120_000.0).exp2()
+    hertz = if note > reference.fork.note { hertz * ratio } else { hertz / ratio }
+  }
+
+  hertz
+}
+
+test "any interval's label agrees with a plain model, at any pitch and with any offsets" (
+  note: Note,
+  fork: Fork,
+  above_lowest: u16,
+  offsets: Offsets,
+) {
+  range = fork.highest.units - fork.lowest.units + 1
+  reference = Reference { fork, hertz: Hundredths.units(fork.lowest.units + above_lowest % range) }
+  own = Tuning { reference, temperament: :own, own_offsets: offsets }
+  for other in 1..=88 {
+    partials = shared_partials(note, other)
+    wide_by = walked_to(max(note, other), reference, offsets) * F64(partials.upper)
+      - walked_to(min(note, other), reference, offsets) * F64(partials.lower)
+    (rate, word) = between(own, note, other).label().cut(' ')
+    if rate == "pure" {
+      expect wide_by.abs() < 0.050_001
+    } else {
+      expect rate.to_float() is some(shown)
+        and shown > 0.0
+        and shown.is_near(wide_by.abs(), 0.050_001)
+      expect word == if wide_by > 0.0 { "wide" } else { "narrow" }
     }
   }
 }

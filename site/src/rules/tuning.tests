@@ -5,6 +5,28 @@ test "equal temperament has the published frequencies" {
   expect shown == ["27.500", "174.614", "261.626", "440.000", "4186.009"]
 }
 
+// In cents, how much narrower than pure the fifth above a note is.
+fn narrowing(temperament: Temperament, letter: Str) -> F64 {
+  (tuning, note) = (Tuning { temperament }, named("{letter}3"))
+  (1.5 * tuning.frequency(note) / tuning.frequency(note + 7)).log2() * 1200.0
+}
+
+test "each historical temperament narrows its fifths by the share of a comma that defines it" {
+  pythagorean = (531_441.0 / 524_288.0).log2() * 1200.0
+  syntonic = (81.0 / 80.0).log2() * 1200.0
+  for letter in "C G D B".words() {
+    expect narrowing(:werckmeister, letter).is_near(pythagorean / 4.0, 0.01)
+  }
+
+  for letter in "F C G D A E".words() {
+    expect narrowing(:vallotti, letter).is_near(pythagorean / 6.0, 0.01)
+  }
+
+  for letter in "D♯ A♯ F C G D A E B F♯ C♯".words() {
+    expect narrowing(:meantone, letter).is_near(syntonic / 4.0, 0.01)
+  }
+}
+
 test "the reference note agrees with the fork, whatever its offset" (fork: Fork, offsets: Offsets) {
   reference = Reference { fork, hertz: fork.highest }
   tuning = Tuning { reference, temperament: :own, own_offsets: offsets }
