@@ -59,6 +59,9 @@ pub fn Keyboard.length(self) -> Int { @tail_right(notes.highest) }
 
 // The note whose tail is at this place, or the nearest one if it's off the end.
 pub fn Keyboard.note_at(self, place: Int) -> Note {
+  claim result == notes.lowest or @tail_left(result) <= place
+  claim result == notes.highest or place < @tail_right(result)
+
   var note: Note = notes.lowest
   while note < notes.highest and @tail_right(note) <= place { note += 1 }
   note
@@ -84,7 +87,28 @@ pub proof fn keys_fill_the_width(keyboard: Keyboard, note: Note) {
   claim if keyboard.compass == :to_a7 { keyboard.front(85).1 == keyboard.width }
 }
 
+pub proof fn keys_are_in_order(keyboard: Keyboard, low: Note, high: Note) {
+  claim if low < high { keyboard.tail_right(low) <= keyboard.tail_left(high) }
+}
+
 // An apprentice who follows a mark toward herself never ends up on a neighboring key.
 pub proof fn mark_is_over_its_key(keyboard: Keyboard, note: Note) {
   claim keyboard.front(note).0 < keyboard.mark(note) < keyboard.front(note).1
+}
+
+// The middle of a key's tail, in seventieths of a white key from the left edge of A0. Key 4 is C1,
+// which has two white keys below it. The end keys lack a black neighbor, so their tails are wider.
+spec fn middle_of_tail(note: Note) -> Int {
+  if note <= 3 { return [30, 80, 120][note - 1] }
+  if note == 88 { return 51 * 70 + 35 }
+  from_c = [21, 63, 105, 147, 189, 230, 270, 310, 350, 390, 430, 470][(note - 4) % 12]
+  (2 + (note - 4) / 12 * 7) * 70 + from_c
+}
+
+// Each mark is within a micrometer of where it belongs, if the white keys are all of one width.
+pub proof fn marks_share_the_width_evenly(keyboard: Keyboard, note: Note) {
+  spec white_keys = if keyboard.compass == :to_c8 { 52 } else { 50 }
+  spec wanted = keyboard.width * middle_of_tail(note) / (white_keys * 70)
+
+  claim wanted - 1 <= keyboard.mark(note) <= wanted
 }

@@ -1,7 +1,7 @@
 // Lays a variant out as a strip. Lengths are in micrometers. x runs along the keyboard from the
 // left edge of A0, and y runs down from the top of the strip.
 import ./captions { Caption }
-import ./keyboard { Keyboard, mm }
+import ./keyboard { Keyboard, keys_are_in_order, mm }
 import ./lettering
 import ./notes { Span }
 import ./placing { Frame, Wish }
@@ -166,8 +166,24 @@ pub fn Strip.flagged(self) -> List<Int> {
   @figures.filter(figure => figure.caption.unset is not none).map(figure => figure.caption.number)
 }
 
+spec fn leftmost(figure: Figure) -> Int {
+  min(min(figure.from_x, figure.to_x), figure.label.x - figure.label.width / 2)
+}
+
+spec fn rightmost(figure: Figure) -> Int {
+  max(max(figure.from_x, figure.to_x), figure.label.x - figure.label.width / 2 + figure.label.width)
+}
+
 // The figures that have any part above these keys, allowing for the thickness of their lines.
 pub fn Strip.figures_above(self, keys: Span) -> List<Figure> {
+  // No sheet leaves out an arc or a label that reaches over its keys.
+  claim every figure in @figures {
+    if leftmost(figure) <= @keyboard.tail_right(keys.last)
+        and rightmost(figure) >= @keyboard.tail_left(keys.first) {
+      any drawn in result { identical(drawn, figure) }
+    }
+  }
+
   (left, right) = (@keyboard.tail_left(keys.first) - mm, @keyboard.tail_right(keys.last) + mm)
   @figures.filter(figure => figure.left() < right and left < figure.right())
 }
@@ -179,8 +195,19 @@ pub fn Strip.first_to_set(self, note: notes.Note) -> Caption? {
 
 // The fewest keys that the fork's note, every arc, every label and the title fit above.
 pub fn Strip.used_keys(self) -> Span {
+  claim result.first <= @fork <= result.last
+
+  // The strip stops short of an arc or a label only where the keyboard does.
+  claim every figure in @figures {
+    (result.first == 1 or @keyboard.tail_left(result.first) < leftmost(figure))
+      and (result.last == 88 or rightmost(figure) < @keyboard.tail_right(result.last))
+  }
+
   var left = @keyboard.mark(@fork), right = left
-  for figure in @figures {
+  for at, figure in @figures {
+    invariant left <= @keyboard.mark(@fork) <= right
+    invariant every done in @figures[..at] { left <= leftmost(done) and rightmost(done) <= right }
+
     left = min(left, figure.left())
     right = max(right, figure.right())
   }
@@ -191,5 +218,34 @@ pub fn Strip.used_keys(self) -> Span {
 
 // Every key that was measured, and any above those that a step needs.
 pub fn Strip.every_key(self) -> Span {
+  claim result.first == 1 and result.last >= @used_keys().last
+  claim result.last >= if @keyboard.compass == :to_c8 { 88 } else { 85 }
+
   Span { first: notes.lowest, last: max(@keyboard.compass.top, @used_keys().last) }
+}
+
+// Every note that a step names is among the keys that get printed, with its end of the arc on it.
+pub proof fn steps_stand_on_the_strip(variant: Variant, keyboard: Keyboard, at: Size) {
+  require at < variant.steps.size
+
+  spec strip = lay_out(variant, keyboard)
+  spec keys = strip.used_keys()
+  spec ends = match variant.steps[at].action {
+    :tune(pair) | :check(pair) => (pair.from, pair.to)
+    :remind(note) => (note, note)
+  }
+
+  spec (from, to) = (ends.0, ends.1)
+
+  claim strip.figures[at].from_x == keyboard.mark(from)
+    and strip.figures[at].to_x == keyboard.mark(to)
+  claim keys.first <= from <= keys.last and keys.first <= to <= keys.last
+
+  figure = strip.figures[at]
+  prove keys.first == 1 or keyboard.tail_left(keys.first) < leftmost(figure)
+  prove keys.last == 88 or rightmost(figure) < keyboard.tail_right(keys.last)
+  keys_are_in_order(keyboard, from, keys.first)
+  keys_are_in_order(keyboard, to, keys.first)
+  keys_are_in_order(keyboard, keys.last, from)
+  keys_are_in_order(keyboard, keys.last, to)
 }

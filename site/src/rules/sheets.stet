@@ -97,3 +97,18 @@ pub proof fn marks_line_up(keyboard: Keyboard, keys: Span, paper: Paper, at: Siz
 
   if at > 0 { marks_line_up(keyboard, keys, paper, at - 1, note) }
 }
+
+// No mark is cut off, or hidden where the next piece is glued.
+pub proof fn marks_are_clear_of_the_joins(
+  keyboard: Keyboard,
+  keys: Span,
+  paper: Paper,
+  at: Size,
+  note: Note,
+) {
+  spec pieces = split(keyboard, keys, paper)
+
+  require at < pieces.size and pieces[at].keys.first <= note <= pieces[at].keys.last
+
+  claim 4 * mm < pieces[at].printed_at(keyboard.mark(note)) < pieces[at].join_at() - 4 * mm
+}
