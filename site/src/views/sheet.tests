@@ -1,0 +1,174 @@
+// These tests do what the sheets tell the tuner to do, in Chromium's print layout: put the left end
+// at the key that the foot names, and lay each cut edge on the dotted line before it. Then they
+// measure against a model of the piano, which shares no code with the page's own keyboard.
+import test_tabs { BoundingBox, BrowserTab, css }
+import ../helpers { open_with }
+import ../rules/book { Book }
+import ../rules/keyboard { Keyboard }
+import ../rules/notes { Note, named }
+import ../rules/sequence { Pair }
+import ../rules/starters { Starter }
+import ../rules/variant { Variant }
+
+with test_tabs
+
+// CSS defines a printed inch as 96 pixels.
+const pixels_per_mm = 96.0 / 25.4
+
+// In millimeters, as is every length here.
+const tolerance = 0.05
+
+// Chromium rounds a letter's box out to a whole unit, which here is a millimeter.
+const lettering_tolerance = 0.5
+
+// The left side of a key's tail on the real piano. Key 89 stands for the piano's right end.
+fn tail_edge(piano: Keyboard, number: Int) -> F64 {
+  white = F64(piano.width) / 1000.0 / (if piano.compass == :to_c8 { 52.0 } else { 50.0 })
+  if number == 1 { return 0.0 }
+  if number == 89 { return 52.0 * white }
+
+  // Key 4 is C1, which has two white keys below it.
+  (octaves, above_c) = (F64((number - 4).floor_div(12)), F64((number - 4).floor_mod(12)))
+  from_c = if above_c < 5.0 { above_c * 3.0 / 5.0 } else { 3.0 + (above_c - 5.0) * 4.0 / 7.0 }
+  (2.0 + octaves * 7.0 + from_c) * white
+}
+
+fn tail_middle(piano: Keyboard, note: Note) -> F64 {
+  (tail_edge(piano, note) + tail_edge(piano, note + 1)) / 2.0
+}
+
+// A piece once it's glued. It shows from `left` to `right`, measured from the piano's left end.
+data Glued { sheet: Int, cut: BoundingBox, left: F64, right: F64 }
+
+fn on_sheet(sheet: Int, selector: Str) -> Text { css("[data-sheet='{sheet}'] {selector}") }
+
+// Where each match ends up: along the piano, and down from the strip's top.
+fn Glued.measure(self, tab: BrowserTab, selector: Str) -> List<BoundingBox> {
+  tab.bounding_boxes(on_sheet(@sheet, selector)).map(box => BoundingBox {
+    x: @left + (box.x - @cut.x) / pixels_per_mm,
+    y: (box.y - @cut.y) / pixels_per_mm,
+    width: box.width / pixels_per_mm,
+    height: box.height / pixels_per_mm,
+  })
+}
+
+fn middle(box: BoundingBox) -> F64 { box.x + box.width / 2.0 }
+
+fn first_key(tab: BrowserTab) -> Note {
+  (_, some(rest)) = tab.texts(on_sheet(1, ".placing"))[0].cut_text("left side of ")
+    else panic("the foot doesn't say where the strip goes")
+  named(rest.cut(',').0)
+}
+
+fn glue(tab: BrowserTab, piano: Keyboard) -> List<Glued> {
+  var pieces = List<Glued>(), left = tail_edge(piano, first_key(tab))
+  count = tab.count(css(".leaf"))
+  for sheet in 1..=count {
+    cut = tab.bounding_box(on_sheet(sheet, ".cut"))
+    end = if sheet < count {
+      tab.bounding_box(on_sheet(sheet, ".join")).x
+    } else {
+      cut.x + cut.width
+    }
+
+    right = left + (end - cut.x) / pixels_per_mm
+    pieces.push(Glued { sheet, cut, left, right })
+    left = right
+  }
+
+  pieces
+}
+
+fn print(book: Book) -> BrowserTab {
+  tab = open_with(book)
+  tab.set_printing(true)
+  tab
+}
+
+fn pair(from: Str, to: Str) -> Pair { Pair { from: named(from), to: named(to) } }
+
+// This starts above the bottom of the keyboard, and has arcs that cross joins in both directions.
+fn long_lesson() -> Variant {
+  var made = Variant("Lesson")
+  made.insert(0, :tune(pair("A4", "D♯2")))
+  made.insert(1, :tune(pair("D♯2", "G6")))
+  made.insert(2, :check(pair("G6", "A4")))
+  made.insert(3, :remind(named("G♯3")), wording: "Mute the outer strings")
+  made
+}
+
+// Every paper with both compasses, and then the usual strip, and one that covers 85 keys.
+fn printouts() -> List<Book> {
+  var books = List<Book>()
+  for (paper, of_88, of_85) in [
+    (Paper.a4, 1_222_500, 1400 * mm),
+    (:letter, 1400 * mm, 1_181_300),
+    (:legal, 900 * mm, 1_190_000),
+    (:a3, 1_231_900, 900 * mm),
+  ] {
+    for piano in [Keyboard { width: of_88 }, Keyboard { width: of_85, compass: :to_a7 }] {
+      books.push(Book { keyboard: piano, paper, variants: [long_lesson()] })
+    }
+  }
+
+  books.push(Book { paper: :letter, variants: [Starter.circle.variant()] })
+  books.push(Book { ..books[3], prints_every_key: true })
+  books
+}
+
+test "each key's dot, name, tick and outline are over that key, from wherever the strip starts" {
+  set_time_limit(180s)
+  book = printouts()[each(0..printouts().size)]
+  (tab, piano) = (print(book), book.keyboard)
+  var note: Int = first_key(tab)
+  expect (note == 1) == book.prints_every_key
+  for piece in glue(tab, piano) {
+    name = ".key-mark text:not(.set-by)"
+    (words, names) = (tab.texts(on_sheet(piece.sheet, name)), piece.measure(tab, name))
+    (dots, ticks) = (piece.measure(tab, ".dot"), piece.measure(tab, ".key-mark path"))
+    for at, outline in piece.measure(tab, ".key-mark rect") {
+      // The next piece covers the key that's on the tab.
+      if middle(outline) > piece.right { break }
+      expect words[at] == notes.name(note)
+      expect outline.x.is_near(tail_edge(piano, note), tolerance)
+      expect (outline.x + outline.width).is_near(tail_edge(piano, note + 1), tolerance)
+      expect middle(dots[at]).is_near(tail_middle(piano, note), tolerance)
+      expect middle(ticks[at]).is_near(tail_middle(piano, note), tolerance)
+      expect middle(names[at]).is_near(tail_middle(piano, note), lettering_tolerance)
+      note += 1
+    }
+
+    expect piece.right.is_near(tail_edge(piano, note), tolerance)
+  }
+
+  if book.prints_every_key { expect note == named("A7") + 1 }
+}
+
+test "the dotted line, the diamonds and the tab agree, and every sheet has a true ruler" {
+  set_time_limit(180s)
+  book = printouts()[each(0..printouts().size)]
+  tab = print(book)
+  pieces = glue(tab, book.keyboard)
+  expect pieces.size > 1
+  for at, piece in pieces {
+    expect piece.measure(tab, ".metric")[0].width.is_near(200.0, tolerance)
+    expect piece.measure(tab, ".imperial")[0].width.is_near(7.0 * 25.4, tolerance)
+
+    next = pieces.get(at + 1) else break
+    (cut, line) = (piece.measure(tab, ".cut")[0], piece.measure(tab, ".join")[0])
+    expect line.width < tolerance and line.height.is_near(cut.height, tolerance)
+    expect piece.measure(tab, ".overlap")[0].x.is_near(line.x, tolerance)
+    expect (cut.x + cut.width).is_near(line.x + 12.0, tolerance)
+
+    beneath = piece.measure(tab, ".join ~ .diamond")
+    on_top = next.measure(tab, "svg > .diamond")
+    expect beneath.size == 2 and on_top.size == 2
+    for which, diamond in beneath {
+      expect middle(diamond).is_near(line.x, tolerance) and coincide(diamond, on_top[which])
+    }
+  }
+}
+
+fn coincide(a: BoundingBox, b: BoundingBox) -> Bool {
+  [a.x - b.x, a.y - b.y, a.width - b.width, a.height - b.height].all(gap => gap.abs() < tolerance)
+}
