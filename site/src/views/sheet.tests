@@ -172,3 +172,51 @@ test "the dotted line, the diamonds and the tab agree, and every sheet has a tru
 fn coincide(a: BoundingBox, b: BoundingBox) -> Bool {
   [a.x - b.x, a.y - b.y, a.width - b.width, a.height - b.height].all(gap => gap.abs() < tolerance)
 }
+
+// Where a part of a step is on the glued strip. It has to be in the same place on every piece that
+// it reaches over, or it would break at a join.
+fn unbroken(tab: BrowserTab, pieces: [Glued], selector: Str) -> BoundingBox {
+  first = pieces.first_where(piece => tab.count(on_sheet(piece.sheet, selector)) > 0)
+    else panic("no sheet has this part")
+  box = first.measure(tab, selector)[0]
+  expect pieces[0].left < box.x and box.x + box.width < pieces[pieces.size - 1].right
+  for piece in pieces {
+    if piece.left < box.x + box.width and box.x < piece.right {
+      expect coincide(piece.measure(tab, selector)[0], box)
+    }
+  }
+
+  box
+}
+
+test "arcs and labels carry on across joins, and each arc lands on its own two keys" {
+  set_time_limit(180s)
+  book = printouts()[each(0..printouts().size)]
+  (tab, piano) = (print(book), book.keyboard)
+  pieces = glue(tab, piano)
+  dot = pieces[0].measure(tab, ".dot")[0]
+  baseline = dot.y + dot.height / 2.0
+  for at, step in book.variant().steps {
+    of_step = "[data-step='{at + 1}']"
+    (from, to) = step.action.ends()
+    arc = unbroken(tab, pieces, "{of_step} .curve")
+    expect arc.x.is_near(tail_middle(piano, min(from, to)), tolerance)
+    expect (arc.x + arc.width).is_near(tail_middle(piano, max(from, to)), tolerance)
+    expect (arc.y + arc.height).is_near(baseline, tolerance)
+
+    plate = unbroken(tab, pieces, "{of_step} .plate")
+    expect (plate.y + plate.height / 2.0).is_near(arc.y, tolerance)
+    if step.action is not :tune(_) { continue }
+
+    // An arrow stops just short of the middle of its dot.
+    arrow = unbroken(tab, pieces, "{of_step} .arrow")
+    expect arrow.overlaps(BoundingBox { ..dot, x: tail_middle(piano, to) - dot.width / 2.0 })
+
+    of_key = "[data-note='{notes.name(to)}']"
+    expect middle(unbroken(tab, pieces, "{of_key} .disc"))
+      .is_near(tail_middle(piano, to), tolerance)
+    number = unbroken(tab, pieces, "{of_key} .set-by")
+    expect middle(number).is_near(tail_middle(piano, to), lettering_tolerance)
+    expect tab.texts(css(".leaf {of_key} .set-by"))[0] == "{at + 1}"
+  }
+}
