@@ -1,5 +1,5 @@
 import test_tabs { BrowserTab, css, open_tab, role }
-import ../helpers { enter_in, open_empty, open_with, play }
+import ../helpers { add_variant, enter_in, open_empty, open_with, play }
 import ../rules/book { Book }
 import ../rules/sequence { Pin }
 import ../rules/variant { Variant }
@@ -76,6 +76,71 @@ test "a flag is warned of, and printed" {
   expect tab.texts(css(".alert")) == ["A note isn’t set yet in step 2. Flags are printed too."]
   tab.set_printing(true)
   expect tab.texts(css(".flag")) == ["C4 isn’t set yet"]
+}
+
+// What some part of the sheets says, under the print styles.
+fn printed(tab: BrowserTab, selector: Str) -> List<Text> {
+  tab.set_printing(true)
+  words = tab.texts(css(".leaf {selector}"))
+  tab.set_printing(false)
+  words
+}
+
+test "the sheets have each step's number, notes, rate, wording and flag, from any screen" {
+  set_time_limit(120s)
+  tab = open_empty()
+  play(tab, "A4 A3 A3 G4")
+  tab.paste("Your wording", "A fast buzz")
+  tab.click("Check")
+  play(tab, "A3 F3")
+  tab.click("Reminder")
+  play(tab, "C4")
+  tab.paste("Your wording", "Mute the outer strings before you begin")
+  tab.click(role(:tab, each("Design", "Compare", "Print")))
+  expect printed(tab, ".step-number text") == ["1", "2", "3", "4"]
+  expect printed(tab, ".subject") == ["A4 → A3", "A3 → G4", "check A3 – F3", "at C4"]
+  expect printed(tab, ".headline") == ["pure", "28.0 wide", "6.9 wide", "Reminder"]
+  expect printed(tab, ".wording") == ["A fast buzz", "Mute the outer strings", "before you begin"]
+  expect printed(tab, ".flag text") == ["F3 isn’t set yet"]
+}
+
+test "the sheets' rates follow the pitch, the temperament and undo, and their wording doesn't" {
+  set_time_limit(120s)
+  tab = open_empty()
+  play(tab, "A4 A3 A3 G4 A3 F3")
+  tab.paste("Your wording", "6.9 at A440")
+  enter_in(tab, "Pitch in hertz", "415")
+  expect printed(tab, ".headline") == ["pure", "26.4 wide", "6.5 wide"]
+  tab.type(css("#temperament"), "Vallotti")
+  expect printed(tab, ".headline") == ["pure", "29.7 wide", "2.8 wide"]
+  expect printed(tab, ".strip-tuning") == ["A4 = 415 Hz · Vallotti · rates in beats a second"]
+  expect printed(tab, ".wording") == ["6.9 at A440"]
+  tab.click("Undo")
+  expect printed(tab, ".headline") == ["pure", "26.4 wide", "6.5 wide"]
+}
+
+test "the variant that's open is the one that's printed" {
+  tab = open_empty()
+  play(tab, "A4 F4")
+  add_variant(tab, "Copy of this one")
+  enter_in(tab, "Pitch in hertz", "415")
+  expect printed(tab, ".strip-title") == ["Lesson 2"] and printed(tab, ".headline") == ["13.1 wide"]
+  tab.click(role(:tab, "Lesson"))
+  expect printed(tab, ".strip-title") == ["Lesson"] and printed(tab, ".headline") == ["13.9 wide"]
+}
+
+test "every sheet names the tuning, the width and the keys that were entered" {
+  set_time_limit(120s)
+  tab = open_with(Book { variants: [Variant("Lesson")], prints_every_key: true })
+  enter_in(tab, "Measured width", "1219.5")
+  expect printed(tab, ".measured")
+    == List.filled(5, "A4 = 440 Hz · Equal temperament · 1219.5 mm from A0 to C8 (88 keys)")
+  tab.type("Unit", "inches")
+  enter_in(tab, "Measured width", "46 1/2")
+  tab.type("Measured across", "A0 to A7 (85 keys)")
+  enter_in(tab, "Pitch in hertz", "442.5")
+  expect printed(tab, ".measured")
+    == List.filled(5, "A4 = 442.5 Hz · Equal temperament · 1181.1 mm from A0 to A7 (85 keys)")
 }
 
 test "an arc is drawn on every sheet that it passes over" {
