@@ -3,17 +3,11 @@
 
 A page test can't see how a browser breaks pages, or whether it shrinks them to fit.
 """
-import http.server
-import json
-import os
+import base64
 import re
-import shutil
-import subprocess
-import sys
-import tempfile
-import threading
 import zlib
-from pathlib import Path
+
+from chromium import open_tab
 
 MM_PER_POINT = 25.4 / 72
 KEYBOARD_WIDTH = 1274
@@ -29,41 +23,14 @@ PAPERS = {
 }
 
 
-class Site(http.server.SimpleHTTPRequestHandler):
-    """Serves the built site. An address such as /a4 saves a strip for that paper, and opens it."""
-
-    def __init__(self, *args):
-        super().__init__(*args, directory=os.environ["SITE"])
-
-    def do_GET(self):
-        paper = self.path[1:]
-        if paper not in PAPERS:
-            return super().do_GET()
-        book = json.dumps({
-            "keyboard": {"width": KEYBOARD_WIDTH * 1000},
-            "variants": [{"name": "Lesson", "steps": []}],
-            "paper": paper,
-            "prints_every_key": True,
-        })
-        script = f"localStorage['tuning-strips'] = '{book}'; location = '/'"
-        self.send_response(200)
-        self.send_header("Content-Type", "text/html")
-        self.end_headers()
-        self.wfile.write(f"<script>{script}</script>".encode())
-
-    def log_message(self, *args):
-        pass
-
-
-def print_to_pdf(chromium, address):
-    with tempfile.TemporaryDirectory(ignore_cleanup_errors=True) as folder:
-        subprocess.run(
-            [chromium, "--headless", "--no-sandbox", "--disable-background-networking",
-             "--virtual-time-budget=5000", f"--user-data-dir={folder}",
-             f"--print-to-pdf={folder}/strip.pdf", address],
-            check=True, capture_output=True, timeout=90,
-        )
-        return Path(folder, "strip.pdf").read_bytes()
+def print_to_pdf(tab, paper):
+    tab.open({
+        "keyboard": {"width": KEYBOARD_WIDTH * 1000},
+        "variants": [{"name": "Lesson", "steps": []}],
+        "paper": paper,
+        "prints_every_key": True,
+    })
+    return base64.b64decode(tab.call("Page.printToPDF", preferCSSPageSize=True)["data"])
 
 
 def cut_widths(pdf):
@@ -95,15 +62,9 @@ def check(paper, pdf):
 
 
 def main():
-    chromium = os.environ.get("CHROME_PATH") or shutil.which("chromium")
-    if not chromium:
-        Path(os.environ["SKIP_FILE"]).write_text("Chromium isn't installed.")
-        sys.exit()
-
-    server = http.server.ThreadingHTTPServer(("127.0.0.1", 0), Site)
-    threading.Thread(target=server.serve_forever, daemon=True).start()
-    for paper in PAPERS:
-        check(paper, print_to_pdf(chromium, f"http://127.0.0.1:{server.server_port}/{paper}"))
+    with open_tab() as tab:
+        for paper in PAPERS:
+            check(paper, print_to_pdf(tab, paper))
 
 
 main()

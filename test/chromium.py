@@ -1,0 +1,103 @@
+"""Opens the built page in Chromium, for the scripts beside this file.
+
+It speaks the DevTools protocol over a pipe, so it needs nothing but Python's own library.
+"""
+import contextlib
+import http.server
+import json
+import os
+import shutil
+import subprocess
+import sys
+import tempfile
+import threading
+from pathlib import Path
+
+# A script fails if its browser is still open after this many seconds.
+TIME_LIMIT = 240
+
+
+class Site(http.server.SimpleHTTPRequestHandler):
+    def __init__(self, *args):
+        super().__init__(*args, directory=os.environ["SITE"])
+
+    def log_message(self, *args):
+        pass
+
+
+class Tab:
+    def __init__(self, browser, address):
+        self.browser, self.address = browser, address
+        self.unread, self.last_id, self.session = b"", 0, {}
+        target = self.call("Target.createTarget", url="about:blank")
+        self.session = self.call("Target.attachToTarget", flatten=True, **target)
+        self.call("Page.enable")
+        self.load()
+
+    def call(self, method, **params):
+        self.last_id += 1
+        request = {"id": self.last_id, "method": method, "params": params, **self.session}
+        self.browser.stdin.write(json.dumps(request).encode() + b"\0")
+        self.browser.stdin.flush()
+        while (reply := self.read()).get("id") != self.last_id:
+            pass
+        assert "error" not in reply, reply
+        return reply["result"]
+
+    def read(self):
+        while b"\0" not in self.unread:
+            more = self.browser.stdout.read1()
+            assert more, "Chromium crashed, or ran out of time"
+            self.unread += more
+        message, self.unread = self.unread.split(b"\0", 1)
+        return json.loads(message)
+
+    def run(self, function, *args):
+        """Calls a JavaScript function in the page, and waits for its result."""
+        reply = self.call("Runtime.evaluate", expression=f"({function})(...{json.dumps(args)})",
+                          awaitPromise=True, returnByValue=True, userGesture=True)
+        assert "exceptionDetails" not in reply, reply
+        return reply["result"].get("value")
+
+    def wait_for(self, selector):
+        self.run("""async selector => {
+            while (!document.querySelector(selector)) await new Promise(go => setTimeout(go, 10))
+        }""", selector)
+
+    def load(self):
+        self.call("Page.navigate", url=self.address)
+        while self.read().get("method") != "Page.loadEventFired":
+            pass
+        self.wait_for(".leaf")
+
+    def open(self, book):
+        """Loads the page afresh, with this as the tuner's saved work."""
+        self.run("book => localStorage['tuning-strips'] = JSON.stringify(book)", book)
+        self.load()
+
+
+@contextlib.contextmanager
+def open_tab():
+    chromium = os.environ.get("CHROME_PATH") or shutil.which("chromium")
+    if not chromium:
+        Path(os.environ["SKIP_FILE"]).write_text("Chromium isn't installed.")
+        sys.exit()
+
+    server = http.server.ThreadingHTTPServer(("127.0.0.1", 0), Site)
+    threading.Thread(target=server.serve_forever, daemon=True).start()
+    with tempfile.TemporaryDirectory(ignore_cleanup_errors=True) as folder:
+        # Chromium reads its commands from descriptor 3, and answers on 4.
+        browser = subprocess.Popen(
+            ["sh", "-c", 'exec "$@" 3<&0 4>&1 </dev/null >/dev/null 2>&1', "sh",
+             chromium, "--headless", "--no-sandbox", "--disable-background-networking",
+             "--hide-scrollbars", "--remote-debugging-pipe", f"--user-data-dir={folder}"],
+            stdin=subprocess.PIPE, stdout=subprocess.PIPE,
+        )
+        watchdog = threading.Timer(TIME_LIMIT, browser.kill)
+        watchdog.start()
+        try:
+            yield Tab(browser, f"http://127.0.0.1:{server.server_port}/")
+        finally:
+            browser.terminate()
+            browser.wait()
+            watchdog.cancel()
