@@ -220,3 +220,16 @@ test "arcs and labels carry on across joins, and each arc lands on its own two k
     expect tab.texts(css(".leaf {of_key} .set-by"))[0] == "{at + 1}"
   }
 }
+
+test "a step's number, rate, wording and flag are printed inside its own label" {
+  set_time_limit(120s)
+  var made = long_lesson()
+  made.remove(made.steps[0].id)
+  tab = print(Book { variants: [made] })
+  expect tab.is_visible(css(".leaf .flag")) and tab.is_visible(css(".leaf .wording"))
+  for number in 1..=made.steps.size {
+    label = ".leaf .label[data-step='{number}']"
+    plates = tab.bounding_boxes(css("{label} .plate"))
+    for at, whole in tab.bounding_boxes(css(label)) { expect coincide(whole, plates[at]) }
+  }
+}
