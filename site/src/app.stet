@@ -6,10 +6,12 @@ import widgets/tooltips
 import ./commands
 import ./desk
 import ./editor
+import ./rules/variant
 import ./speaker { Speaker, WebAudio }
 import ./views/compare { Compare }
 import ./views/help { Help }
 import ./views/icon_button { IconButton }
+import ./views/inspector
 import ./views/piano { Piano }
 import ./views/printing { Printing, Sheets }
 import ./views/setup { Setup }
@@ -18,6 +20,9 @@ import ./views/tools { Tools }
 import ./views/variants { Variants }
 
 with Speaker = WebAudio {}
+
+// Only the field that she types in rewords a step, so no change of pitch or temperament does.
+claim never uses variant.Variant.reword except [inspector.WordingField]
 
 table Screen | label: Str {
   design     | "Design"

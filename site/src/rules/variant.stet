@@ -51,12 +51,23 @@ fn unused_id(steps: [Step]) -> Int {
 
 // Adds a step at a position, or at the end if that's past it, and returns the step's id.
 pub fn Variant.insert(edit self, at: Size, action: Action, wording: Wording = "") -> ignorable Int {
+  spec place = min(at, old @steps.size)
+  claim @steps == old @steps[..place] + [Step { id: result, action, wording }] + old @steps[place..]
+
   id = unused_id(@steps)
   @steps.insert(min(at, @steps.size), Step { id, action, wording })
   id
 }
 
-pub fn Variant.remove(edit self, id: Int) { _ = @steps.remove(@position(id) else return) }
+pub fn Variant.remove(edit self, id: Int) {
+  claim every at, step in old @steps {
+    if step.id == id { @steps == old @steps[..at] + old @steps[at + 1..] }
+  }
+
+  claim if (old @steps).all(step => step.id != id) { @steps == old @steps }
+
+  _ = @steps.remove(@position(id) else return)
+}
 
 pub fn Variant.move(edit self, id: Int, to: Size) {
   claim is_permutation(@steps, old @steps)
@@ -66,16 +77,24 @@ pub fn Variant.move(edit self, id: Int, to: Size) {
 }
 
 pub fn Variant.reword(edit self, id: Int, wording: Wording) {
+  claim @steps
+    == (old @steps).map(step => if step.id == id { Step { ..step, wording } } else { step })
+
   at = @position(id) else return
   @steps[at].wording = wording
 }
 
 pub fn Variant.set_action(edit self, id: Int, action: Action) {
+  claim @steps
+    == (old @steps).map(step => if step.id == id { Step { ..step, action } } else { step })
+
   at = @position(id) else return
   @steps[at].action = action
 }
 
 pub fn Variant.pin(edit self, id: Int, pin: Pin?) {
+  claim @steps == (old @steps).map(step => if step.id == id { Step { ..step, pin } } else { step })
+
   at = @position(id) else return
   @steps[at].pin = pin
 }
