@@ -1,5 +1,5 @@
 import test_tabs { BrowserTab, css, role }
-import ../helpers { enter_in, on_strip, open_empty, play }
+import ../helpers { enter_in, on_strip, open_empty, piano_key, play }
 
 with test_tabs
 
@@ -23,6 +23,22 @@ test "pitch and temperament change every rate, and none of the wording" {
   tab.click("Undo")
   expect on_strip(tab, "headline") == ["pure", "0.7 narrow", "6.9 wide"]
   expect tab.value("Pitch in hertz") == "440"
+}
+
+test "a new tuning reaches the selected step, the arc that's being picked, and the compared strip" {
+  tab = open_lesson()
+  swell = tab.attribute(css(".swell path"), "d")
+  enter_in(tab, "Pitch in hertz", "415")
+  tab.type(css("#temperament"), "Vallotti")
+  expect tab.texts(css(".partials")) == ["Major third · partials 5:4 · listen at 829 Hz"]
+  expect tab.attribute(css(".swell path"), "d") != swell
+  expect tab.value("Your wording") == "6.9 at A440"
+  play(tab, "A3")
+  tab.hover(piano_key("G4"))
+  expect tab.texts(css(".sketch text")) == ["minor seventh, 29.7 wide"]
+  tab.click(role(:tab, "Compare"))
+  expect tab.texts(css(".strip-card .headline")) == ["pure", "1.4 narrow", "2.8 wide"]
+  expect tab.texts(css(".strip-card .wording")) == ["6.9 at A440"]
 }
 
 test "her own offsets are used, and are still there after she tries another temperament" {
