@@ -42,12 +42,8 @@ pub data Strip {
 
 fn label_area(keyboard: Keyboard) -> Frame {
   height = baseline - 7 * mm - title_height
-  Frame {
-    x: keyboard.length() / 2,
-    y: title_height + height / 2,
-    width: keyboard.length() - 2 * mm,
-    height,
-  }
+  length = keyboard.tail_right(keyboard.compass.top)
+  Frame { x: length / 2, y: title_height + height / 2, width: length - 2 * mm, height }
 }
 
 // Every rate gets the same room, so labels stay put when the tuning changes.
@@ -213,7 +209,10 @@ pub fn Strip.used_keys(self) -> Span {
   }
 
   spare = edge_padding + max(0, title_width - (right - left)) / 2
-  Span { first: @keyboard.note_at(left - spare), last: @keyboard.note_at(right + spare) }
+
+  // A strip that ran past the piano's top key couldn't stand in its place.
+  top = max(@keyboard.compass.top, @keyboard.note_at(right))
+  Span { first: @keyboard.note_at(left - spare), last: min(top, @keyboard.note_at(right + spare)) }
 }
 
 // Every key that was measured, and any above those that a step needs.

@@ -1,3 +1,4 @@
+import ./keyboard { Width }
 import ./sequence { Action, Pair }
 import ./starters { Starter }
 
@@ -53,3 +54,22 @@ test "labels stay put when the temperament changes" (temperament: tuning.Tempera
 
 expect lay_out(Variant("Test"), Keyboard { compass: :to_a7 }).every_key()
   == Span { first: 1, last: 85 }
+
+test "on 85 keys, no label makes the strip run past the end of the piano" (
+  width: Width,
+  pin: Pin?,
+) {
+  var made = Variant("Test")
+  made.pin(made.insert(0, :remind(85), wording: "Go gently"), pin)
+  strip = lay_out(made, Keyboard { width, compass: :to_a7 })
+  expect strip.used_keys().last == 85 and strip.every_key().last == 85
+  expect strip.figures[0].label.right() < strip.keyboard.tail_right(85)
+}
+
+test "on 85 keys, the strip passes A7 only for a step that names a higher key" {
+  var made = Variant("Test")
+  made.insert(0, :remind(85))
+  expect lay_out(made, Keyboard { width: 900 * mm, compass: :to_a7 }).used_keys().last == 85
+  made.insert(1, :tune(Pair { from: 75, to: 87 }))
+  expect lay_out(made, Keyboard { compass: :to_a7 }).used_keys().last == 87
+}
