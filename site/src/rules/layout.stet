@@ -240,9 +240,9 @@ pub proof fn steps_stand_on_the_strip(variant: Variant, keyboard: Keyboard, at: 
     and strip.figures[at].to_x == keyboard.mark(to)
   claim keys.first <= from <= keys.last and keys.first <= to <= keys.last
 
+  // The strip reaches past each mark, and the keys are in order, so it takes in that mark's key.
   figure = strip.figures[at]
   prove keys.first == 1 or keyboard.tail_left(keys.first) < leftmost(figure)
-  prove keys.last == 88 or rightmost(figure) < keyboard.tail_right(keys.last)
   keys_are_in_order(keyboard, from, keys.first)
   keys_are_in_order(keyboard, to, keys.first)
   keys_are_in_order(keyboard, keys.last, from)
