@@ -105,7 +105,7 @@ spec fn middle_of_tail(note: Note) -> Int {
   (2 + (note - 4) / 12 * 7) * 70 + from_c
 }
 
-// Each mark is within a micrometer of where it belongs, if the white keys are all of one width.
+// Each mark is within two micrometers of where it belongs, if the white keys are all of one width.
 pub proof fn marks_share_the_width_evenly(keyboard: Keyboard, note: Note) {
   spec white_keys = if keyboard.compass == :to_c8 { 52 } else { 50 }
   spec wanted = keyboard.width * middle_of_tail(note) / (white_keys * 70)
