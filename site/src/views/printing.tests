@@ -175,3 +175,12 @@ test "the fold is at the foot of the key names, and the ruler's numbers are at t
     expect (from_zero / pixels_per_mm).is_near(length, 0.2)
   }
 }
+
+test "a strip that covers 85 keys is as long as they measure" {
+  tab = open_with(Book { variants: [Variant("Lesson")], prints_every_key: true })
+  enter_in(tab, "Measured width", "1180")
+  tab.type("Measured across", "A0 to A7 (85 keys)")
+  tab.click(role(:tab, "Print"))
+  expect tab.texts(css("#print-summary"))
+    == ["The strip is 1180 mm long, for a keyboard that measures 1180 mm."]
+}
