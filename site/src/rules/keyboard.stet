@@ -81,10 +81,11 @@ pub fn Keyboard.front(self, note: Note) -> (Int, Int) {
 
 // The keys fill exactly the width that was measured, with no gaps between them.
 pub proof fn keys_fill_the_width(keyboard: Keyboard, note: Note) {
-  claim keyboard.tail_left(1) == 0
+  spec top = if keyboard.compass == :to_c8 { 88 } else { 85 }
+
+  claim keyboard.tail_left(1) == 0 and keyboard.front(1).0 == 0
   claim if note < 88 { keyboard.tail_right(note) == keyboard.tail_left(note + 1) }
-  claim if keyboard.compass == :to_c8 { keyboard.tail_right(88) == keyboard.width }
-  claim if keyboard.compass == :to_a7 { keyboard.front(85).1 == keyboard.width }
+  claim keyboard.tail_right(top) == keyboard.width and keyboard.front(top).1 == keyboard.width
 }
 
 pub proof fn keys_are_in_order(keyboard: Keyboard, low: Note, high: Note) {
@@ -98,8 +99,9 @@ pub proof fn mark_is_over_its_key(keyboard: Keyboard, note: Note) {
 
 // The middle of a key's tail, in seventieths of a white key from the left edge of A0. Key 4 is C1,
 // which has two white keys below it. The end keys lack a black neighbor, so their tails are wider.
-spec fn middle_of_tail(note: Note) -> Int {
+spec fn middle_of_tail(compass: Compass, note: Note) -> Int {
   if note <= 3 { return [30, 80, 120][note - 1] }
+  if compass == :to_a7 and note >= 85 { return 50 * 70 + [-25, 20, 60, 110][note - 85] }
   if note == 88 { return 51 * 70 + 35 }
   from_c = [21, 63, 105, 147, 189, 230, 270, 310, 350, 390, 430, 470][(note - 4) % 12]
   (2 + (note - 4) / 12 * 7) * 70 + from_c
@@ -108,7 +110,7 @@ spec fn middle_of_tail(note: Note) -> Int {
 // Each mark is within two micrometers of where it belongs, if the white keys are all of one width.
 pub proof fn marks_share_the_width_evenly(keyboard: Keyboard, note: Note) {
   spec white_keys = if keyboard.compass == :to_c8 { 52 } else { 50 }
-  spec wanted = keyboard.width * middle_of_tail(note) / (white_keys * 70)
+  spec wanted = keyboard.width * middle_of_tail(keyboard.compass, note) / (white_keys * 70)
 
   claim wanted - 1 <= keyboard.mark(note) <= wanted
 }

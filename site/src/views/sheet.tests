@@ -21,11 +21,12 @@ const tolerance = 0.05
 // Chromium rounds a letter's box out to a whole unit, which here is a millimeter.
 const lettering_tolerance = 0.5
 
-// The left side of a key's tail on the real piano. Key 89 stands for the piano's right end.
+// The left side of a key's tail on the real piano. The key after the last is its right end.
 fn tail_edge(piano: Keyboard, number: Int) -> F64 {
   white = F64(piano.width) / 1000.0 / (if piano.compass == :to_c8 { 52.0 } else { 50.0 })
   if number == 1 { return 0.0 }
   if number == 89 { return 52.0 * white }
+  if number == 86 and piano.compass == :to_a7 { return 50.0 * white }
 
   // Key 4 is C1, which has two white keys below it.
   (octaves, above_c) = (F64((number - 4).floor_div(12)), F64((number - 4).floor_mod(12)))
