@@ -28,24 +28,28 @@ const c_to_e_parts = 42
 const f_to_b_parts = 40
 const whites_below_a0 = 5
 
-fn parts_to_tail(note: Note) -> Int {
+// Where A7 is the top key, no black key takes this share of its tail.
+const a7_extra_parts = 10
+
+fn parts_to_tail(compass: Compass, note: Note) -> Int {
   if note == notes.lowest { return 0 }
   place = notes.pitch_class(note)
   in_octave = min(place, 5) * c_to_e_parts + max(place - 5, 0) * f_to_b_parts
-  (notes.octave(note) * 7 - whites_below_a0) * white_parts + in_octave
+  extra = if note > compass.top { a7_extra_parts } else { 0 }
+  (notes.octave(note) * 7 - whites_below_a0) * white_parts + in_octave + extra
 }
 
-fn parts_past_tail(note: Note) -> Int {
-  if note == notes.highest { 52 * white_parts } else { parts_to_tail(note + 1) }
+fn parts_past_tail(compass: Compass, note: Note) -> Int {
+  if note == notes.highest { 52 * white_parts } else { parts_to_tail(compass, note + 1) }
 }
 
 fn Keyboard.length_of(self, parts: Int) -> Int {
   @width * parts / (@compass.white_keys * white_parts)
 }
 
-pub fn Keyboard.tail_left(self, note: Note) -> Int { @length_of(parts_to_tail(note)) }
+pub fn Keyboard.tail_left(self, note: Note) -> Int { @length_of(parts_to_tail(@compass, note)) }
 
-pub fn Keyboard.tail_right(self, note: Note) -> Int { @length_of(parts_past_tail(note)) }
+pub fn Keyboard.tail_right(self, note: Note) -> Int { @length_of(parts_past_tail(@compass, note)) }
 
 // Where a note's mark goes, which is the middle of its key's tail.
 pub fn Keyboard.mark(self, note: Note) -> Int {

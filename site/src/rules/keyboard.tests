@@ -24,6 +24,10 @@ test "the white keys' fronts are even, and follow each other" {
   }
 }
 
-test "85 keys of the same size have the same marks" (note: Note) {
-  expect Keyboard { width: 1225 * mm, compass: :to_a7 }.mark(note) == wide.mark(note)
+test "85 keys of the same size have the same marks, apart from the top one" {
+  short = Keyboard { width: 1225 * mm, compass: :to_a7 }
+  for note in 1..85 { expect short.mark(note) == wide.mark(note) }
+
+  // This A7 has no black key above it, so its tail is 17.5 mm wide and not 14.
+  expect short.mark(named("A7")) == 1_225_000 - 8750
 }
