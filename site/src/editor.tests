@@ -66,3 +66,10 @@ test "work goes on while the browser's storage is full" {
   play(tab, "A4 A3 A3 D4")
   expect on_strip(tab, "subject") == ["A4 → A3", "A3 → D4"]
 }
+
+test "a piano with 85 keys has no C8 to click" {
+  tab = open_empty()
+  expect tab.count(piano_key("C8")) == 1
+  tab.type("Measured across", "A0 to A7 (85 keys)")
+  expect tab.count(piano_key("A7")) == 1 and tab.count(piano_key("C8")) == 0
+}
