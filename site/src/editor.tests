@@ -73,3 +73,12 @@ test "a piano with 85 keys has no C8 to click" {
   tab.type("Measured across", "A0 to A7 (85 keys)")
   expect tab.count(piano_key("A7")) == 1 and tab.count(piano_key("C8")) == 0
 }
+
+test "the arrow keys and a half-made pair keep to the piano, when it loses its top keys" {
+  tab = open_empty()
+  tab.press_in(piano_key(each("A♯7", "B7", "C8")), "enter")
+  tab.type("Measured across", "A0 to A7 (85 keys)")
+  tab.press_in(css(".key[tabindex='0']"), "right")
+  for key in ["enter", "left", "enter"] { tab.press(key) }
+  expect on_strip(tab, "subject") == ["A7 → G♯7"]
+}

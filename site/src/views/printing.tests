@@ -1,7 +1,8 @@
 import test_tabs { BrowserTab, css, open_tab, role }
 import ../helpers { add_variant, enter_in, open_empty, open_with, play }
 import ../rules/book { Book }
-import ../rules/sequence { Pin }
+import ../rules/keyboard { Compass, Keyboard }
+import ../rules/sequence { Pair, Pin }
 import ../rules/variant { Variant }
 
 with test_tabs
@@ -183,4 +184,24 @@ test "a strip that covers 85 keys is as long as they measure" {
   tab.click(role(:tab, "Print"))
   expect tab.texts(css("#print-summary"))
     == ["The strip is 1180 mm long, for a keyboard that measures 1180 mm."]
+}
+
+// A file from another piano, or a change of keyboard, can bring steps that no click could add.
+test "the strip fits the piano, or else the preview names each step that runs past it" {
+  set_time_limit(120s)
+  (compass, note) = (each(Compass.to_c8, Compass.to_a7), each(85, 86, 88))
+  var made = Variant("Lesson")
+  made.insert(0, :remind(49))
+  made.insert(1, :tune(Pair { from: 49, to: note }))
+  made.insert(2, :check(Pair { from: note, to: 49 }))
+  made.insert(3, :remind(note))
+  tab = open_with(Book { keyboard: Keyboard { compass }, variants: [made], prints_every_key: true })
+  tab.click(role(:tab, "Print"))
+  if compass == :to_c8 or note == 85 {
+    expect tab.has_text(css("#print-summary"), "The strip is 1225 mm long")
+    expect tab.texts(css(".alert")) == []
+  } else {
+    expect tab.texts(css(".alert"))
+      == ["This piano lacks a key in steps 2, 3, 4, so the strip runs past its end."]
+  }
 }
