@@ -23,6 +23,12 @@ task start_afresh {
   select(none)
 }
 
+task let_go_of_missing_key {
+  run while @first_key is some(note) and note > desk.keyboard.compass.top
+
+  @first_key = none
+}
+
 pub fn choose_tool(chosen: Tool) {
   @tool = chosen
   @first_key = none

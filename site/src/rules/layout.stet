@@ -162,6 +162,13 @@ pub fn Strip.flagged(self) -> List<Int> {
   @figures.filter(figure => figure.caption.unset is not none).map(figure => figure.caption.number)
 }
 
+// The numbers of the steps that name a key above the piano's top one.
+pub fn Strip.past_the_end(self) -> List<Int> {
+  @figures
+    .filter(figure => max(figure.from_x, figure.to_x) > @keyboard.width)
+    .map(figure => figure.caption.number)
+}
+
 spec fn leftmost(figure: Figure) -> Int {
   min(min(figure.from_x, figure.to_x), figure.label.x - figure.label.width / 2)
 }

@@ -1,4 +1,4 @@
-// The 88 keys, drawn to the same scale as the strip above them.
+// The piano's keys, drawn to the same scale as the strip above them.
 import ../desk
 import ../editor
 import ../rules/notes { Note }
@@ -7,11 +7,15 @@ fn percent(length: Int) -> F64 { F64(length) * 100.0 / F64(desk.keyboard.length(
 
 // `on.aim` hears which key the pointer or the focus is on.
 pub view Keys(on.aim: Note?) {
+  var last_focused = desk.strip.fork
+
+  live top = desk.keyboard.compass.top
+
   // Tab stops at just one key, and the arrows move along from it.
-  var tab_stop = desk.strip.fork
+  live tab_stop = min(@last_focused, @top)
 
   fn move_focus(by: Int) {
-    Window.focus("key-{(@tab_stop + by).clamp(notes.lowest, notes.highest)}")
+    Window.focus("key-{(@tab_stop + by).clamp(notes.lowest, @top)}")
   }
 
   <div
@@ -22,13 +26,13 @@ pub view Keys(on.aim: Note?) {
     on.keydown.right.prevent={move_focus(1)}
     on.pointerleave={on.aim(none)}
   >
-    for note in notes.lowest..=notes.highest {
+    for note in notes.lowest..=@top {
       <PianoKey
         note={note}
         tabindex={if note == @tab_stop { 0 } else { -1 }}
         on.pointerenter={on.aim(note)}
         on.focus={
-          @tab_stop = note
+          @last_focused = note
           on.aim(note)
         }
       />

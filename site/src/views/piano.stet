@@ -9,7 +9,7 @@ import ./keys { Keys }
 import ./standing { StandingStrip }
 
 // Scales are in pixels to a millimeter. The styles stop the piano from being narrower than its
-// window, so the least scale shows all 88 keys.
+// window, so the least scale shows every key.
 const scales = [0.0, 1.9, 3.3, 5.0]
 
 const phone_width = 600

@@ -85,7 +85,13 @@ view Choices() {
 
 view Warnings() {
   (flagged, crowded) = (desk.strip.flagged(), desk.strip.crowded())
+  past_the_end = desk.strip.past_the_end()
 
+  if not past_the_end.is_empty() {
+    <p class="alert danger">
+      "This piano lacks a key in {step_numbers(past_the_end)}, so the strip runs past its end."
+    </p>
+  }
   if not flagged.is_empty() {
     <p class="alert danger">
       "A note isn’t set yet in {step_numbers(flagged)}. Flags are printed too."
