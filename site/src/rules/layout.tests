@@ -73,3 +73,13 @@ test "on 85 keys, the strip passes A7 only for a step that names a higher key" {
   made.insert(1, :tune(Pair { from: 75, to: 87 }))
   expect lay_out(made, Keyboard { compass: :to_a7 }).used_keys().last == 87
 }
+
+test "the first starter has room for a check on each of its thirds, with a sentence for each" {
+  var made = Starter.circle.variant()
+  for note in notes.named("F3")..=notes.named("C♯4") {
+    third = Pair { from: note, to: note + 4 }
+    made.insert(made.steps.size, :check(third), wording: "A little faster than the third below it")
+  }
+
+  expect lay_out(made, Keyboard {}).crowded() == []
+}
