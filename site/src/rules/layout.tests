@@ -38,6 +38,18 @@ test "a label stays where it's dropped, and only those that it covers make way" 
   }
 }
 
+test "forty steps in any one octave can all be read" (start: u8, steps: [(u8, u8, u8); 40]) {
+  var made = Variant("Test")
+  lowest = 1 + Int(start) % 76
+  for at, (first, apart, words) in steps {
+    from = Int(first) % 13
+    pair = Pair { from: lowest + from, to: lowest + (from + 1 + Int(apart) % 12) % 13 }
+    made.insert(at, :tune(pair), wording: "listen ".repeat(words % 8))
+  }
+
+  expect lay_out(made, Keyboard {}).crowded() == []
+}
+
 test "labels that can't all fit are reported" {
   var made = Variant("Test")
   for at in 0..70 { made.insert(at, :tune(Pair { from: 49, to: 42 })) }
