@@ -52,9 +52,9 @@ test "forty steps in any one octave can all be read" (start: u8, steps: [(u8, u8
 
 test "labels that can't all fit are reported" {
   var made = Variant("Test")
-  for at in 0..70 { made.insert(at, :tune(Pair { from: 49, to: 42 })) }
+  for at in 0..250 { made.insert(at, :tune(Pair { from: 49, to: 42 })) }
 
-  expect lay_out(made, Keyboard {}).crowded().has(70)
+  expect lay_out(made, Keyboard {}).crowded().has(250)
 }
 
 test "labels stay put when the temperament changes" (temperament: tuning.Temperament) {

@@ -36,7 +36,10 @@ const spacing = 2 * mm
 const stride = 3 * mm
 const max_strides = 28
 
-// The moves to try, shortest first. Going sideways counts for more, since it skews the arc.
+// Going sideways counts for more, since it skews the arc.
+fn cost(across: Int, down: Int) -> Int { 2 * across * across + down * down }
+
+// The moves to try, shortest first.
 const moves = all_moves()
 
 fn all_moves() -> List<(Int, Int)> {
@@ -45,10 +48,10 @@ fn all_moves() -> List<(Int, Int)> {
     for down in -max_strides..=max_strides { found.push((across * stride, down * stride)) }
   }
 
-  found.sorted_by(((across, down)) => 2 * across * across + down * down)
+  found.sorted_by(((across, down)) => cost(across, down))
 }
 
-// If there's no room anywhere near, the label stays where it wanted to be.
+// If there's no room anywhere, the label stays where it wanted to be.
 fn nearest_free(ideal: Frame, taken: [Frame], area: Frame) -> Frame {
   nearby = taken.filter(other => ideal.is_within(max_strides * stride + spacing, other))
   for (across, down) in moves {
@@ -60,7 +63,31 @@ fn nearest_free(ideal: Frame, taken: [Frame], area: Frame) -> Frame {
     if not nearby.any(other => tried.is_within(spacing, other)) { return tried }
   }
 
-  ideal
+  free_along_the_strip(ideal, taken, area) else ideal
+}
+
+// Trying every move along the whole strip would be slow, so this slides along each row instead.
+fn free_along_the_strip(ideal: Frame, taken: [Frame], area: Frame) -> Frame? {
+  var found = List<Frame>()
+  for down in 0..=area.height - ideal.height by stride {
+    start = ideal.moved_to(ideal.x, area.top() + ideal.height / 2 + down, area)
+    for direction in [-1, 1] {
+      if slide(start, direction, taken, area) is some(free) { found.push(free) }
+    }
+  }
+
+  found.min_by(free => cost(free.x - ideal.x, free.y - ideal.y))
+}
+
+// The first free place to the left or to the right, past each label that's in the way.
+fn slide(start: Frame, direction: Int, taken: [Frame], area: Frame) -> Frame? {
+  var tried = start
+  while area.left() <= tried.left() and tried.right() <= area.right() {
+    other = taken.first_where(it => tried.is_within(spacing, it)) else return tried
+    tried.x = other.x + direction * ((other.width + tried.width).ceil_div(2) + spacing)
+  }
+
+  none
 }
 
 // Labels are first placed as if none had been dragged, and then only those that a dragged one
@@ -73,8 +100,9 @@ pub fn place(wishes: [Wish], area: Frame) -> List<Frame> {
     if wish.pinned is some(pinned) { frames[at] = pinned }
   }
 
+  dragged = wishes.filter_map(wish => wish.pinned)
   for at, wish in wishes {
-    if wish.pinned is none and is_covered(frames, at) {
+    if wish.pinned is none and dragged.any(other => frames[at].is_within(0, other)) {
       frames[at] = nearest_free(frames[at], frames[..at] + frames[at + 1..], area)
     }
   }
