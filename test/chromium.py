@@ -3,10 +3,12 @@
 It speaks the DevTools protocol over a pipe, so it needs nothing but Python's own library.
 """
 import contextlib
+import functools
 import http.server
 import json
 import os
 import shutil
+import signal
 import subprocess
 import sys
 import tempfile
@@ -23,6 +25,14 @@ class Site(http.server.SimpleHTTPRequestHandler):
 
     def log_message(self, *args):
         pass
+
+
+@functools.cache
+def site_address():
+    """A script has just one server, since a browser keeps each port's storage apart."""
+    server = http.server.ThreadingHTTPServer(("127.0.0.1", 0), Site)
+    threading.Thread(target=server.serve_forever, daemon=True).start()
+    return f"http://127.0.0.1:{server.server_port}/"
 
 
 class Tab:
@@ -75,28 +85,32 @@ class Tab:
         self.run("book => localStorage['tuning-strips'] = JSON.stringify(book)", book)
         self.load()
 
+    def crash(self):
+        """Kills this browser and its helpers, with no chance to write anything."""
+        os.killpg(self.browser.pid, signal.SIGKILL)
+
 
 @contextlib.contextmanager
-def open_tab():
+def open_tab(profile=None):
+    """Browsers that are given the same `profile` folder share what's been saved."""
     chromium = os.environ.get("CHROME_PATH") or shutil.which("chromium")
     if not chromium:
         Path(os.environ["SKIP_FILE"]).write_text("Chromium isn't installed.")
         sys.exit()
 
-    server = http.server.ThreadingHTTPServer(("127.0.0.1", 0), Site)
-    threading.Thread(target=server.serve_forever, daemon=True).start()
     with tempfile.TemporaryDirectory(ignore_cleanup_errors=True) as folder:
         # Chromium reads its commands from descriptor 3, and answers on 4.
         browser = subprocess.Popen(
             ["sh", "-c", 'exec "$@" 3<&0 4>&1 </dev/null >/dev/null 2>&1', "sh",
              chromium, "--headless", "--no-sandbox", "--disable-background-networking",
-             "--hide-scrollbars", "--remote-debugging-pipe", f"--user-data-dir={folder}"],
-            stdin=subprocess.PIPE, stdout=subprocess.PIPE,
+             "--hide-scrollbars", "--remote-debugging-pipe",
+             f"--user-data-dir={profile or folder}"],
+            stdin=subprocess.PIPE, stdout=subprocess.PIPE, start_new_session=True,
         )
         watchdog = threading.Timer(TIME_LIMIT, browser.kill)
         watchdog.start()
         try:
-            yield Tab(browser, f"http://127.0.0.1:{server.server_port}/")
+            yield Tab(browser, site_address())
         finally:
             browser.terminate()
             browser.wait()
