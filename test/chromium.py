@@ -81,7 +81,7 @@ class Tab:
         self.wait_for(".leaf")
 
     def open(self, book):
-        """Loads the page afresh, with this as the tuner's saved work."""
+        """Loads the page afresh, with this as the saved work, if nothing has been edited yet."""
         self.run("book => localStorage['tuning-strips'] = JSON.stringify(book)", book)
         self.load()
 

@@ -5,8 +5,12 @@ import ./rules/book { Book }
 import ./rules/layout
 import ./rules/variant { Variant }
 
-// Undo would erase what another tab has saved, so its history starts over then.
-live saved = storage.slot("tuning-strips", Book(), on.outside_change: forget_history())
+// The page's first versions saved here. It's only read, and stands in until the first change.
+live older = storage.slot("tuning-strips", Book())
+
+// This area outlasts a crash. Undo would erase what another tab has saved, so its history starts
+// over then.
+live saved = storage.slot("tuning-strips", @older.value, area: :unsent, on.outside_change: forget_history())
 
 var history = undo.History<Book>.new()
 
@@ -19,7 +23,7 @@ pub live keyboard = @work.keyboard
 pub live strip = layout.lay_out(@variant, @keyboard)
 pub live can_undo = @history.can_undo()
 pub live can_redo = @history.can_redo()
-pub live is_unreadable = @saved.is_unreadable
+pub live is_unreadable = @saved.is_unreadable or (@saved.found is none and @older.is_unreadable)
 
 // Saves a change as a step that can be undone. A run of changes from one `field` is a single step.
 pub fn change(make_change: pure fn(edit Book), field: Text? = none) {

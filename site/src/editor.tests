@@ -1,4 +1,4 @@
-import test_tabs { css, open_blank_tab, open_tab, role }
+import test_tabs { TabStorageArea, css, open_blank_tab, open_tab, role }
 import ./helpers { on_strip, open_empty, piano_key, play }
 
 with test_tabs
@@ -54,10 +54,24 @@ test "two tabs add to the same strip, and neither can undo the other's work" {
 }
 
 test "the page says so if what was saved can't be read" {
-  tab = open_blank_tab()
-  tab.store(:local, "tuning-strips", `{"variants":[]}`)
-  tab.visit("/")
+  tab = open_tab("/")
+  tab.store(each(TabStorageArea.unsent, TabStorageArea.local), "tuning-strips", `{"variants":[]}`)
+  tab.reload()
   expect tab.has_text(role(:alert), "couldn’t be read")
+  play(tab, "A4 A3")
+  expect tab.count(role(:alert)) == 0
+}
+
+test "work that the page's first version saved is still there, and can be added to" {
+  tab = open_blank_tab()
+  older = `{"variants":[{"name":"Lesson","steps":[{"id":1,"action":{"remind":40}}]}]}`
+  tab.store(:local, "tuning-strips", older)
+  tab.visit("/")
+  expect on_strip(tab, "subject") == ["at C4"]
+  play(tab, "A4 A3")
+  tab.reload()
+  expect on_strip(tab, "subject") == ["at C4", "A4 → A3"]
+  expect tab.stored(:local, "tuning-strips") == older
 }
 
 test "work goes on while the browser's storage is full" {
