@@ -23,13 +23,16 @@ PAPERS = {
 }
 
 
-def print_to_pdf(tab, paper):
+def open_strip(tab, paper, width=KEYBOARD_WIDTH):
     tab.open({
-        "keyboard": {"width": KEYBOARD_WIDTH * 1000},
+        "keyboard": {"width": width * 1000},
         "variants": [{"name": "Lesson", "steps": []}],
         "paper": paper,
         "prints_every_key": True,
     })
+
+
+def print_to_pdf(tab):
     return base64.b64decode(tab.call("Page.printToPDF", preferCSSPageSize=True)["data"])
 
 
@@ -64,7 +67,14 @@ def check(paper, pdf):
 def main():
     with open_tab() as tab:
         for paper in PAPERS:
-            check(paper, print_to_pdf(tab, paper))
+            open_strip(tab, paper)
+            check(paper, print_to_pdf(tab))
+
+        # The browser's Print command can come before she has left the field.
+        open_strip(tab, "a4", width=1225)
+        tab.run("""() => document.querySelector('[aria-label="Measured width"]').select()""")
+        tab.call("Input.insertText", text=str(KEYBOARD_WIDTH))
+        check("a4", print_to_pdf(tab))
 
 
 main()
