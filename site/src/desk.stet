@@ -10,7 +10,8 @@ live older = storage.slot("tuning-strips", Book())
 
 // This area outlasts a crash. Undo would erase what another tab has saved, so its history starts
 // over then.
-live saved = storage.slot("tuning-strips", @older.value, area: :unsent, on.outside_change: forget_history())
+live saved =
+  storage.slot("tuning-strips", @older.value, area: :unsent, on.outside_change: forget_history())
 
 var history = undo.History<Book>.new()
 

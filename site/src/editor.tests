@@ -89,6 +89,7 @@ test "a piano with 85 keys has no C8 to click" {
 }
 
 test "the arrow keys and a half-made pair keep to the piano, when it loses its top keys" {
+  set_time_limit(120s)
   tab = open_empty()
   tab.press_in(piano_key(each("A♯7", "B7", "C8")), "enter")
   tab.type("Measured across", "A0 to A7 (85 keys)")

@@ -79,3 +79,31 @@ test "an entry that changes nothing isn't a step to undo" {
   enter_in(tab, "Pitch in hertz", "440.0")
   expect tab.is_disabled("Undo")
 }
+
+// Each field that takes a number, with one that it accepts.
+const number_fields: List<(Text, Text)> = [
+  ("Measured width", "1210"), ("Pitch in hertz", "442"), ("Offset of E", "-2"),
+]
+
+fn open_own_offsets() -> BrowserTab {
+  tab = open_empty()
+  tab.type(css("#temperament"), "My own offsets")
+  tab
+}
+
+test "a number is kept, however she leaves its field" {
+  set_time_limit(120s)
+  tab = open_own_offsets()
+  way = each("reload", "print", "another screen")
+  for (field, typed) in number_fields {
+    tab.type(field, typed)
+    if way == "print" {
+      tab.set_printing(true)
+      tab.set_printing(false)
+    }
+
+    if way == "another screen" { tab.click(role(:tab, "Compare")) }
+    tab.reload()
+    expect tab.value(field) == typed
+  }
+}
