@@ -1,4 +1,5 @@
 // The keyboard's width, the reference pitch and the temperament.
+import browser
 import ../desk
 import ../rules/entries { Unit }
 import ../rules/keyboard { Compass }
@@ -42,7 +43,20 @@ fn set_offset(place: PitchClass, typed: Str) {
   retune(it => it.own_offsets[place] = cents)
 }
 
+fn leave_the_field() {
+  field = document.query_selector(".setup input:focus")?.as<HTMLElement>() else return
+  field.blur()
+}
+
 pub view Setup() {
+  // A number is entered when its field is left, which printing or closing the page wouldn't do.
+  task enter_what_is_typed {
+    loop {
+      await Window.wait_for(["beforeprint", "beforeunload"])
+      leave_the_field()
+    }
+  }
+
   <section class="setup" aria-label="Keyboard and tuning">
     <div class="settings">
       <KeyboardFields/>
