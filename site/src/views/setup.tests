@@ -107,3 +107,10 @@ test "a number is kept, however she leaves its field" {
     expect tab.value(field) == typed
   }
 }
+
+test "she's told that a width wasn't used, even if she goes straight on to print" {
+  tab = open_empty()
+  tab.type("Measured width", "121.5")
+  tab.click(role(:tab, "Print"))
+  expect tab.is_visible("“121.5” wasn’t used. Enter a width from 900 to 1400 mm.")
+}
