@@ -1,5 +1,5 @@
-import test_tabs { BrowserTab, css, role }
-import ../helpers { enter_in, on_strip, open_empty, piano_key, play }
+import test_tabs { BrowserTab, css, role, wait }
+import ../helpers { add_variant, enter_in, on_strip, open_empty, piano_key, play }
 
 with test_tabs
 
@@ -113,4 +113,21 @@ test "she's told that a width wasn't used, even if she goes straight on to print
   tab.type("Measured width", "121.5")
   tab.click(role(:tab, "Print"))
   expect tab.is_visible("“121.5” wasn’t used. Enter a width from 900 to 1400 mm.")
+}
+
+test "any number that's refused is reported, whatever she clicks next" {
+  set_time_limit(180s)
+  next = each(role(:tab, "Compare"), role(:tab, "Lesson"), piano_key("C4"), "Undo")
+  tab = open_empty()
+  add_variant(tab, "Blank strip")
+  tab.click("Reminder")
+  for (field, typed) in number_fields {
+    tab.type(css("#temperament"), "My own offsets")
+    tab.type(field, "{typed}?")
+    tab.click(next)
+    expect tab.screen().contains("“{typed}?” wasn’t used")
+    tab.click(role(:tab, "Design"))
+    tab.click(role(:tab, "Blank strip"))
+    wait(1m)
+  }
 }
