@@ -40,7 +40,9 @@ html, body { background: light-dark(#f6f1e7, #1c1917) }
 .variant-bar { display: flex; flex-wrap: wrap; align-items: center; gap: 0.25rem 0.5rem; margin-bottom: 0.7rem; border-bottom: 1px solid var(--border) }
 .variant-bar [role="tablist"] { max-width: 100%; margin: 0 0.75rem 0 0; border: 0; box-shadow: none }
 [role="tabpanel"] { margin: 0; padding: 0 }
-.toasts { --toasts-inset: auto auto 1rem 1rem }
+
+/* Lower down, a toast would cover the field that it's about, or the selected step. */
+.toasts { --toasts-inset: 3.4rem 1rem auto auto }
 
 .masthead [role="tablist"] { gap: 0.2rem; margin: 0; border: 0; box-shadow: none }
 .masthead [role="tab"] { min-height: 2.1rem; margin: 0; padding: 0 1rem; border: 0; border-radius: 2rem; box-shadow: none; font-weight: 600 }

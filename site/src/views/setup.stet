@@ -1,21 +1,13 @@
 // The keyboard's width, the reference pitch and the temperament.
 import browser
+import widgets/toasts
 import ../desk
 import ../rules/entries { Unit }
 import ../rules/keyboard { Compass }
 import ../rules/notes { PitchClass }
 import ../rules/tuning { Cents, Fork, Temperament, Tuning, without_zeros }
 
-// Why the last entry was refused.
-var problem: Text? = none
-
 live current = desk.variant.tuning
-
-task clear_problem {
-  restart on desk.work
-
-  @problem = none
-}
 
 fn retune(make_change: fn(edit Tuning)) {
   var changed = copy @current
@@ -23,9 +15,9 @@ fn retune(make_change: fn(edit Tuning)) {
   desk.change_variant(it => it.retune(changed))
 }
 
+// The click that leaves a field may lead anywhere, so a refusal is a toast, which goes along.
 fn enter(store: fn() fails entries.Refusal) {
-  @problem = none
-  store() catch refusal { @problem = refusal.reason }
+  store() catch refusal { toasts.show(refusal.reason, kind: :error, duration: 10s) }
 }
 
 fn set_width(typed: Str) {
@@ -73,7 +65,6 @@ pub view Setup() {
         </select>
       </fieldset>
     </div>
-    if @problem is some(reason) { <p class="alert danger" role="alert">{reason}</p> }
     if @current.temperament != :equal { <OffsetFields/> }
   </section>
 }
