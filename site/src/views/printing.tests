@@ -205,3 +205,11 @@ test "the strip fits the piano, or else the preview names each step that runs pa
       == ["This piano lacks a key in steps 2, 3, 4, so the strip runs past its end."]
   }
 }
+
+test "the dialog for a name isn't printed" {
+  tab = open_empty()
+  for button in [role(:tab, "Print"), "This variant", "Rename…"] { tab.click(button) }
+  expect tab.is_visible(role(:dialog))
+  tab.set_printing(true)
+  expect not tab.is_visible(role(:dialog))
+}
