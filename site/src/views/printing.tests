@@ -213,3 +213,17 @@ test "the dialog for a name isn't printed" {
   tab.set_printing(true)
   expect not tab.is_visible(role(:dialog))
 }
+
+test "only the sheets are printed, whatever is open, and a dialog is still there afterward" {
+  set_time_limit(180s)
+  tab = open_empty()
+  tab.click(role(:tab, each("Design", "Print")))
+  for button in each("Help", "New variant", "This variant/Rename…").split('/') { tab.click(button) }
+
+  is_dialog = tab.is_visible(css("dialog"))
+  overlay = css("dialog, [role=menu]")
+  tab.set_printing(true)
+  expect tab.texts(css(".strip-title")) == ["Lesson"] and not tab.is_visible(overlay)
+  tab.set_printing(false)
+  expect tab.is_visible(css("dialog")) == is_dialog
+}
