@@ -84,5 +84,5 @@ html, body { background: light-dark(#f6f1e7, #1c1917) }
 @media print {
   html, body { background: none }
   body, main, .app { margin: 0; padding: 0 }
-  .masthead, .variant-bar, .screen-only, .alert, .toasts { display: none }
+  .masthead, .variant-bar, .screen-only, .alert, .toasts, dialog { display: none }
 }
