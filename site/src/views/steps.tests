@@ -73,3 +73,14 @@ test "a label selects its step, and lights its keys" {
   expect tab.texts(css(".inspector h3")) == ["9. Check F3 with A3"]
   expect tab.texts(css(".key.in-step")) == ["F3", "A3"]
 }
+
+test "undoing new wording brings back the wording that she'd left by Escape" {
+  tab = open_empty()
+  play(tab, "A4 A3")
+  tab.type("Your wording", "Still")
+  tab.press("escape")
+  tab.click(step_row(1))
+  tab.type("Your wording", "Oops")
+  tab.click("Undo")
+  expect on_strip(tab, "wording") == ["Still"]
+}
