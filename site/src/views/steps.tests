@@ -1,5 +1,5 @@
-import test_tabs { BrowserTab, css, open_tab }
-import ../helpers { on_strip, open_empty, play, step_row }
+import test_tabs { BrowserTab, css, open_tab, role }
+import ../helpers { add_variant, on_strip, open_empty, play, step_row }
 
 with test_tabs
 
@@ -83,4 +83,22 @@ test "undoing new wording brings back the wording that she'd left by Escape" {
   tab.type("Your wording", "Oops")
   tab.click("Undo")
   expect on_strip(tab, "wording") == ["Still"]
+}
+
+test "each visit to the wording is its own step to undo, however it ends and wherever the next is" {
+  set_time_limit(180s)
+  (way_out, next) = (each("escape", "tab", "shift+tab"), each("Lesson", "Lesson 2"))
+  tab = open_empty()
+  play(tab, "A4 A3")
+  add_variant(tab, "Copy of this one")
+  for (name, words) in [("Lesson", "1st"), (next, "2nd")] {
+    tab.click(role(:tab, name))
+    tab.click(css(".standing .label"))
+    tab.type("Your wording", words)
+    tab.press(way_out)
+  }
+
+  tab.click("Undo")
+  tab.click(role(:tab, "Compare"))
+  expect tab.texts(css(".strip-card .wording")) == ["1st"]
 }
