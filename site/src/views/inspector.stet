@@ -63,7 +63,8 @@ view Pulse(pair: Pair, beat: Beat) {
   </div>
 }
 
-// This saves at each key, so there's never a draft to lose.
+// This saves at each key, so there's never a draft to lose. A step to undo begins at the focus,
+// since a field that Escape removes gets no blur.
 view WordingField(step: Step) {
   fn save(id: Int, typed: Str) {
     wording = Wording.of(typed) else return
@@ -78,7 +79,7 @@ view WordingField(step: Step) {
     maxlength={sequence.max_wording}
     value="{step.wording}"
     on.input={save(step.id, value)}
-    on.blur={desk.stop_typing()}
+    on.focus={desk.stop_typing()}
   />
 }
 
