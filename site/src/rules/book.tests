@@ -9,3 +9,9 @@ test "deleting the first variant opens the next" {
   book = Book { variants: [Variant("a"), Variant("b")] }.without_open()
   expect book.variant().name == "b" and book.without_open() == book
 }
+
+test "a copy keeps the whole of a name in Russian" {
+  lesson = Variant("Темперация для первого урока")
+  copied = Book { variants: [lesson] }.with_added(lesson).variant()
+  expect copied.name == "Темперация для первого урока 2"
+}
