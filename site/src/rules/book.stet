@@ -28,7 +28,7 @@ fn Book.unused_name(self, wanted: Str) -> Text {
   while @variants.any(other => other.title() == name) {
     number += 1
     suffix = " {number}"
-    name = "{wanted.first_bytes(variant.max_name - suffix.size)}{suffix}"
+    name = "{wanted.first_chars(variant.max_name - suffix.size)}{suffix}"
   }
 
   name
