@@ -42,3 +42,11 @@ test "changing the fork leaves the piano at its pitch" {
   tuning.change_fork(:a3)
   expect tuning.summary() == "A3 = 220 Hz · Equal temperament"
 }
+
+test "trying a C fork and going back to A leaves A at 440" {
+  var tuning = Tuning {}
+  tuning.change_fork(:c4)
+  expect tuning.summary() == "C4 = 261.63 Hz · Equal temperament"
+  tuning.change_fork(:a4)
+  expect tuning.summary() == "A4 = 440 Hz · Equal temperament"
+}
