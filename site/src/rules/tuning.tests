@@ -50,3 +50,25 @@ test "trying a C fork and going back to A leaves A at 440" {
   tuning.change_fork(:a4)
   expect tuning.summary() == "A4 = 440 Hz · Equal temperament"
 }
+
+// A fork's pitch is given to a tenth of a hertz at most.
+test "any fork's pitch comes back after another fork has been tried" (
+  home: Fork,
+  tried: Fork,
+  tenths: u16,
+  temperament: Temperament,
+  own_offsets: Offsets,
+) {
+  units = home.lowest.units + Int(tenths) * 10 % (home.highest.units - home.lowest.units)
+  reference = Reference { fork: home, hertz: Hundredths.units(units) }
+  before = Tuning { reference, temperament, own_offsets }
+  wanted = before.frequency(tried.note)
+  var tuning = copy before
+  tuning.change_fork(tried)
+
+  // Beyond the pitches that the other fork may have, it takes the nearest.
+  allowed = wanted.clamp(to_float(tried.lowest), to_float(tried.highest))
+  expect tuning.frequency(tried.note).is_near(allowed, 0.015)
+  tuning.change_fork(home)
+  if allowed == wanted { expect tuning == before }
+}
