@@ -59,7 +59,14 @@ pub fn Tuning.frequency(self, note: Note) -> F64 {
 
 // The new fork gets the pitch that its note already has, so the piano stays where it was.
 pub fn Tuning.change_fork(edit self, fork: Fork) {
-  units = (@frequency(fork.note) * 100.0).round()
+  exact = @frequency(fork.note) * 100.0
+  to_a_tenth = (exact / 10.0).round() * 10.0
+
+  // The old pitch may itself have been rounded, as C4's 261.63 is from A4's 440. So a whole tenth
+  // is chosen if it would have given that pitch.
+  old_units = F64(@reference.hertz.units)
+  is_as_good = (old_units * to_a_tenth / exact).round() == old_units
+  units = if is_as_good { to_a_tenth } else { exact.round() }
   hertz = Hundredths.units(units.to_int_clamped(fork.lowest.units, fork.highest.units))
   @reference = Reference { fork, hertz }
 }
