@@ -50,3 +50,18 @@ test "an undo that goes to another variant lets the selection go" {
   tab.click("Undo")
   expect not tab.is_visible(css(".inspector"))
 }
+
+test "a name that's meant for a variant that another tab deletes doesn't land on the next" {
+  set_time_limit(120s)
+  tab = open_empty()
+  add_variant(tab, "Blank strip")
+  tab.click(role(:tab, "Lesson"))
+  tab.click("This variant")
+  tab.click("Rename…")
+  tab.type("Name", "Monday")
+  other = open_tab("/")
+  other.click("This variant")
+  other.click("Delete")
+  tab.click("Rename")
+  expect variant_names(tab) == ["Blank strip"]
+}
