@@ -1,5 +1,10 @@
 import test_tabs { css, open_tab, role }
-import ../helpers { add_variant, enter_in, on_strip, open_empty, play, step_row, variant_names }
+import ../helpers {
+  add_variant, enter_in, on_strip, open_empty, open_with, play, step_row, variant_names,
+}
+import ../rules/book { Book }
+import ../rules/notes
+import ../rules/variant { Variant }
 
 with test_tabs
 
@@ -64,4 +69,24 @@ test "a name that's meant for a variant that another tab deletes doesn't land on
   other.click("Delete")
   tab.click("Rename")
   expect variant_names(tab) == ["Blank strip"]
+}
+
+fn reminder_at(note: Name) -> Variant {
+  var made = Variant(note)
+  made.insert(0, :remind(notes.named(note)))
+  made
+}
+
+test "whichever variant is deleted, the editor starts afresh on the one that's then open" {
+  set_time_limit(180s)
+  variants: List<Variant> = [reminder_at("A2"), reminder_at("A6"), reminder_at("A3")]
+  tab = open_with(Book { variants, open: each(0..3) })
+  for button in [step_row(1), "This variant", "Rename…"] { tab.click(button) }
+  other = open_tab("/")
+  other.click("This variant")
+  other.click("Delete")
+  other.reload()
+  expect tab.bounding_box(css("#key-1")).x == other.bounding_box(css("#key-1")).x
+  expect other.texts(css(".standing .strip-title")) == [tab.value("Name")]
+  expect tab.count(css(".inspector")) == 0
 }
