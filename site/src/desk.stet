@@ -26,6 +26,10 @@ pub live can_undo = @history.can_undo()
 pub live can_redo = @history.can_redo()
 pub live is_unreadable = @saved.is_unreadable or (@saved.found is none and @older.is_unreadable)
 
+// This changes whenever another variant is shown. The position alone wouldn't, since a deleted
+// variant's neighbor can take it.
+pub live variant_key = "{@work.open} of {@work.variants.size}"
+
 // Saves a change as a step that can be undone. A run of changes from one `field` is a single step.
 pub fn change(make_change: pure fn(edit Book), field: Text? = none) {
   before = @saved.change(it => {

@@ -18,7 +18,7 @@ pub live selected = desk.strip.figure(@selected_id)?.caption
 
 // An undo or another tab can open a different variant, where the same id is some other step.
 task start_afresh {
-  restart on desk.work.open, desk.work.variants.size
+  restart on desk.variant_key
 
   select(none)
 }

@@ -36,7 +36,7 @@ pub view Variants(children: view()) {
   </div>
   <tabs.Panel id="variants">children()</tabs.Panel>
   if @is_renaming {
-    <RenameDialog key={desk.work.open} on.close={@is_renaming = false}/>
+    <RenameDialog key={desk.variant_key} on.close={@is_renaming = false}/>
   }
 }
 
