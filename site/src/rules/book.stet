@@ -34,14 +34,31 @@ fn Book.unused_name(self, wanted: Str) -> Text {
   name
 }
 
+spec fn Book.has_settings_of(self, other: Book) -> Bool {
+  @keyboard == other.keyboard
+    and @unit == other.unit
+    and @paper == other.paper
+    and @prints_every_key == other.prints_every_key
+}
+
 // The new variant is opened, and is numbered if another has its name.
 pub fn Book.with_added(take self, take added: Variant) -> Book {
+  claim result.has_settings_of(old self)
+  claim result.variants == old @variants + [result.variant()]
+  claim result.variant().steps == old added.steps and result.variant().tuning == old added.tuning
+
   added.rename(@unused_name(added.title()))
   Book { ..self, variants: @variants + [added], open: @variants.size }
 }
 
 // The last variant stays, since the page always shows one.
 pub fn Book.without_open(self) -> Book {
+  claim result.has_settings_of(self)
+  claim result.variants.size == max(1, @variants.size - 1)
+  claim every at in 0..@open { result.variants[at] == @variants[at] }
+  claim every at in @open + 1..@variants.size { result.variants[at - 1] == @variants[at] }
+  claim if @variants.size == 1 { result == self }
+
   if @variants.size == 1 { return self }
   Book { ..self, variants: @variants[..@open] + @variants[@open + 1..], open: max(@open - 1, 0) }
 }

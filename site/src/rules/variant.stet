@@ -23,7 +23,11 @@ pub Variant is Json
 
 pub fn Variant.new(name: Name) -> Variant { Variant { name, steps: [] } }
 
-pub fn Variant.rename(edit self, name: Name) { @name = name }
+pub fn Variant.rename(edit self, name: Name) {
+  claim @name == name and @tuning == old @tuning and @steps == old @steps
+
+  @name = name
+}
 
 pub fn Variant.title(self) -> Text {
   if @name.is_blank() { "Untitled" } else { @name.trim() }
@@ -52,6 +56,7 @@ fn unused_id(steps: [Step]) -> Int {
 // Adds a step at a position, or at the end if that's past it, and returns the step's id.
 pub fn Variant.insert(edit self, at: Size, action: Action, wording: Wording = "") -> ignorable Int {
   spec place = min(at, old @steps.size)
+  claim @tuning == old @tuning and @name == old @name
   claim @steps == old @steps[..place] + [Step { id: result, action, wording }] + old @steps[place..]
 
   id = unused_id(@steps)
@@ -60,6 +65,7 @@ pub fn Variant.insert(edit self, at: Size, action: Action, wording: Wording = ""
 }
 
 pub fn Variant.remove(edit self, id: Int) {
+  claim @tuning == old @tuning and @name == old @name
   claim every at, step in old @steps {
     if step.id == id { @steps == old @steps[..at] + old @steps[at + 1..] }
   }
@@ -70,13 +76,24 @@ pub fn Variant.remove(edit self, id: Int) {
 }
 
 pub fn Variant.move(edit self, id: Int, to: Size) {
+  claim @tuning == old @tuning and @name == old @name
   claim is_permutation(@steps, old @steps)
+
+  // The step lands where it was sent, and the others keep their order.
+  spec place = min(to, old @steps.size - 1)
+  claim every at, moved in old @steps {
+    if moved.id == id {
+      @steps[place] == moved
+        and @steps[..place] + @steps[place + 1..] == old @steps[..at] + old @steps[at + 1..]
+    }
+  }
 
   step = @steps.remove(@position(id) else return)
   @steps.insert(min(to, @steps.size), step)
 }
 
 pub fn Variant.reword(edit self, id: Int, wording: Wording) {
+  claim @tuning == old @tuning and @name == old @name
   claim @steps
     == (old @steps).map(step => if step.id == id { Step { ..step, wording } } else { step })
 
@@ -85,6 +102,7 @@ pub fn Variant.reword(edit self, id: Int, wording: Wording) {
 }
 
 pub fn Variant.set_action(edit self, id: Int, action: Action) {
+  claim @tuning == old @tuning and @name == old @name
   claim @steps
     == (old @steps).map(step => if step.id == id { Step { ..step, action } } else { step })
 
@@ -93,10 +111,19 @@ pub fn Variant.set_action(edit self, id: Int, action: Action) {
 }
 
 pub fn Variant.pin(edit self, id: Int, pin: Pin?) {
+  claim @tuning == old @tuning and @name == old @name
   claim @steps == (old @steps).map(step => if step.id == id { Step { ..step, pin } } else { step })
 
   at = @position(id) else return
   @steps[at].pin = pin
 }
 
-pub fn Variant.unpin_all(edit self) { @steps = @steps.map(step => Step { ..step, pin: none }) }
+pub fn Variant.unpin_all(edit self) {
+  claim @tuning == old @tuning and @name == old @name
+  claim @steps.size == old @steps.size
+  claim every at, was in old @steps {
+    @steps[at].pin is none and @steps[at].action == was.action and @steps[at].wording == was.wording
+  }
+
+  @steps = @steps.map(step => Step { ..step, pin: none })
+}

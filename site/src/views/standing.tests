@@ -78,3 +78,17 @@ test "long wording and a very fast rate stay inside their label" {
     expect words.y + words.height < plate.y + plate.height
   }
 }
+
+test "putting all labels back leaves their wording and their rates" {
+  tab = open_fifth()
+  tab.paste("Your wording", "Slow roll")
+  tab.type(css("#temperament"), "Vallotti")
+  before = tab.attribute(label, "transform")
+  tab.press_in(label, "up")
+  expect tab.attribute(label, "transform") != before
+  tab.click("This variant")
+  tab.click("Put all labels back")
+  expect tab.attribute(label, "transform") == before
+  expect helpers.on_strip(tab, "wording") == ["Slow roll"]
+  expect helpers.on_strip(tab, "headline") == ["2.0 narrow"]
+}
