@@ -146,6 +146,17 @@ pub fn lay_out(variant: Variant, keyboard: Keyboard) -> Strip {
 
 // The numbers of the steps whose labels lie on one another.
 pub fn Strip.crowded(self) -> List<Int> {
+  // No rate or flag is hidden under another label without a warning.
+  claim every at, figure in @figures {
+    every other_at, other in @figures {
+      if other_at != at
+          and figure.caption.number == at + 1
+          and placing.overlap(figure.label, other.label) {
+        result.has(at + 1)
+      }
+    }
+  }
+
   frames = @figures.map(figure => figure.label)
   @figures
     .map(figure => figure.caption.number)
@@ -164,6 +175,12 @@ pub fn Strip.flagged(self) -> List<Int> {
 
 // The numbers of the steps that name a key above the piano's top one.
 pub fn Strip.past_the_end(self) -> List<Int> {
+  claim every figure in @figures {
+    if figure.from_x > @keyboard.width or figure.to_x > @keyboard.width {
+      result.has(figure.caption.number)
+    }
+  }
+
   @figures
     .filter(figure => max(figure.from_x, figure.to_x) > @keyboard.width)
     .map(figure => figure.caption.number)
@@ -254,4 +271,12 @@ pub proof fn steps_stand_on_the_strip(variant: Variant, keyboard: Keyboard, at: 
   keys_are_in_order(keyboard, to, keys.first)
   keys_are_in_order(keyboard, keys.last, from)
   keys_are_in_order(keyboard, keys.last, to)
+}
+
+pub proof fn missing_keys_are_reported(variant: Variant, keyboard: Keyboard, at: Size) {
+  require at < variant.steps.size and keyboard.compass == :to_a7
+
+  spec ends = variant.steps[at].action.ends()
+
+  claim if ends.0 > 85 or ends.1 > 85 { lay_out(variant, keyboard).past_the_end().has(at + 1) }
 }

@@ -16,6 +16,7 @@ pub fn Frame.is_within(self, gap: Int, other: Frame) -> Bool {
 
 // The same frame, as near to a point as it can be without leaving the area.
 pub fn Frame.moved_to(self, x: Int, y: Int, area: Frame) -> Frame {
+  claim result.width == @width and result.height == @height
   claim if @width <= area.width {
     area.left() <= result.left() and result.right() <= area.right()
   }
@@ -110,7 +111,18 @@ pub fn place(wishes: [Wish], area: Frame) -> List<Frame> {
   frames
 }
 
+// Whether two frames share more than the micrometer that halving a size can round away.
+pub spec fn overlap(a: Frame, b: Frame) -> Bool {
+  min(a.right(), b.right()) - max(a.left(), b.left()) > 1
+    and min(a.bottom(), b.bottom()) - max(a.top(), b.top()) > 1
+}
+
 pub fn is_covered(frames: [Frame], at: Size) -> Bool {
+  require at < frames.size
+  claim every other, frame in frames {
+    if other != at and overlap(frames[at], frame) { result }
+  }
+
   for other, frame in frames {
     if other != at and frames[at].is_within(0, frame) { return true }
   }
