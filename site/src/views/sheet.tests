@@ -55,6 +55,8 @@ fn Glued.measure(self, tab: BrowserTab, selector: Str) -> List<BoundingBox> {
 
 fn middle(box: BoundingBox) -> F64 { box.x + box.width / 2.0 }
 
+fn bottom(box: BoundingBox) -> F64 { box.y + box.height }
+
 fn first_key(tab: BrowserTab) -> Note {
   (_, some(rest)) = tab.texts(on_sheet(1, ".placing"))[0].cut_text("left side of ")
     else panic("the foot doesn't say where the strip goes")
@@ -233,4 +235,15 @@ test "a step's number, rate, wording and flag are printed inside its own label" 
     plates = tab.bounding_boxes(css("{label} .plate"))
     for at, whole in tab.bounding_boxes(css(label)) { expect coincide(whole, plates[at]) }
   }
+}
+
+test "a sharp's name and number are printed above the black key that stands in front of them" {
+  var made = Variant("Lesson")
+  made.insert(0, :tune(pair("A4", "C♯4")))
+  tab = print(Book { variants: [made] })
+  piece = glue(tab, Keyboard {})[0]
+  fold = piece.measure(tab, ".fold")[0].y
+  words = "[data-note='C♯4'] text"
+  expect tab.texts(on_sheet(1, words)) == ["C♯4", "1"]
+  for box in piece.measure(tab, words) { expect fold - bottom(box) >= 13.0 }
 }
