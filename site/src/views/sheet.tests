@@ -242,8 +242,64 @@ test "a sharp's name and number are printed above the black key that stands in f
   made.insert(0, :tune(pair("A4", "C♯4")))
   tab = print(Book { variants: [made] })
   piece = glue(tab, Keyboard {})[0]
-  fold = piece.measure(tab, ".fold")[0].y
+  fold_line = piece.measure(tab, ".fold")[0].y
   words = "[data-note='C♯4'] text"
   expect tab.texts(on_sheet(1, words)) == ["C♯4", "1"]
-  for box in piece.measure(tab, words) { expect fold - bottom(box) >= 13.0 }
+  for box in piece.measure(tab, words) { expect fold_line - bottom(box) >= 13.0 }
+}
+
+// Boxes leave out the thickness of lines.
+const half_a_line = 0.2
+
+// Whatever a key has besides its outline, its dot and its tick is there to be read.
+fn expect_readable_key(tab: BrowserTab, piano: Keyboard, piece: Glued, fold_line: F64, note: Note) {
+  parts = "[data-note='{notes.name(note)}'] > :not(rect, .dot, path)"
+  boxes = piece.measure(tab, parts)
+  expect not boxes.is_empty()
+  for box in boxes {
+    expect fold_line - bottom(box) >= 13.0 + half_a_line
+    expect box.x - tail_edge(piano, note) >= half_a_line
+    expect tail_edge(piano, note + 1) - (box.x + box.width) >= half_a_line
+  }
+
+  if boxes.size == 1 { return }
+  apart = piece.measure(tab, "{parts}:not(.on-disc)")
+  for at, box in apart { expect not apart[..at].any(other => box.overlaps(other)) }
+}
+
+fn expect_readable_keys(tab: BrowserTab, piano: Keyboard) {
+  for piece in glue(tab, piano) {
+    fold_line = piece.measure(tab, ".fold")[0].y
+    for box in piece.measure(tab, ".key-mark > :is(rect, path)") {
+      expect bottom(box).is_near(fold_line, tolerance)
+    }
+
+    for note in 1..=88 {
+      if piece.left < tail_middle(piano, note) < piece.right {
+        expect_readable_key(tab, piano, piece, fold_line, note)
+      }
+    }
+  }
+}
+
+test "all that a key says is clear of the black keys, and its outline and tick reach the fold" {
+  set_time_limit(180s)
+  book = printouts()[each(0..printouts().size)]
+  expect_readable_keys(print(book), book.keyboard)
+}
+
+test "a sheet has room for its piece, a foot of 25 mm with its words, and the ruler" {
+  set_time_limit(120s)
+  (paper, height) = each((Paper.a4, 210.0), (:letter, 215.9), (:legal, 215.9), (:a3, 297.0))
+  tab = print(Book { paper, variants: [long_lesson()] })
+  piece = glue(tab, Keyboard {})[0]
+  (fold_line, cut) = (piece.measure(tab, ".fold")[0].y, bottom(piece.measure(tab, ".cut")[0]))
+  expect cut - fold_line >= 25.0
+  for line in piece.measure(tab, ".foot text") { expect fold_line < line.y and bottom(line) < cut }
+
+  sheet = piece.measure(tab, ".sheet-drawing")[0]
+  expect sheet.height + 2.0 * 12.0 <= height
+  for box in piece.measure(tab, ":is(.ruler, .ruler + g)") {
+    expect cut + 1.0 < box.y and bottom(box) < bottom(sheet)
+  }
 }
