@@ -11,7 +11,7 @@ from chromium import open_tab
 
 MM_PER_POINT = 25.4 / 72
 KEYBOARD_WIDTH = 1274
-PIECE_HEIGHT = 142
+PIECE_HEIGHT = 154
 TAB_WIDTH = 12
 
 # Each paper's width and height in millimeters, and the sheets that a whole keyboard takes.

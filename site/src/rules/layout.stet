@@ -9,10 +9,11 @@ import ./sequence { Action, Pin }
 import ./tuning { Tuning }
 import ./variant { Variant }
 
-pub const face_height = 110 * mm
+pub const face_height = 122 * mm
 pub const foot_height = 32 * mm
 
-// Arcs stand on this line, and the keys' names are below it.
+// Arcs stand on this line, and the keys' names are below it. Black keys stand in front of the face's
+// last 13 mm, so only the keys' outlines and ticks go there.
 pub const baseline = 97 * mm
 
 const title_height = 14 * mm

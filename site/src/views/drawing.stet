@@ -51,6 +51,7 @@ view KeyMark(strip: Strip, note: Note) {
   is_fork = note == strip.fork
   (left, right) = (strip.keyboard.tail_left(note), strip.keyboard.tail_right(note))
   x = in_mm(strip.keyboard.mark(note))
+  height = in_mm(face_height - baseline)
 
   <g
     class="key-mark"
@@ -59,10 +60,10 @@ view KeyMark(strip: Strip, note: Note) {
     data-note={notes.name(note)}
     transform="translate(0 {in_mm(baseline)})"
   >
-    <rect x={in_mm(left)} width={in_mm(right - left)} height={in_mm(face_height - baseline)}/>
+    <rect x={in_mm(left)} width={in_mm(right - left)} height={height}/>
     <circle class="dot" cx={x} r="0.9"/>
     <text x={x} y="5.4">{notes.name(note)}</text>
-    <path d="M {x} 11.4 v 1.6"/>
+    <path d="M {x} {height} v -5"/>
     if is_fork {
       <text class="set-by" x={x} y="9.9">"FORK"</text>
     } else if strip.first_to_set(note) is some(caption) {

@@ -10,7 +10,7 @@ import ./drawing { Drawing }
 // The heights of a sheet's parts, in millimeters. Together they fit inside the margins of A4.
 const sheet_height = 184.0
 const piece_top = 11.0
-const ruler_top = 172.0
+const ruler_top = 175.0
 const fold = in_mm(layout.face_height)
 const piece_height = in_mm(layout.face_height + layout.foot_height)
 
