@@ -39,3 +39,10 @@ pub fn add_variant(tab: BrowserTab, choice: Str) {
 }
 
 pub fn variant_names(tab: BrowserTab) -> List<Text> { tab.texts(css(".variant-bar [role=tab]")) }
+
+// The flags on the keys of some drawings of a strip, from the bass up, such as "C4 2+".
+pub fn key_flags(tab: BrowserTab, drawing: Str) -> List<Text> {
+  names = tab.texts(css("{drawing} .key-mark:has(.key-flag) > text:not(.set-by)"))
+  flags = tab.texts(css("{drawing} .key-flag"))
+  List.filled_by(flags.size, at => "{names[at]} {flags[at]}")
+}
