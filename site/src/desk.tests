@@ -1,7 +1,7 @@
 // Long sessions of edits, undo and redo, on the page and on a plain model of it at once.
 import random
 import test_tabs { BrowserTab, css }
-import ./helpers { enter_in, open_empty, play, step_row }
+import ./helpers { enter_in, key_flags, open_empty, play, step_row }
 
 with test_tabs
 
@@ -51,6 +51,17 @@ fn Model.flags(self) -> List<Text> {
   }
 
   found
+}
+
+// Each key that a flag names, with the first such step's number, and a plus if there are more.
+fn Model.key_flags(self) -> List<Text> {
+  flags = @flags()
+  Key.all.filter_map(note => {
+    warning: Text = "{note.label} isn’t set yet"
+    plus = if flags.count(words => words == warning) > 1 { "+" } else { "" }
+    first = try flags.find(warning)
+    some("{note.label} {flags[first - 1]}{plus}")
+  })
 }
 
 fn expect_to_show(tab: BrowserTab, label: Str, number: Str, model: Model) {
@@ -149,8 +160,10 @@ test "the list, the strip and the sheets agree with a model, through edits, undo
 
     expect_to_show(tab, ".step", ".ordinal", states[now])
     expect_to_show(tab, ".standing .label", ".step-number", states[now])
+    expect key_flags(tab, ".standing") == states[now].key_flags()
     tab.set_printing(true)
     expect_to_show(tab, ".leaf .label", ".step-number", states[now])
+    expect key_flags(tab, ".leaf") == states[now].key_flags()
     tab.set_printing(false)
   }
 }

@@ -1,12 +1,13 @@
 // These tests do what the sheets tell the tuner to do, in Chromium's print layout: put the left end
 // at the key that the foot names, and lay each cut edge on the dotted line before it. Then they
 // measure against a model of the piano, which shares no code with the page's own keyboard.
+import random
 import test_tabs { BoundingBox, BrowserTab, css }
 import ../helpers { open_with }
 import ../rules/book { Book }
 import ../rules/keyboard { Keyboard }
 import ../rules/notes { Note, named }
-import ../rules/sequence { Pair }
+import ../rules/sequence { Pair, Pin, Step }
 import ../rules/starters { Starter }
 import ../rules/variant { Variant }
 
@@ -302,4 +303,74 @@ test "a sheet has room for its piece, a foot of 25 mm with its words, and the ru
   for box in piece.measure(tab, ":is(.ruler, .ruler + g)") {
     expect cut + 1.0 < box.y and bottom(box) < bottom(sheet)
   }
+}
+
+// Steps among a few notes, with their labels left alone, piled up, or dragged past an edge. The
+// tallest label has wide letters that wrap badly.
+fn jumble(edit dice: random.Rng, steps: Int) -> Variant {
+  var made = Variant("Jumble")
+  lowest = 1 + dice.below(46)
+  for at in 0..steps {
+    from = dice.below(15)
+    two = Pair { from: lowest + 3 * from, to: lowest + 3 * ((from + 1 + dice.below(14)) % 15) }
+    wording: Text = "{"音".repeat(11)} ".repeat(dice.below(9))
+    id = made.insert(
+      at,
+      if dice.below(3) == 0 { :check(two) } else { :tune(two) },
+      wording: wording,
+    )
+    up = i32([-200 * mm, 0, 40 * mm][dice.below(3)])
+    if dice.below(4) > 0 { made.pin(id, Pin { across: 0, up }) }
+  }
+
+  made
+}
+
+// Such as "C4 2+", from the bass up.
+fn flags_due(steps: [Step]) -> List<Text> {
+  var done: List<Note> = [named("A4")], numbers = List.filled(89, List<Int>())
+  for at, step in steps {
+    (from, to) = step.action.ends()
+    needed: List<Note> = if step.action is :check(_) { [from, to] } else { [from] }
+    if needed.first_where(note => not done.has(note)) is some(note) { numbers[note].push(at + 1) }
+    if step.action is :tune(_) { done.push(to) }
+  }
+
+  var due = List<Text>()
+  for note in 1..=88 {
+    least = numbers[note].min() else continue
+    due.push("{notes.name(note)} {least}{if numbers[note].size > 1 { "+" } else { "" }}")
+  }
+
+  due
+}
+
+// The flags that show on the glued strip, each with the key of the piano that it stands behind.
+fn flags_in_view(tab: BrowserTab, piano: Keyboard) -> List<Text> {
+  var seen = List<Text>()
+  for piece in glue(tab, piano) {
+    words = tab.texts(on_sheet(piece.sheet, ".key-flag"))
+    if words.is_empty() { continue }
+    covers = piece.measure(tab, ":is(.label, .arc, .overlap, .diamond)")
+    for at, box in piece.measure(tab, ".key-flag") {
+      if covers.any(cover => cover.overlaps(box)) { continue }
+      for note in 1..=88 {
+        if tail_edge(piano, note) < box.x and box.x + box.width < tail_edge(piano, note + 1) {
+          seen.push("{notes.name(note)} {words[at]}")
+        }
+      }
+    }
+  }
+
+  seen
+}
+
+test "just the keys that a flag names have one in full view, wherever the labels are" {
+  set_time_limit(240s)
+  (at, steps) = each((0, 3), (1, 8), (3, 15), (5, 30), (7, 120))
+  var dice = random.new(at)
+  book = Book { ..printouts()[at], variants: [jumble(edit dice, steps)] }
+  due = flags_due(book.variant().steps)
+  expect not due.is_empty()
+  expect flags_in_view(print(book), book.keyboard) == due
 }
