@@ -13,17 +13,19 @@ LEAST_CONTRAST = 80
 PARTS = [
     ".headline", ".subject", ".wording", ".step-number text", ".flag text",
     ".tune .curve", ".check .curve", ".remind .curve", ".arrow",
-    ".dot", ".key-mark text", ".key-mark path", ".strip-title", ".strip-tuning",
+    ".dot", ".key-mark text", ".key-mark path", ".key-flag polygon",
+    ".strip-title", ".strip-tuning",
     ".cut", ".fold", ".join", ".diamond", ".tab-words", ".foot text",
     ".metric", ".imperial", ".ruler text", ".sheet-heading", ".measured",
 ]
 
-# This takes two sheets, with rates, wording and a flag on each.
+# This takes two sheets, with rates, wording and a flag on each. One flag is on a black key.
 STEPS = [
     {"id": 1, "action": {"tune": {"from": 49, "to": 37}}, "wording": "Dead still"},
     {"id": 2, "action": {"tune": {"from": 30, "to": 25}}, "wording": "A slow roll"},
     {"id": 3, "action": {"check": {"from": 49, "to": 56}}, "wording": "Compare"},
     {"id": 4, "action": {"remind": 58}, "wording": "Mute the outer strings"},
+    {"id": 5, "action": {"tune": {"from": 29, "to": 30}}},
 ]
 
 # The box around each match, in the picture's pixels. A part of the strip is cut down to its own

@@ -9,8 +9,8 @@ import ./sequence { Action, Pin }
 import ./tuning { Tuning }
 import ./variant { Variant }
 
-pub const face_height = 122 * mm
-pub const foot_height = 32 * mm
+pub const face_height = 128 * mm
+pub const foot_height = 26 * mm
 
 // Arcs stand on this line, and the keys' names are below it. Black keys stand in front of the face's
 // last 13 mm, so only the keys' outlines and ticks go there.
@@ -212,6 +212,17 @@ pub fn Strip.figures_above(self, keys: Span) -> List<Figure> {
 // The first step that tunes a note.
 pub fn Strip.first_to_set(self, note: notes.Note) -> Caption? {
   @figures.first_where(figure => figure.caption.step.sets(note))?.caption
+}
+
+// A key's flag gives the lowest number among the steps whose flags name its note.
+pub data KeyFlag { number: Int, has_more: Bool }
+
+// Such as "4", or "2+" if later steps' flags name the note too.
+pub fn KeyFlag.label(self) -> Text { if @has_more { "{@number}+" } else { "{@number}" } }
+
+pub fn Strip.key_flag(self, note: notes.Note) -> KeyFlag? {
+  numbers = @figures.filter(it => it.caption.unset == note).map(it => it.caption.number)
+  KeyFlag { number: try numbers.min(), has_more: numbers.size > 1 }
 }
 
 // The fewest keys that the fork's note, every arc, every label and the title fit above.

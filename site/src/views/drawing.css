@@ -8,13 +8,17 @@ text { font-family: Arial, "Liberation Sans", Helvetica, sans-serif; fill: #1d1a
 .key-mark rect { fill: #fff; stroke: #1d1a17; stroke-width: 0.2 }
 .key-mark circle { fill: #fff; stroke: #1d1a17; stroke-width: 0.35 }
 .key-mark path { stroke: #1d1a17; stroke-width: 0.3 }
-.key-mark text { font-size: 3.8px; font-weight: bold; text-anchor: middle }
+.key-mark { font-size: 3.8px; font-weight: bold; text-anchor: middle }
 .key-mark .set-by { font-size: 2.8px }
 .key-mark .disc { fill: var(--ink); stroke: #fff }
 .key-mark.black rect { fill: #3b3632 }
 .key-mark.black text, .key-mark .on-disc { fill: #fff }
 .key-mark.black path { stroke: #fff }
 .key-mark.fork rect { fill: #ffdf8a }
+
+/* In gray, this red is as dark as a black key, so there the flag's colors are swapped. */
+.key-flag polygon, .key-mark.black .key-flag text { fill: #a3140f }
+.key-flag text, .key-mark.black .key-flag polygon { fill: #fff }
 
 .curve, .leader { fill: none; stroke: var(--ink); stroke-linecap: round }
 .curve { stroke-width: var(--arc-width, 0.7) }

@@ -2,7 +2,7 @@
 // printed sheets use these same views.
 import ../rules/captions { Caption }
 import ../rules/curves { in_mm }
-import ../rules/layout { Figure, Strip, baseline, face_height }
+import ../rules/layout { Figure, KeyFlag, Strip, baseline, face_height }
 import ../rules/lettering
 import ../rules/notes { Note, Span }
 import ../rules/sequence { Action }
@@ -46,7 +46,7 @@ view Title(strip: Strip) {
 }
 
 // Under a key's name is the number of the step that sets it, so nobody has to trace an arc for
-// that.
+// that. Over the name is its flag, which is too low for any label to cover.
 view KeyMark(strip: Strip, note: Note) {
   is_fork = note == strip.fork
   (left, right) = (strip.keyboard.tail_left(note), strip.keyboard.tail_right(note))
@@ -62,14 +62,25 @@ view KeyMark(strip: Strip, note: Note) {
   >
     <rect x={in_mm(left)} width={in_mm(right - left)} height={height}/>
     <circle class="dot" cx={x} r="0.9"/>
-    <text x={x} y="5.4">{notes.name(note)}</text>
+    if strip.key_flag(note) is some(flag) { <Pennant flag={flag} x={x}/> }
+    <text x={x} y="11.2">{notes.name(note)}</text>
     <path d="M {x} {height} v -5"/>
     if is_fork {
-      <text class="set-by" x={x} y="9.9">"FORK"</text>
+      <text class="set-by" x={x} y="15.9">"FORK"</text>
     } else if strip.first_to_set(note) is some(caption) {
-      <circle class="disc ink-{ink(caption)}" cx={x} cy="8.9" r="2.4"/>
-      <text class="set-by on-disc" x={x} y="9.9">"{caption.number}"</text>
+      <circle class="disc ink-{ink(caption)}" cx={x} cy="14.9" r="2.4"/>
+      <text class="set-by on-disc" x={x} y="15.9">"{caption.number}"</text>
     }
+  </g>
+}
+
+// Its shape tells it from a step's disc without color, and it fits the narrowest key.
+view Pennant(flag: KeyFlag, x: F64) {
+  size = lettering.bold_size_to_fit(flag.label(), 3200, 6600)
+
+  <g class="key-flag" transform="translate({x} 2)">
+    <polygon points="-4.2,0 4.4,0 3,2.1 4.4,4.2 -3.7,4.2 -3.7,5.6 -4.2,5.6"/>
+    <text x="-0.5" y={2.1 + in_mm(size) * 0.36} font-size={in_mm(size)}>{flag.label()}</text>
   </g>
 }
 

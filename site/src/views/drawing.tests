@@ -1,5 +1,5 @@
 // The flags on the keys, wherever the strip is drawn.
-import test_tabs { BrowserTab, css }
+import test_tabs { BrowserTab, css, role }
 import ../helpers { key_flags, open_empty, play }
 
 with test_tabs
@@ -29,4 +29,41 @@ test "a key is flagged in print, even if its step's label is hidden under anothe
   expect cover.overlaps(hidden)
   expect key_flags(tab, ".leaf") == ["C4 1"]
   expect not cover.overlaps(tab.bounding_box(css(".leaf .key-flag")))
+}
+
+fn open_muddle() -> BrowserTab {
+  tab = open_empty()
+  play(tab, "A4 A3 C4 G4 C4 F3")
+  tab.click("Check")
+  play(tab, "E4 A3")
+  tab.click("Tune")
+  play(tab, "A3 C4")
+  tab
+}
+
+test "a key's flag gives the first step that needs it, on every screen, and its number stays" {
+  set_time_limit(120s)
+  tab = open_muddle()
+  for (screen, drawing) in [
+    ("Design", ".standing"), ("Compare", ".strip-card"), ("Print", ".leaf"),
+  ] {
+    tab.click(role(:tab, screen))
+    expect key_flags(tab, drawing) == ["C4 2+", "E4 4"]
+    expect tab.texts(css("{drawing} [data-note='C4'] .set-by")) == ["5"]
+  }
+}
+
+test "the keys' flags follow a step that's dragged up the list, and its undo" {
+  set_time_limit(120s)
+  tab = open_muddle()
+  tab.hover(css(".step-list li:nth-child(5) button:not(.step)"))
+  tab.pointer_down()
+  tab.point_at(css("#step-list"), 20.0, 120.0)
+  tab.point_at(css("#step-list"), 20.0, 50.0)
+  tab.pointer_up()
+  expect tab.texts(css(".step .subject"))[..3] == ["A4 → A3", "A3 → C4", "C4 → G4"]
+  expect key_flags(tab, ".standing") == ["E4 5"]
+  tab.click("Undo")
+  expect key_flags(tab, ".standing") == ["C4 2+", "E4 4"]
+  expect tab.texts(css(".standing [data-note='C4'] .set-by")) == ["5"]
 }

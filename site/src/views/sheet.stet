@@ -77,14 +77,17 @@ view FootNotes(strip: Strip, keys: Span) {
   x = in_mm(strip.keyboard.tail_left(keys.first) + layout.edge_padding)
 
   <g class="foot" transform="translate({x} {fold})">
-    <text class="strong" y="7">
+    <text class="strong" y="5.5">
       "Fold this foot back to stand the strip, or slip it down behind the keys."
     </text>
-    <text class="placing" y="12">
+    <text class="placing" y="9.7">
       "The left end lines up with the left side of {notes.name(keys.first)}, at the back of the key."
     </text>
-    <text y="18">"Round number, solid arc: tune the note that the arrow points to."</text>
-    <text y="23">"Square number, dashed arc: only listen, and compare the rate."</text>
+    <text y="14.8">"Round number, solid arc: tune the note that the arrow points to."</text>
+    <text y="19">"Square number, dashed arc: only listen, and compare the rate."</text>
+    <text y="23.2">
+      "Flag on a key: that step needs it before it’s set. With a +, later ones do too."
+    </text>
   </g>
 }
 

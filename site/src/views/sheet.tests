@@ -374,3 +374,28 @@ test "just the keys that a flag names have one in full view, wherever the labels
   expect not due.is_empty()
   expect flags_in_view(print(book), book.keyboard) == due
 }
+
+// C4 has both a flag and a number.
+fn muddle() -> Variant {
+  var made = Variant("Lesson")
+  made.insert(0, :tune(pair("A4", "A3")))
+  made.insert(1, :tune(pair("C4", "G4")))
+  made.insert(2, :tune(pair("C4", "F3")))
+  made.insert(3, :check(pair("E4", "A3")))
+  made.insert(4, :tune(pair("A3", "C4")))
+  made
+}
+
+test "on the narrowest keyboard, every key has room for its name, its number and its flag" {
+  set_time_limit(240s)
+  (piano, paper) = (Keyboard { width: 900 * mm }, Paper.all[each(0..4)])
+  tab = print(Book { keyboard: piano, paper, variants: [muddle()], prints_every_key: true })
+  expect flags_in_view(tab, piano) == ["C4 2+", "E4 4"]
+  expect_readable_keys(tab, piano)
+}
+
+test "at 1225 mm, the printed marks of an octave are 164.9 mm apart" {
+  tab = print(Book { paper: :a3, variants: [muddle()] })
+  dots = glue(tab, Keyboard {})[0].measure(tab, ":is([data-note='A3'], [data-note='A4']) .dot")
+  expect (middle(dots[1]) - middle(dots[0])).to_fixed(1) == "164.9"
+}
