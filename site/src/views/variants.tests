@@ -1,9 +1,10 @@
-import test_tabs { css, open_tab, role }
+import test_tabs { BrowserTab, css, open_tab, role }
 import ../helpers {
   add_variant, enter_in, on_strip, open_empty, open_with, play, step_row, variant_names,
 }
 import ../rules/book { Book }
 import ../rules/notes
+import ../rules/sequence { Pair }
 import ../rules/variant { Variant }
 
 with test_tabs
@@ -89,4 +90,25 @@ test "whichever variant is deleted, the editor starts afresh on the one that's t
   expect tab.bounding_box(css("#key-1")).x == other.bounding_box(css("#key-1")).x
   expect other.texts(css(".standing .strip-title")) == [tab.value("Name")]
   expect tab.count(css(".inspector")) == 0
+}
+
+fn octave_lesson(name: Name) -> Variant {
+  var made = Variant(name)
+  made.insert(0, :tune(Pair { from: notes.named("A4"), to: notes.named("A3") }))
+  made
+}
+
+fn shown_name(tab: BrowserTab) -> Text { tab.texts(css(".standing .strip-title"))[0] }
+
+test "Undo and Redo of a new step both show its variant, though another was open" {
+  tab = open_with(Book { variants: [octave_lesson("First"), octave_lesson("Second")] })
+  play(tab, "A3 D4")
+  tab.click(role(:tab, "Second"))
+  tab.click("Undo")
+  expect shown_name(tab) == "First" and on_strip(tab, "headline") == ["pure"]
+  tab.click("Redo")
+  expect shown_name(tab) == "First"
+  expect on_strip(tab, "headline") == ["pure", "1.0 wide"]
+  tab.click(role(:tab, "Second"))
+  expect on_strip(tab, "headline") == ["pure"]
 }
