@@ -1,3 +1,4 @@
+import random
 import test_tabs { BrowserTab, css, open_tab, role }
 import ../helpers {
   add_variant, enter_in, on_strip, open_empty, open_with, play, step_row, variant_names,
@@ -111,4 +112,65 @@ test "Undo and Redo of a new step both show its variant, though another was open
   expect on_strip(tab, "headline") == ["pure", "1.0 wide"]
   tab.click(role(:tab, "Second"))
   expect on_strip(tab, "headline") == ["pure"]
+}
+
+// The row of variants, and the title, the tuning and the steps of the one that's shown.
+data Sight { names: List<Text>, strip: List<Text> }
+
+fn look(tab: BrowserTab) -> Sight {
+  strip = tab.texts(css(".standing :is(.strip-title, .strip-tuning, .subject)"))
+  Sight { names: variant_names(tab), strip }
+}
+
+type Edit = add_step | retune | rename | add | delete
+
+data Change { kind: Edit, before: Sight, after: Sight }
+
+fn open_any(tab: BrowserTab, edit dice: random.Rng) {
+  names = variant_names(tab)
+  tab.click(role(:tab, names[dice.below(names.size)]))
+}
+
+fn make_edit(tab: BrowserTab, kind: Edit) -> Change {
+  before = look(tab)
+  match kind {
+    :add_step => play(tab, "A3 D4")
+    :retune => enter_in(tab, "Pitch in hertz", "415")
+    :rename => {
+      for button in ["This variant", "Rename…"] { tab.click(button) }
+      enter_in(tab, "Name", "Monday")
+    }
+    :add => add_variant(tab, "Copy of this one")
+    :delete => for button in ["This variant", "Delete"] { tab.click(button) }
+  }
+
+  Change { kind, before, after: look(tab) }
+}
+
+test "Undo and Redo show any variant that they change or bring back, whichever she has opened" {
+  set_time_limit(240s)
+  tab = open_with(Book { variants: [reminder_at("A3"), reminder_at("C4"), reminder_at("E4")] })
+  var dice = random.new(each(1, 2, 3)), kinds: List<Edit> = Edit.all, changes = List<Change>()
+  dice.shuffle(edit kinds)
+  for kind in kinds {
+    open_any(tab, edit dice)
+    changes.push(make_edit(tab, kind))
+  }
+
+  // The second round undoes what was redone.
+  for _ in 0..2 {
+    for change in reverse changes {
+      open_any(tab, edit dice)
+      tab.click("Undo")
+      expect variant_names(tab) == change.before.names
+      if change.kind != :add { expect look(tab) == change.before }
+    }
+
+    for change in changes {
+      open_any(tab, edit dice)
+      tab.click("Redo")
+      expect variant_names(tab) == change.after.names
+      if change.kind != :delete { expect look(tab) == change.after }
+    }
+  }
 }
