@@ -56,15 +56,18 @@ pub fn open_variant(at: Size) {
 
 pub fn stop_typing() { @typing_in = none }
 
+// The history has whichever variant was open at the time, which may not be the one that changes.
+fn restore(version: Book) { @saved.set(version.open_at_change_from(@work)) }
+
 pub fn go_back() {
   var earlier = copy @work
-  if @history.undo(edit earlier) { @saved.set(earlier) }
+  if @history.undo(edit earlier) { restore(earlier) }
   stop_typing()
 }
 
 pub fn go_forward() {
   var later = copy @work
-  if @history.redo(edit later) { @saved.set(later) }
+  if @history.redo(edit later) { restore(later) }
   stop_typing()
 }
 

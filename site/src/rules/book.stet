@@ -62,3 +62,20 @@ pub fn Book.without_open(self) -> Book {
   if @variants.size == 1 { return self }
   Book { ..self, variants: @variants[..@open] + @variants[@open + 1..], open: max(@open - 1, 0) }
 }
+
+// This book, open at the variant that it changes or brings back if it takes another's place.
+pub fn Book.open_at_change_from(self, other: Book) -> Book {
+  claim result.has_settings_of(self) and result.variants == @variants
+  claim if @variants == other.variants { result.open == @open }
+  claim if @variants != other.variants and @variants.size == other.variants.size {
+    result.variant() != other.variants[result.open]
+  }
+
+  // A variant that goes can't be shown, and those after it only move.
+  if @variants.size < other.variants.size { return self }
+  for at, own in @variants {
+    if other.variants.get(at) != own { return Book { ..self, open: at } }
+  }
+
+  self
+}
