@@ -59,6 +59,17 @@ test "each historical temperament has the pure intervals that define it" {
   expect pure_from(Tuning { temperament: :meantone }, 4) == "C D D♯ E F G A A♯"
 }
 
+test "a historical temperament's pure intervals are still pure at the top of the keyboard" {
+  meantone = Tuning { temperament: :meantone }
+  for (low, high) in [("G7", "B7"), ("B6", "G7"), ("E7", "C8")] {
+    expect label(meantone, low, high) == "pure"
+  }
+
+  expect label(meantone, "C4", "G4") == "2.4 narrow"
+  expect label(meantone, "G♯3", "D♯4") == "12.8 wide"
+  expect label(Tuning { temperament: :vallotti }, "F♯7", "G♯7") == "pure"
+}
+
 test "the order of the two notes doesn't matter" (a: Note, b: Note) {
   expect between(Tuning {}, a, b) == between(Tuning {}, b, a)
 }
