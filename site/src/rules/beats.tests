@@ -1,5 +1,5 @@
 import ./notes { named }
-import ./tuning { Fork, Hundredths, Offsets, Reference }
+import ./tuning { Fork, Hundredths, Offsets, Reference, Temperament }
 
 fn label(tuning: Tuning, a: Str, b: Str) -> Text { between(tuning, named(a), named(b)).label() }
 
@@ -113,14 +113,18 @@ fn walked_to(note: Note, reference: Reference, offsets: Offsets) -> F64 {
   hertz
 }
 
+fn pitch_of(fork: Fork, above_lowest: u16) -> Reference {
+  range = fork.highest.units - fork.lowest.units + 1
+  Reference { fork, hertz: Hundredths.units(fork.lowest.units + above_lowest % range) }
+}
+
 test "any interval's label agrees with a plain model, at any pitch and with any offsets" (
   note: Note,
   fork: Fork,
   above_lowest: u16,
   offsets: Offsets,
 ) {
-  range = fork.highest.units - fork.lowest.units + 1
-  reference = Reference { fork, hertz: Hundredths.units(fork.lowest.units + above_lowest % range) }
+  reference = pitch_of(fork, above_lowest)
   own = Tuning { reference, temperament: :own, own_offsets: offsets }
   for other in 1..=88 {
     partials = shared_partials(note, other)
@@ -134,6 +138,50 @@ test "any interval's label agrees with a plain model, at any pitch and with any 
         and shown > 0.0
         and shown.is_near(wide_by.abs(), 0.050_001)
       expect word == if wide_by > 0.0 { "wide" } else { "narrow" }
+    }
+  }
+}
+
+// The ratio of each fifth up from D♯, as far as the one to G♯.
+fn defining_fifths(temperament: Temperament) -> List<F64> {
+  (comma, shares, narrowed) = match temperament {
+    :werckmeister => (531_441.0 / 524_288.0, 4.0, "C G D B")
+    :vallotti => (531_441.0 / 524_288.0, 6.0, "F C G D A E")
+    :meantone => (81.0 / 80.0, 4.0, "D♯ A♯ F C G D A E B F♯ C♯")
+    :equal | :own => panic("this isn't a historical temperament")
+  }
+
+  "D♯ A♯ F C G D A E B F♯ C♯".words().list().map(letter => {
+    if narrowed.words().list().has(letter) { 1.5 / comma.pow(1.0 / shares) } else { 1.5 }
+  })
+}
+
+// A note's frequency, where that of D♯1 is 1, by those fifths and pure octaves. It uses no cents.
+fn tuned_by_fifths(fifths: [F64], note: Note) -> F64 {
+  var reached: Int = named("D♯1"), ratio = 1.0
+  for fifth in fifths {
+    if (note - reached) % 12 == 0 { break }
+    reached += 7
+    ratio *= fifth
+  }
+
+  ratio * F64((note - reached) / 12).exp2()
+}
+
+test "any interval of a historical temperament has the rate that its fifths give, at any pitch" (
+  note: Note,
+  fork: Fork,
+  above_lowest: u16,
+) {
+  reference = pitch_of(fork, above_lowest)
+  for temperament in [Temperament.werckmeister, :vallotti, :meantone] {
+    fifths = defining_fifths(temperament)
+    scale = F64(reference.hertz.units) / 100.0 / tuned_by_fifths(fifths, fork.note)
+    for other in 1..=88 {
+      beat = between(Tuning { reference, temperament }, note, other)
+      wide_by = tuned_by_fifths(fifths, max(note, other)) * F64(beat.partials.upper)
+        - tuned_by_fifths(fifths, min(note, other)) * F64(beat.partials.lower)
+      expect (beat.of_upper - beat.of_lower).is_near(wide_by * scale, 0.000_001)
     }
   }
 }
