@@ -1,6 +1,6 @@
 // The frequency of every note, from a reference pitch and a temperament.
 import json { Json }
-import ./notes { Note }
+import ./notes { Note, PitchClass }
 
 pub type Hundredths = Decimal(2)
 pub type Cents = Hundredths where -50 <= it <= 50, "must be from -50 to 50 cents"
@@ -36,23 +36,58 @@ pub data Tuning is Json {
   own_offsets: Offsets = no_offsets,
 }
 
-pub fn Tuning.offsets(self) -> Offsets {
-  match @temperament {
-    :equal => no_offsets
-    :werckmeister => [11.73, 1.96, 3.91, 5.87, 1.96, 9.78, 0, 7.82, 3.91, 0, 7.82, 3.91]
-    :vallotti => [5.87, 0, 1.96, 3.91, -1.96, 7.82, -1.96, 3.91, 1.96, 0, 5.87, -3.91]
-    :meantone => [10.26, -13.69, 3.42, 20.53, -3.42, 13.69, -10.26, 6.84, -17.11, 0, 17.11, -6.84]
-    :own => @own_offsets
+fn cents_in(ratio: F64) -> F64 { ratio.log2() * 1200.0 }
+
+const pythagorean_comma = cents_in(531_441.0 / 524_288.0)
+const syntonic_comma = cents_in(81.0 / 80.0)
+
+// The offsets, with A's at 0, when the fifths above the `narrowed` notes are `by` cents narrow and
+// the rest are pure. The fifth above G♯ takes what's left, which in meantone is the wolf.
+fn from_fifths(narrowed: Str, by: F64) -> [F64; 12] {
+  var offsets = [0.0; 12], lower = notes.pitch_class(notes.named("D♯4"))
+  for _ in 0..11 {
+    upper = (lower + 7) % 12
+    narrowing = if narrowed.words().list().has(notes.letters[lower]) { by } else { 0.0 }
+    offsets[upper] = offsets[lower] + cents_in(1.5) - narrowing - 700.0
+    lower = upper
   }
+
+  of_a = offsets[notes.pitch_class(notes.named("A4"))]
+  for edit offset in offsets { offset -= of_a }
+  offsets
+}
+
+const werckmeister_offsets = from_fifths("C G D B", pythagorean_comma / 4.0)
+const vallotti_offsets = from_fifths("F C G D A E", pythagorean_comma / 6.0)
+const meantone_offsets = from_fifths("D♯ A♯ F C G D A E B F♯ C♯", syntonic_comma / 4.0)
+
+fn Tuning.exact_offset(self, place: PitchClass) -> F64 {
+  match @temperament {
+    :equal => 0.0
+    :werckmeister => werckmeister_offsets[place]
+    :vallotti => vallotti_offsets[place]
+    :meantone => meantone_offsets[place]
+    :own => to_float(@own_offsets[place])
+  }
+}
+
+// These are for showing and copying. Rounding is enough to make a high pure interval beat.
+pub fn Tuning.rounded_offsets(self) -> Offsets {
+  var rounded = no_offsets
+  for place in 0..12 {
+    units = (@exact_offset(place) * 100.0).round().to_int() else panic("an offset isn't finite")
+    rounded[place] = Hundredths.units(units)
+  }
+
+  rounded
 }
 
 fn to_float(number: Hundredths) -> F64 { F64(number.units) / 100.0 }
 
 // Offsets count from the reference note's own, so that note always agrees with the fork.
 pub fn Tuning.frequency(self, note: Note) -> F64 {
-  offsets = @offsets()
   anchor = @reference.fork.note
-  shift = to_float(offsets[notes.pitch_class(note)]) - to_float(offsets[notes.pitch_class(anchor)])
+  shift = @exact_offset(notes.pitch_class(note)) - @exact_offset(notes.pitch_class(anchor))
   cents = F64(note - anchor) * 100.0 + shift
   to_float(@reference.hertz) * (cents / 1200.0).exp2()
 }
@@ -73,7 +108,7 @@ pub fn Tuning.change_fork(edit self, fork: Fork) {
 
 // Makes the current temperament's offsets the tuner's own, so that she can adjust them.
 pub fn Tuning.adopt_offsets(edit self) {
-  @own_offsets = @offsets()
+  @own_offsets = @rounded_offsets()
   @temperament = :own
 }
 

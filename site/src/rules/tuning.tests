@@ -27,6 +27,20 @@ test "each historical temperament narrows its fifths by the share of a comma tha
   }
 }
 
+test "each temperament's offsets are shown as they're published, to 0.01 cent" {
+  expect Tuning {}.rounded_offsets() == no_offsets
+  expect Tuning { temperament: :werckmeister }.rounded_offsets()
+    == [11.73, 1.96, 3.91, 5.87, 1.96, 9.78, 0, 7.82, 3.91, 0, 7.82, 3.91]
+  expect Tuning { temperament: :vallotti }.rounded_offsets()
+    == [5.87, 0, 1.96, 3.91, -1.96, 7.82, -1.96, 3.91, 1.96, 0, 5.87, -3.91]
+  expect Tuning { temperament: :meantone }.rounded_offsets()
+    == [10.26, -13.69, 3.42, 20.53, -3.42, 13.69, -10.26, 6.84, -17.11, 0, 17.11, -6.84]
+}
+
+test "her own offsets are shown just as she typed them" (own_offsets: Offsets) {
+  expect Tuning { temperament: :own, own_offsets }.rounded_offsets() == own_offsets
+}
+
 test "the reference note agrees with the fork, whatever its offset" (fork: Fork, offsets: Offsets) {
   reference = Reference { fork, hertz: fork.highest }
   tuning = Tuning { reference, temperament: :own, own_offsets: offsets }

@@ -116,7 +116,9 @@ view PitchFields() {
 
 view OffsetFields() {
   <div class="offsets" role="group" aria-label="Offsets">
-    for place, cents in @current.offsets() key place { <Offset place={place} cents={cents}/> }
+    for place, cents in @current.rounded_offsets() key place {
+      <Offset place={place} cents={cents}/>
+    }
   </div>
   <div class="row">
     <small>"Cents from equal temperament, in every octave."</small>

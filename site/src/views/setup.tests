@@ -55,6 +55,17 @@ test "her own offsets are used, and are still there after she tries another temp
   expect tab.value("Offset of F") == "7.82" and tab.attribute("Offset of F", "readonly") is none
 }
 
+test "a temperament that's copied into her own offsets is rounded" {
+  tab = open_empty()
+  tab.click("Check")
+  play(tab, "G7 B7")
+  tab.type(css("#temperament"), "Quarter-comma meantone")
+  expect on_strip(tab, "headline") == ["pure"]
+  tab.click("Replace my own offsets with these")
+  expect tab.value("Offset of G") == "6.84" and tab.value("Offset of B") == "-6.84"
+  expect on_strip(tab, "headline") == ["0.1 wide"]
+}
+
 test "changing the fork flags the step that started from the old one" {
   tab = open_lesson()
   tab.type("Fork’s note", "C5")
