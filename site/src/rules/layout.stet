@@ -12,8 +12,8 @@ import ./variant { Variant }
 pub const face_height = 128 * mm
 pub const foot_height = 26 * mm
 
-// Arcs stand on this line, and the keys' names are below it. Black keys stand in front of the face's
-// last 13 mm, so only the keys' outlines and ticks go there.
+// Arcs stand on this line, and the keys' names are below it. Black keys stand in front of the
+// face's last 13 mm, so only the keys' outlines and ticks go there.
 pub const baseline = 97 * mm
 
 const title_height = 14 * mm
@@ -133,6 +133,9 @@ pub fn lay_out(variant: Variant, keyboard: Keyboard) -> Strip {
       and identical(result.figures[at].caption, captions.of(variant)[at])
   }
 
+  // No label comes down over the keys, where it could hide a flag.
+  claim every figure in result.figures { figure.label.bottom() < baseline }
+
   area = label_area(keyboard)
   ideals = captions.of(variant).map(caption => ideal_figure(caption, keyboard))
   frames = placing.place(ideals.map(figure => figure.wish(area)), area)
@@ -218,9 +221,23 @@ pub fn Strip.first_to_set(self, note: notes.Note) -> Caption? {
 pub data KeyFlag { number: Int, has_more: Bool }
 
 // Such as "4", or "2+" if later steps' flags name the note too.
-pub fn KeyFlag.label(self) -> Text { if @has_more { "{@number}+" } else { "{@number}" } }
+pub fn KeyFlag.label(self) -> Text {
+  if @has_more { "{@number}+" } else { "{@number}" }
+}
 
 pub fn Strip.key_flag(self, note: notes.Note) -> KeyFlag? {
+  spec naming = @figures.count(figure => figure.caption.unset == note)
+  claim (result is none) == (naming == 0)
+  claim if result is some(flag) {
+    flag.has_more == (naming > 1)
+      and any first in @figures {
+        first.caption.unset == note and first.caption.number == flag.number
+      }
+      and every other in @figures {
+        other.caption.unset != note or other.caption.number >= flag.number
+      }
+  }
+
   numbers = @figures.filter(it => it.caption.unset == note).map(it => it.caption.number)
   KeyFlag { number: try numbers.min(), has_more: numbers.size > 1 }
 }
@@ -283,6 +300,24 @@ pub proof fn steps_stand_on_the_strip(variant: Variant, keyboard: Keyboard, at: 
   keys_are_in_order(keyboard, to, keys.first)
   keys_are_in_order(keyboard, keys.last, from)
   keys_are_in_order(keyboard, keys.last, to)
+}
+
+// A step that needs an unset note leaves a flag on that note's key, which is among those printed.
+pub proof fn flags_reach_their_keys(
+  variant: Variant,
+  keyboard: Keyboard,
+  at: Size,
+  note: notes.Note,
+) {
+  require sequence.is_right_flag(variant.steps, variant.tuning.reference.fork.note, at, note)
+
+  spec strip = lay_out(variant, keyboard)
+
+  claim strip.key_flag(note) is some(flag) and flag.number <= at + 1
+  claim strip.used_keys().first <= note <= strip.used_keys().last
+
+  prove strip.figures[at].caption.unset == note
+  steps_stand_on_the_strip(variant, keyboard, at)
 }
 
 pub proof fn missing_keys_are_reported(variant: Variant, keyboard: Keyboard, at: Size) {

@@ -14,24 +14,28 @@ pub fn Frame.is_within(self, gap: Int, other: Frame) -> Bool {
     and (@y - other.y).abs() * 2 < @height + other.height + 2 * gap
 }
 
-// The same frame, as near to a point as it can be without leaving the area.
+// The same frame, as near to a point as it can be without leaving the area. One that's too tall
+// sticks out at the top, since the keys are below.
 pub fn Frame.moved_to(self, x: Int, y: Int, area: Frame) -> Frame {
   claim result.width == @width and result.height == @height
   claim if @width <= area.width {
     area.left() <= result.left() and result.right() <= area.right()
   }
 
-  claim if @height <= area.height {
-    area.top() <= result.top() and result.bottom() <= area.bottom()
-  }
+  claim if @height <= area.height { area.top() <= result.top() }
+  claim result.bottom() <= area.bottom()
 
   left = max(area.left(), min(x - @width / 2, area.right() - @width))
-  top = max(area.top(), min(y - @height / 2, area.bottom() - @height))
+  top = min(max(area.top(), y - @height / 2), area.bottom() - @height)
   Frame { ..self, x: left + @width / 2, y: top + @height / 2 }
 }
 
 // Where a label would like to be, and where it was dragged to, if it was.
 pub data Wish { ideal: Frame, pinned: Frame? }
+
+spec fn Wish.is_above(self, line: Int) -> Bool {
+  @ideal.bottom() <= line and (@pinned else @ideal).bottom() <= line
+}
 
 const spacing = 2 * mm
 const stride = 3 * mm
@@ -54,6 +58,8 @@ fn all_moves() -> List<(Int, Int)> {
 
 // If there's no room anywhere, the label stays where it wanted to be.
 fn nearest_free(ideal: Frame, taken: [Frame], area: Frame) -> Frame {
+  claim result == ideal or result.bottom() <= area.bottom()
+
   nearby = taken.filter(other => ideal.is_within(max_strides * stride + spacing, other))
   for (across, down) in moves {
     (x, y) = (ideal.x + across, ideal.y + down)
@@ -69,6 +75,8 @@ fn nearest_free(ideal: Frame, taken: [Frame], area: Frame) -> Frame {
 
 // Trying every move along the whole strip would be slow, so this slides along each row instead.
 fn free_along_the_strip(ideal: Frame, taken: [Frame], area: Frame) -> Frame? {
+  claim if result is some(free) { free.bottom() <= area.bottom() }
+
   var found = List<Frame>()
   for down in 0..=area.height - ideal.height by stride {
     start = ideal.moved_to(ideal.x, area.top() + ideal.height / 2 + down, area)
@@ -94,6 +102,10 @@ fn slide(start: Frame, direction: Int, taken: [Frame], area: Frame) -> Frame? {
 // Labels are first placed as if none had been dragged, and then only those that a dragged one
 // covers are moved. So dragging one label doesn't shuffle all the others.
 pub fn place(wishes: [Wish], area: Frame) -> List<Frame> {
+  claim if wishes.all(wish => wish.is_above(area.bottom())) {
+    every frame in result { frame.bottom() <= area.bottom() }
+  }
+
   var frames = List<Frame>()
   for wish in wishes { frames.push(nearest_free(wish.ideal, frames, area)) }
 
