@@ -399,3 +399,17 @@ test "at 1225 mm, the printed marks of an octave are 164.9 mm apart" {
   dots = glue(tab, Keyboard {})[0].measure(tab, ":is([data-note='A3'], [data-note='A4']) .dot")
   expect (middle(dots[1]) - middle(dots[0])).to_fixed(1) == "164.9"
 }
+
+// The number is white, so any of it that's off its disc is lost on a white key.
+test "the number of the step that sets a key fits its disc, however long it is" {
+  set_time_limit(180s)
+  number = each(8, 88, 200, 1000)
+  var made = Variant("Lesson")
+  for at in 0..number - 1 { made.insert(at, :remind(named("A4"))) }
+  made.insert(number, :tune(pair("A4", "D4")))
+  tab = print(Book { variants: [made] })
+  (disc, digits) = (css(".leaf .disc"), css(".leaf .on-disc"))
+  expect tab.texts(digits)[0] == "{number}"
+  spare = tab.bounding_boxes(disc)[0].width - tab.bounding_boxes(digits)[0].width
+  expect spare / pixels_per_mm >= 2.0 * half_a_line
+}
