@@ -9,7 +9,6 @@ text { font-family: Arial, "Liberation Sans", Helvetica, sans-serif; fill: #1d1a
 .key-mark circle { fill: #fff; stroke: #1d1a17; stroke-width: 0.35 }
 .key-mark path { stroke: #1d1a17; stroke-width: 0.3 }
 .key-mark { font-size: 3.8px; font-weight: bold; text-anchor: middle }
-.key-mark .set-by { font-size: 2.8px }
 .key-mark .disc { fill: var(--ink); stroke: #fff }
 .key-mark.black rect { fill: #3b3632 }
 .key-mark.black text, .key-mark .on-disc { fill: #fff }

@@ -66,10 +66,11 @@ view KeyMark(strip: Strip, note: Note) {
     <text x={x} y="11.2">{notes.name(note)}</text>
     <path d="M {x} {height} v -5"/>
     if is_fork {
-      <text class="set-by" x={x} y="15.9">"FORK"</text>
+      <text class="set-by" x={x} y="15.9" font-size="2.8">"FORK"</text>
     } else if strip.first_to_set(note) is some(caption) {
+      size = lettering.bold_size_to_fit("{caption.number}", 2800, 4200)
       <circle class="disc ink-{ink(caption)}" cx={x} cy="14.9" r="2.4"/>
-      <text class="set-by on-disc" x={x} y="15.9">"{caption.number}"</text>
+      <text class="set-by on-disc" x={x} y="15.9" font-size={in_mm(size)}>"{caption.number}"</text>
     }
   </g>
 }
