@@ -21,7 +21,8 @@ var typing_in: Text? = none
 pub live work = @saved.value
 pub live variant = @work.variant()
 pub live keyboard = @work.keyboard
-pub live strip = layout.lay_out(@variant, @keyboard)
+pub live strips = layout.lay_out(@variant, @keyboard)
+pub live strip = @strips[0]
 pub live can_undo = @history.can_undo()
 pub live can_redo = @history.can_redo()
 pub live is_unreadable = @saved.is_unreadable or (@saved.found is none and @older.is_unreadable)

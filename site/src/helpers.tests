@@ -3,7 +3,8 @@ import json
 import test_tabs { BrowserTab, css, open_blank_tab, role }
 import ./rules/book { Book }
 import ./rules/notes
-import ./rules/variant { Variant }
+import ./rules/sequence { Pair }
+import ./rules/variant { StageName, Variant }
 
 pub fn open_with(book: Book) -> BrowserTab {
   tab = open_blank_tab()
@@ -45,4 +46,46 @@ pub fn key_flags(tab: BrowserTab, drawing: Str) -> List<Text> {
   names = tab.texts(css("{drawing} .key-mark:has(.key-flag) > text:not(.set-by)"))
   flags = tab.texts(css("{drawing} .key-flag"))
   List.filled_by(flags.size, at => "{names[at]} {flags[at]}")
+}
+
+// The numbers under the keys' names, from the bass up, such as "C4 5". One that has no disc is from
+// an earlier stage, and is given as "C4 (5)".
+pub fn key_numbers(tab: BrowserTab, drawing: Str) -> List<Text> {
+  name = "> text:not(.set-by)"
+  names = tab.texts(css("{drawing} .key-mark:has(.set-by) {name}"))
+  bare = tab.texts(css("{drawing} .key-mark:has(.earlier):not(:has(.disc)) {name}"))
+  numbers = tab.texts(css("{drawing} .set-by"))
+  List.filled_by(names.size, at => {
+    if bare.has(names[at]) { "{names[at]} ({numbers[at]})" } else { "{names[at]} {numbers[at]}" }
+  })
+}
+
+// Each stage has a name and its steps, where "A4>A3" tunes and "G3-E4" checks.
+pub fn in_stages(stages: [(StageName, Text)]) -> Variant {
+  var made = Variant("Lesson")
+  for stage, (name, steps) in stages {
+    if stage > 0 { made.add_stage() }
+    made.rename_stage(stage, name)
+    for step in steps.words() {
+      ends = step.replace("-", " ").replace(">", " ").words().list().map(it => notes.named(it))
+      pair = Pair { from: ends[0], to: ends[1] }
+      made.insert(made.steps.size, if step.has('>') { :tune(pair) } else { :check(pair) }, stage: stage)
+    }
+  }
+
+  made
+}
+
+// A real lesson of 27 steps.
+pub fn real_lesson() -> Variant {
+  in_stages([
+    ("White keys", "A4>A3 A3>D4 A3>E4 D4>G3 G3-E4 E4>B3 G3-B3 G3>C4 C4-E4 C4>F3 F3-A3 F3-D4"),
+    ("Sharps", "B3>F♯3 F♯3>C♯4 A3-C♯4 C♯4>G♯3 G♯3-C4 G♯3>D♯4 B3-D♯4 F♯3-D♯4"),
+    ("Closing", "D♯4>A♯3 F♯3-A♯3 A♯3-D4 F3>F4 C♯4-F4 G♯3-F4 A♯3-F4"),
+  ])
+}
+
+// Two stages need C4 before the third sets it.
+pub fn late_c4() -> Variant {
+  in_stages([("One", "A4>A3 C4>G4"), ("Two", "C4>F3 C4>E4"), ("Three", "A3>C4")])
 }

@@ -35,6 +35,18 @@ pub fn of(variant: Variant) -> List<Caption> {
   })
 }
 
+// The steps that are the first to set a note.
+pub fn first_setters(said: [Caption]) -> List<Caption> {
+  var found = List<Caption>()
+  for caption in said {
+    if caption.step.action is :tune(pair) and not found.any(other => other.step.sets(pair.to)) {
+      found.push(caption)
+    }
+  }
+
+  found
+}
+
 // Such as "A3 → D4", "check F3 – A3" or "at A4".
 pub fn Caption.subject(self) -> Text {
   match @step.action {

@@ -1,5 +1,5 @@
-// Lays a variant out as a strip. Lengths are in micrometers. x runs along the keyboard from the
-// left edge of A0, and y runs down from the top of the strip.
+// Lays each stage of a variant out as a strip. Lengths are in micrometers. x runs along the
+// keyboard from the left edge of A0, and y runs down from the top of the strip.
 import ./captions { Caption }
 import ./keyboard { Keyboard, keys_are_in_order, mm }
 import ./lettering
@@ -17,8 +17,11 @@ pub const foot_height = 26 * mm
 pub const baseline = 97 * mm
 
 const title_height = 14 * mm
-pub const title_width = 130 * mm
+const min_title_width = 130 * mm
 pub const edge_padding = 4 * mm
+
+// This much fits on a strip's first piece, on any paper.
+const max_title_width = 226 * mm
 
 // A label has its number at the left, beside its rate and its notes. Any wording goes below.
 pub const badge_width = 7600
@@ -36,9 +39,13 @@ pub data Figure { caption: Caption, lines: List<Text>, from_x: Int, to_x: Int, l
 pub data Strip {
   keyboard: Keyboard,
   title: Text,
+  stage: Size,
+  stage_title: Text,
   tuning: Text,
   fork: notes.Note,
   figures: List<Figure>,
+  // The first step to set each note, if that's in an earlier stage.
+  set_earlier: List<Caption>,
 }
 
 fn label_area(keyboard: Keyboard) -> Frame {
@@ -83,7 +90,7 @@ pub fn sketch(action: Action, tuning: Tuning, keyboard: Keyboard) -> Figure {
   var alone = Variant("")
   alone.retune(tuning)
   alone.insert(0, action)
-  lay_out(alone, keyboard).figures[0]
+  lay_out(alone, keyboard)[0].figures[0]
 }
 
 pub fn Figure.left(self) -> Int { min(@label.left(), min(@from_x, @to_x)) }
@@ -119,33 +126,61 @@ fn Figure.wish(self, area: Frame) -> Wish {
   Wish { ideal: @label, pinned }
 }
 
-pub fn lay_out(variant: Variant, keyboard: Keyboard) -> Strip {
-  claim result.figures.size == variant.steps.size
-
-  // The strip names the keyboard and the tuning that it was worked out from.
-  claim result.keyboard == keyboard and result.tuning == variant.tuning.summary()
-  claim result.fork == variant.tuning.reference.fork.note
-
-  // Wherever its label goes, an arc stands on its own notes' marks, and keeps its caption.
-  claim every at in 0..variant.steps.size {
-    result.figures[at].from_x == keyboard.mark(variant.steps[at].action.ends().0)
-      and result.figures[at].to_x == keyboard.mark(variant.steps[at].action.ends().1)
-      and identical(result.figures[at].caption, captions.of(variant)[at])
-  }
-
-  // No label comes down over the keys, where it could hide a flag.
-  claim every figure in result.figures { figure.label.bottom() < baseline }
+// Places some steps' labels as if there were no others.
+fn place_figures(said: [Caption], keyboard: Keyboard) -> List<Figure> {
+  claim result.size == said.size
+  claim every at, figure in result { draws(figure, said[at], keyboard) }
 
   area = label_area(keyboard)
-  ideals = captions.of(variant).map(caption => ideal_figure(caption, keyboard))
+  ideals = said.map(caption => ideal_figure(caption, keyboard))
   frames = placing.place(ideals.map(figure => figure.wish(area)), area)
-  Strip {
-    keyboard,
-    title: variant.title(),
-    tuning: variant.tuning.summary(),
-    fork: variant.tuning.reference.fork.note,
-    figures: List.filled_by(ideals.size, at => Figure { ..ideals[at], label: frames[at] }),
+  List.filled_by(ideals.size, at => Figure { ..ideals[at], label: frames[at] })
+}
+
+// Wherever its label goes, an arc stands on its own notes' marks, and keeps its caption. No label
+// comes down over the keys, where it could hide a flag.
+spec fn draws(figure: Figure, caption: Caption, keyboard: Keyboard) -> Bool {
+  figure.from_x == keyboard.mark(caption.step.action.ends().0)
+    and figure.to_x == keyboard.mark(caption.step.action.ends().1)
+    and identical(figure.caption, caption)
+    and figure.label.bottom() < baseline
+}
+
+// One strip for each stage, in order.
+pub fn lay_out(variant: Variant, keyboard: Keyboard) -> List<Strip> {
+  claim result.size == variant.stages.size
+
+  // Each strip names the stage, the keyboard and the tuning that it was worked out from.
+  claim every stage, strip in result {
+    strip.stage == stage
+      and strip.stage_title == variant.stage_title(stage)
+      and strip.keyboard == keyboard
+      and strip.tuning == variant.tuning.summary()
+      and strip.fork == variant.tuning.reference.fork.note
   }
+
+  // It has just its own stage's steps, each with its caption from the whole sequence.
+  claim every stage, strip in result {
+    strip.figures.size == variant.steps_in(stage).size and every at, figure in strip.figures {
+      draws(figure, captions.of(variant)[variant.stages[stage].start + at], keyboard)
+    }
+  }
+
+  said = captions.of(variant)
+  setters = captions.first_setters(said)
+  List.filled_by(variant.stages.size, stage => {
+    start = variant.stages[stage].start
+    Strip {
+      keyboard,
+      title: variant.title(),
+      stage,
+      stage_title: variant.stage_title(stage),
+      tuning: variant.tuning.summary(),
+      fork: variant.tuning.reference.fork.note,
+      figures: place_figures(said[start..variant.end_of(stage)], keyboard),
+      set_earlier: setters.filter(caption => caption.number <= start),
+    }
+  })
 }
 
 // The numbers of the steps whose labels lie on one another.
@@ -153,18 +188,19 @@ pub fn Strip.crowded(self) -> List<Int> {
   // No rate or flag is hidden under another label without a warning.
   claim every at, figure in @figures {
     every other_at, other in @figures {
-      if other_at != at
-          and figure.caption.number == at + 1
-          and placing.overlap(figure.label, other.label) {
-        result.has(at + 1)
+      if other_at != at and placing.overlap(figure.label, other.label) {
+        result.has(figure.caption.number)
       }
     }
   }
 
   frames = @figures.map(figure => figure.label)
-  @figures
-    .map(figure => figure.caption.number)
-    .filter(number => placing.is_covered(frames, number - 1))
+  var numbers = List<Int>()
+  for at, figure in @figures {
+    if placing.is_covered(frames, at) { numbers.push(figure.caption.number) }
+  }
+
+  numbers
 }
 
 // The numbers of the steps that lean on a note that isn't set.
@@ -212,12 +248,17 @@ pub fn Strip.figures_above(self, keys: Span) -> List<Figure> {
   @figures.filter(figure => figure.left() < right and left < figure.right())
 }
 
-// The first step that tunes a note.
+// The first of this stage's steps that tunes a note.
 pub fn Strip.first_to_set(self, note: notes.Note) -> Caption? {
   @figures.first_where(figure => figure.caption.step.sets(note))?.caption
 }
 
-// A key's flag gives the lowest number among the steps whose flags name its note.
+// The first step of an earlier stage that tunes a note.
+pub fn Strip.earlier_to_set(self, note: notes.Note) -> Caption? {
+  @set_earlier.first_where(caption => caption.step.sets(note))
+}
+
+// A key's flag gives the lowest number among this stage's steps whose flags name its note.
 pub data KeyFlag { number: Int, has_more: Bool }
 
 // Such as "4", or "2+" if later steps' flags name the note too.
@@ -242,9 +283,24 @@ pub fn Strip.key_flag(self, note: notes.Note) -> KeyFlag? {
   KeyFlag { number: try numbers.min(), has_more: numbers.size > 1 }
 }
 
-// The fewest keys that the fork's note, every arc, every label and the title fit above.
+// Such as "Lesson · Stage 2 of 3 · Sharps".
+pub fn Strip.whole_title(self) -> Text {
+  if @stage_title.is_empty() { @title } else { "{@title} · {@stage_title}" }
+}
+
+// A variant's name is shrunk to fit the shortest strip, but with a stage's it would be too small.
+pub fn Strip.title_width(self) -> Int {
+  if @stage_title.is_empty() { return min_title_width }
+  (lettering.width(@whole_title(), 4 * mm) + 2 * edge_padding).clamp(
+    min_title_width, max_title_width,
+  )
+}
+
+// The fewest keys that every arc, every label and the title fit above. The first stage's strip also
+// takes in the fork's note, and so does one that has nothing else to stand at.
 pub fn Strip.used_keys(self) -> Span {
-  claim result.first <= @fork <= result.last
+  claim if @stage == 0 { result.first <= @fork <= result.last }
+  claim @keyboard.tail_right(result.last) - @keyboard.tail_left(result.first) >= @title_width()
 
   // The strip stops short of an arc or a label only where the keyboard does.
   claim every figure in @figures {
@@ -252,20 +308,32 @@ pub fn Strip.used_keys(self) -> Span {
       and (result.last == 88 or rightmost(figure) < @keyboard.tail_right(result.last))
   }
 
-  var left = @keyboard.mark(@fork), right = left
+  anchor = if @stage == 0 or @figures.is_empty() {
+    @keyboard.mark(@fork)
+  } else {
+    @figures[0].from_x
+  }
+
+  var left = anchor, right = anchor
   for at, figure in @figures {
-    invariant left <= @keyboard.mark(@fork) <= right
+    invariant left <= anchor <= right
     invariant every done in @figures[..at] { left <= leftmost(done) and rightmost(done) <= right }
 
     left = min(left, figure.left())
     right = max(right, figure.right())
   }
 
+  title_width = @title_width()
   spare = edge_padding + max(0, title_width - (right - left)) / 2
 
   // A strip that ran past the piano's top key couldn't stand in its place.
   top = max(@keyboard.compass.top, @keyboard.note_at(right))
-  Span { first: @keyboard.note_at(left - spare), last: min(top, @keyboard.note_at(right + spare)) }
+
+  // Near an end of the keyboard, the title finds its room on the other side.
+  Span {
+    first: @keyboard.note_at(min(left - spare, @keyboard.tail_right(top) - title_width)),
+    last: min(top, @keyboard.note_at(max(right + spare, title_width))),
+  }
 }
 
 // Every key that was measured, and any above those that a step needs.
@@ -276,11 +344,13 @@ pub fn Strip.every_key(self) -> Span {
   Span { first: notes.lowest, last: max(@keyboard.compass.top, @used_keys().last) }
 }
 
-// Every note that a step names is among the keys that get printed, with its end of the arc on it.
+// Every note that a step names is among its stage's keys, with its end of the arc on it.
 pub proof fn steps_stand_on_the_strip(variant: Variant, keyboard: Keyboard, at: Size) {
   require at < variant.steps.size
 
-  spec strip = lay_out(variant, keyboard)
+  spec stage = variant.stage_of(at)
+  spec strip = lay_out(variant, keyboard)[stage]
+  spec figure = strip.figures[at - variant.stages[stage].start]
   spec keys = strip.used_keys()
   spec ends = match variant.steps[at].action {
     :tune(pair) | :check(pair) => (pair.from, pair.to)
@@ -289,12 +359,10 @@ pub proof fn steps_stand_on_the_strip(variant: Variant, keyboard: Keyboard, at: 
 
   spec (from, to) = (ends.0, ends.1)
 
-  claim strip.figures[at].from_x == keyboard.mark(from)
-    and strip.figures[at].to_x == keyboard.mark(to)
+  claim figure.from_x == keyboard.mark(from) and figure.to_x == keyboard.mark(to)
   claim keys.first <= from <= keys.last and keys.first <= to <= keys.last
 
   // The strip reaches past each mark, and the keys are in order, so it takes in that mark's key.
-  figure = strip.figures[at]
   prove keys.first == 1 or keyboard.tail_left(keys.first) < leftmost(figure)
   keys_are_in_order(keyboard, from, keys.first)
   keys_are_in_order(keyboard, to, keys.first)
@@ -302,7 +370,7 @@ pub proof fn steps_stand_on_the_strip(variant: Variant, keyboard: Keyboard, at: 
   keys_are_in_order(keyboard, keys.last, to)
 }
 
-// A step that needs an unset note leaves a flag on that note's key, which is among those printed.
+// A step that needs an unset note leaves a flag on that note's key, on its own stage's strip.
 pub proof fn flags_reach_their_keys(
   variant: Variant,
   keyboard: Keyboard,
@@ -311,12 +379,13 @@ pub proof fn flags_reach_their_keys(
 ) {
   require sequence.is_right_flag(variant.steps, variant.tuning.reference.fork.note, at, note)
 
-  spec strip = lay_out(variant, keyboard)
+  spec stage = variant.stage_of(at)
+  spec strip = lay_out(variant, keyboard)[stage]
 
   claim strip.key_flag(note) is some(flag) and flag.number <= at + 1
   claim strip.used_keys().first <= note <= strip.used_keys().last
 
-  prove strip.figures[at].caption.unset == note
+  prove strip.figures[at - variant.stages[stage].start].caption.unset == note
   steps_stand_on_the_strip(variant, keyboard, at)
 }
 
@@ -324,6 +393,7 @@ pub proof fn missing_keys_are_reported(variant: Variant, keyboard: Keyboard, at:
   require at < variant.steps.size and keyboard.compass == :to_a7
 
   spec ends = variant.steps[at].action.ends()
+  spec strip = lay_out(variant, keyboard)[variant.stage_of(at)]
 
-  claim if ends.0 > 85 or ends.1 > 85 { lay_out(variant, keyboard).past_the_end().has(at + 1) }
+  claim if ends.0 > 85 or ends.1 > 85 { strip.past_the_end().has(at + 1) }
 }

@@ -49,6 +49,16 @@ pub fn Variant.title(self) -> Text {
   if @name.is_blank() { "Untitled" } else { @name.trim() }
 }
 
+// Such as "Stage 2 of 3 · Sharps". A variant's only stage has just its name, if any.
+pub fn Variant.stage_title(self, stage: Size) -> Text {
+  require stage < @stages.size
+
+  name = @stages[stage].name.trim()
+  if @stages.size == 1 { return name }
+  place = "Stage {stage + 1} of {@stages.size}"
+  if name.is_empty() { place } else { "{place} · {name}" }
+}
+
 pub fn Variant.flags(self) -> List<Note?> { sequence.flags(@steps, @tuning.reference.fork.note) }
 
 pub fn Variant.position(self, id: Int) -> Size? { @steps.find_where(step => step.id == id) }

@@ -1,4 +1,4 @@
-// Every variant's strip, side by side, and a table of their rates.
+// Every variant's strips, side by side, and a table of their rates.
 import fields
 import extra/data_table
 import ../desk
@@ -12,15 +12,15 @@ import ./drawing { Drawing }
 
 // `on.open` comes once a variant has been opened for editing.
 pub view Compare(on.open) {
-  live strips = desk.work.variants.map(variant => layout.lay_out(variant, desk.keyboard))
+  live laid_out = desk.work.variants.map(variant => layout.lay_out(variant, desk.keyboard))
 
-  keys = comparison.common_keys(@strips) else return
+  keys = comparison.common_keys(@laid_out.flatten()) else return
 
   <div class="compare">
     <div class="gallery">
-      for at, strip in @strips key at {
+      for at, strips in @laid_out key at {
         <StripCard
-          strip={strip}
+          strips={strips}
           keys={keys}
           on.open={
             desk.open_variant(at)
@@ -28,7 +28,7 @@ pub view Compare(on.open) {
           }
         />
       }
-      if @strips.size == 1 {
+      if @laid_out.size == 1 {
         <div class="empty">
           <p>
             "Make a copy, give it another pitch, temperament or order, and see the two together here."
@@ -48,24 +48,30 @@ pub view Compare(on.open) {
   </div>
 }
 
-view StripCard(strip: Strip, keys: Span, on.open) {
-  left = strip.keyboard.tail_left(keys.first)
-  width = strip.keyboard.tail_right(keys.last) - left
+view StripCard(strips: [Strip], keys: Span, on.open) {
+  left = desk.keyboard.tail_left(keys.first)
+  width = desk.keyboard.tail_right(keys.last) - left
+  flagged = strips.sum(strip => strip.flagged().size)
 
   <article class="strip-card">
-    <svg
-      viewBox="{in_mm(left)} 0 {in_mm(width)} {in_mm(layout.face_height)}"
-      role="img"
-      aria-label={strip.title}
-    >
-      <Drawing strip={strip} keys={keys}/>
-    </svg>
+    for strip in strips key strip.stage {
+      <svg
+        viewBox="{in_mm(left)} 0 {in_mm(width)} {in_mm(layout.face_height)}"
+        role="img"
+        aria-label={strip.whole_title()}
+        data-stage={strip.stage + 1}
+      >
+        <Drawing strip={strip} keys={keys}/>
+      </svg>
+    }
     <footer class="row">
-      <span class="tally">{strip.figures.size.with_noun("step", "steps")}</span>
-      if not strip.flagged().is_empty() {
-        <span class="tally badge danger">"{strip.flagged().size} flagged"</span>
-      }
-      <button class="small end" aria-label="Edit {strip.title}" on.click={on.open()}>"Edit"</button>
+      <span class="tally">
+        {strips.sum(strip => strip.figures.size).with_noun("step", "steps")}
+      </span>
+      if flagged > 0 { <span class="tally badge danger">"{flagged} flagged"</span> }
+      <button class="small end" aria-label="Edit {strips[0].title}" on.click={on.open()}>
+        "Edit"
+      </button>
     </footer>
   </article>
 }

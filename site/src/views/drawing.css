@@ -1,5 +1,5 @@
 /* The strip is ink on paper, so it keeps these colors in dark mode. A px here is a millimeter. */
-text { font-family: Arial, "Liberation Sans", Helvetica, sans-serif; fill: #1d1a17; text-rendering: geometricPrecision }
+text, .strip-stage { font-family: Arial, "Liberation Sans", Helvetica, sans-serif; fill: #1d1a17; text-rendering: geometricPrecision }
 
 .paper { fill: var(--paper, #fff) }
 .strip-title { font-family: Georgia, "Liberation Serif", serif; font-weight: bold }
@@ -10,6 +10,7 @@ text { font-family: Arial, "Liberation Sans", Helvetica, sans-serif; fill: #1d1a
 .key-mark path { stroke: #1d1a17; stroke-width: 0.3 }
 .key-mark { font-size: 3.8px; font-weight: bold; text-anchor: middle }
 .key-mark .disc { fill: var(--ink); stroke: #fff }
+.key-mark .earlier { font-style: italic; font-weight: normal }
 .key-mark.black rect { fill: #3b3632 }
 .key-mark.black text, .key-mark .on-disc { fill: #fff }
 .key-mark.black path { stroke: #fff }

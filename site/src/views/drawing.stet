@@ -38,15 +38,20 @@ pub view Face(strip: Strip, keys: Span) {
 }
 
 view Title(strip: Strip) {
-  size = lettering.bold_size_to_fit(strip.title, 4600, layout.title_width - 2 * layout.edge_padding)
+  room = strip.title_width() - 2 * layout.edge_padding
+  size = lettering.bold_size_to_fit(strip.whole_title(), 4600, room)
   x = in_mm(strip.keyboard.tail_left(strip.used_keys().first) + layout.edge_padding)
 
-  <text class="strip-title" x={x} y="7.4" font-size={in_mm(size)}>{strip.title}</text>
+  <text class="strip-title" x={x} y="7.4" font-size={in_mm(size)}>
+    {strip.title}
+    if not strip.stage_title.is_empty() { " · " <tspan class="strip-stage">{strip.stage_title}</tspan> }
+  </text>
   <text class="strip-tuning" x={x} y="11.8">"{strip.tuning} · rates in beats a second"</text>
 }
 
 // Under a key's name is the number of the step that sets it, so nobody has to trace an arc for
-// that. Over the name is its flag, which is too low for any label to cover.
+// that. One from an earlier stage has no disc. Over the name is its flag, which is too low for any
+// label to cover.
 view KeyMark(strip: Strip, note: Note) {
   is_fork = note == strip.fork
   (left, right) = (strip.keyboard.tail_left(note), strip.keyboard.tail_right(note))
@@ -71,6 +76,8 @@ view KeyMark(strip: Strip, note: Note) {
       size = lettering.bold_size_to_fit("{caption.number}", 2800, 4200)
       <circle class="disc ink-{ink(caption)}" cx={x} cy="14.9" r="2.4"/>
       <text class="set-by on-disc" x={x} y="15.9" font-size={in_mm(size)}>"{caption.number}"</text>
+    } else if strip.earlier_to_set(note) is some(caption) {
+      <text class="set-by earlier" x={x} y="15.9" font-size="3">"{caption.number}"</text>
     }
   </g>
 }
