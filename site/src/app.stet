@@ -6,6 +6,7 @@ import widgets/tooltips
 import ./commands
 import ./desk
 import ./editor
+import ./rules/printout
 import ./rules/variant
 import ./speaker { Speaker, WebAudio }
 import ./views/compare { Compare }
@@ -52,12 +53,12 @@ view Page() {
         match @screen {
           :design => <Variants><Design/></Variants>
           :compare => <Compare on.open={@screen = :design}/>
-          :print => <Variants><Printing/></Variants>
+          :print => <Variants><Printing key={desk.variant_key}/></Variants>
         }
       </tabs.Panel>
     </main>
     // The browser's own Print command gives the sheets from any screen.
-    if @screen != :print { <div class="print-only"><Sheets/></div> }
+    if @screen != :print { <div class="print-only"><Sheets strips={printout.strips(desk.strips, none)}/></div> }
     <toasts.ToastList/>
     <tooltips.Tooltips/>
   </div>

@@ -2,6 +2,7 @@
   .printing { display: grid; grid-template-columns: minmax(0, 1fr); gap: 1.25rem; align-items: start }
   .choices { --gap: 0.8rem }
   .choices :is(h2, p, ol) { margin: 0 }
+  select { width: 100%; min-width: 0 }
   ol { padding-inline-start: 1.2rem; font-size: 0.9rem }
 
   .sheets { display: grid; grid-template-columns: repeat(auto-fit, minmax(min(100%, 42rem), 1fr)); gap: 1.25rem }
@@ -12,7 +13,7 @@
 
 @media screen and (width >= 60rem) {
   .printing { grid-template-columns: 19rem minmax(0, 1fr) }
-  .choices { position: sticky; top: 0.75rem }
+  .choices { position: sticky; top: 0.75rem; max-height: calc(100dvh - 1.5rem); overflow-y: auto }
 }
 
 @media print {

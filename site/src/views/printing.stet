@@ -4,55 +4,111 @@ import ../desk
 import ../rules/captions { step_numbers }
 import ../rules/curves { in_mm }
 import ../rules/entries
-import ../rules/sheets { Paper }
+import ../rules/layout { Strip }
+import ../rules/notes { Span }
+import ../rules/printout
+import ../rules/sheets { Paper, Piece }
 import ./sheet { Sheet }
 
 var is_gray = false
 
-live keys = if desk.work.prints_every_key { desk.strip.every_key() } else { desk.strip.used_keys() }
-live pieces = sheets.split(desk.keyboard, @keys, desk.work.paper)
+fn keys_of(strip: Strip) -> Span {
+  if desk.work.prints_every_key { strip.every_key() } else { strip.used_keys() }
+}
+
+fn pieces_of(strip: Strip) -> List<Piece> {
+  sheets.split(desk.keyboard, keys_of(strip), desk.work.paper)
+}
 
 pub view Printing() {
+  // This is an id, so that the choice follows a stage that Undo moves.
+  var chosen_id: Int? = none
+
+  live chosen = desk.variant.stage_position(@chosen_id)
+  live strips = printout.strips(desk.strips, @chosen)
+
   <div class="printing">
-    <Choices/>
-    <Sheets/>
+    <Choices strips={@strips}>
+      if desk.variant.stages.size > 1 {
+        <label>
+          "Stages"
+          <select
+            value="{@chosen.map(at => "{at}") else "all"}"
+            on.change={@chosen_id = value.to_int().map(at => desk.variant.stages[at].id)}
+          >
+            <option value="all">"Every stage"</option>
+            for strip in desk.strips key strip.stage {
+              <option value="{strip.stage}">{strip.stage_title}</option>
+            }
+          </select>
+        </label>
+      }
+    </Choices>
+    <Sheets strips={@strips}/>
   </div>
 }
 
-pub view Sheets() {
+pub view Sheets(strips: [Strip]) {
+  <div class="sheets" class.gray={@is_gray}>
+    if strips.is_empty() {
+      <p class="empty screen-only">"This stage has no steps, so there’s nothing to print."</p>
+    }
+    for strip in strips key strip.stage { <StripSheets strip={strip}/> }
+  </div>
+}
+
+view StripSheets(strip: Strip) {
+  live keys = keys_of(strip)
+  live pieces = pieces_of(strip)
+
+  for at, piece in @pieces key at {
+    <Leaf data-stage={strip.stage + 1} data-sheet={at + 1}>
+      <Sheet
+        strip={strip}
+        keys={@keys}
+        piece={piece}
+        number={at + 1}
+        count={@pieces.size}
+        paper={desk.work.paper}
+      />
+    </Leaf>
+  }
+}
+
+view Leaf(children: view(), ...div) {
   paper = desk.work.paper
 
-  <div class="sheets" class.gray={@is_gray}>
-    for at, piece in @pieces key at {
-      <div
-        class="leaf paper-{paper.name}"
-        data-sheet={at + 1}
-        style.--shape={F64(paper.width) / F64(paper.height)}
-        style.--share={F64(paper.room()) / F64(paper.width)}
-      >
-        <Sheet
-          strip={desk.strip}
-          keys={@keys}
-          piece={piece}
-          number={at + 1}
-          count={@pieces.size}
-          paper={paper}
-        />
-      </div>
-    }
+  <div
+    class="leaf paper-{paper.name}"
+    style.--shape={F64(paper.width) / F64(paper.height)}
+    style.--share={F64(paper.room()) / F64(paper.width)}
+    ...
+  >
+    children()
   </div>
 }
 
-view Choices() {
-  length = in_mm(@pieces.sum(piece => piece.join_at()))
+// `children` is the choice of a stage.
+view Choices(strips: [Strip], children: view()) {
+  live pieces = strips.map(strip => pieces_of(strip))
+
+  lengths = @pieces.map(own => in_mm(own.sum(piece => piece.join_at())).to_fixed(0))
   width = "{entries.show_width(desk.keyboard.width, desk.work.unit)} {desk.work.unit.label}"
 
   <aside class="choices card stack" aria-label="Printing">
-    <h2>{@pieces.size.with_noun("sheet", "sheets")}</h2>
-    <p id="print-summary">
-      "The strip is {length.to_fixed(0)} mm long, for a keyboard that measures {width}."
-    </p>
+    <h2>{@pieces.sum(own => own.size).with_noun("sheet", "sheets")}</h2>
+    if lengths.last() is some(last) {
+      <p id="print-summary">
+        if lengths.size == 1 {
+          "The strip is"
+        } else {
+          "The strips are {lengths[..lengths.size - 1].join(", ")} and"
+        }
+        " {last} mm long, for a keyboard that measures {width}."
+      </p>
+    }
     <Warnings/>
+    children()
     <label>
       "Paper"
       <select value={desk.work.paper} on.change={desk.change(it => it.paper = value)}>
@@ -68,14 +124,14 @@ view Choices() {
       "Cover the whole keyboard"
     </label>
     <label><input type="checkbox" checked={edit @is_gray}/>"Preview in gray"</label>
-    <button class="primary" on.click={Window.print()}>
+    <button class="primary" disabled={strips.is_empty()} on.click={Window.print()}>
       <Icon name={icons.printer}/>"Print the sheets"
     </button>
     <ol class="muted">
       <li>"Print in landscape at 100%, and not “fit to page”. Thin card stands best."</li>
       <li>"Check each sheet’s ruler with a real one."</li>
       <li>"Cut on the solid outline."</li>
-      if @pieces.size > 1 {
+      if @pieces.any(own => own.size > 1) {
         <li>"Glue each piece over the tab before it, so that the diamonds are whole."</li>
       }
       <li>"Fold the foot back, and stand the strip behind the keys."</li>
@@ -83,9 +139,11 @@ view Choices() {
   </aside>
 }
 
+// These cover every stage, whichever is printed.
 view Warnings() {
-  (flagged, crowded) = (desk.strip.flagged(), desk.strip.crowded())
-  past_the_end = desk.strip.past_the_end()
+  flagged = desk.strips.flat_map(strip => strip.flagged())
+  crowded = desk.strips.flat_map(strip => strip.crowded())
+  past_the_end = desk.strips.flat_map(strip => strip.past_the_end())
 
   if not past_the_end.is_empty() {
     <p class="alert danger">

@@ -1,5 +1,7 @@
 import test_tabs { BrowserTab, css, open_tab, role }
-import ../helpers { add_variant, enter_in, open_empty, open_with, play }
+import ../helpers {
+  add_variant, enter_in, in_stages, key_numbers, late_c4, open_empty, open_with, play, real_lesson,
+}
 import ../rules/book { Book }
 import ../rules/keyboard { Compass, Keyboard }
 import ../rules/sequence { Pair, Pin }
@@ -226,4 +228,93 @@ test "only the sheets are printed, whatever is open, and a dialog is still there
   expect tab.texts(css(".strip-title")) == ["Lesson"] and not tab.is_visible(overlay)
   tab.set_printing(false)
   expect tab.is_visible(css("dialog")) == is_dialog
+}
+
+fn open_print(book: Book) -> BrowserTab {
+  tab = open_with(book)
+  tab.click(role(:tab, "Print"))
+  tab
+}
+
+test "each stage that has steps is printed from a new sheet, or just the one that's chosen" {
+  set_time_limit(120s)
+  tab = open_print(Book { variants: [in_stages([("", "A4>A5 A5>A6"), ("", "A6>A7"), ("", "")])] })
+  expect printed(tab, ".sheet-heading") == [
+    "Sheet 1 of 2 · A4 to D6 · Lesson · Stage 1 of 3",
+    "Sheet 2 of 2 · D♯6 to A6 · Lesson · Stage 1 of 3",
+    "Sheet 1 of 1 · A6 to A7 · Lesson · Stage 2 of 3",
+  ]
+  expect tab.texts(css(".choices :is(h2, p)"))
+    == ["3 sheets", "The strips are 343 and 178 mm long, for a keyboard that measures 1225 mm."]
+  expect tab.has_text(css("[data-stage='2'] .placing"), "left side of A6,")
+  expect printed(tab, ":is(.flag, .key-flag)") == []
+  tab.set_printing(true)
+  dots = tab.bounding_boxes(css("[data-stage='2'] .dot"))
+  expect dots.size == 13 and ((dots[12].x - dots[0].x) / pixels_per_mm).to_fixed(1) == "164.9"
+  tab.set_printing(false)
+
+  tab.click("Cover the whole keyboard")
+  expect printed(tab, ".sheet-heading").size == 10
+  tab.type("Stages", "Stage 2 of 3")
+  expect printed(tab, ".sheet-heading").map(it => it.ends_with("Stage 2 of 3")) == [true; 5]
+  tab.type("Stages", "Stage 3 of 3")
+  expect tab.has_text(css(".sheets"), "has no steps") and tab.is_disabled("Print the sheets")
+  tab.set_printing(true)
+  expect tab.screen() == "at /"  // That is the address, and nothing on the page.
+}
+
+test "the second strip of a real lesson has its own steps, and explains the earlier ones' numbers" {
+  set_time_limit(120s)
+  tab = open_with(Book { paper: :a3, variants: [real_lesson()] })
+  expect printed(tab, ":is(.flag, .key-flag)") == []
+  enter_in(tab, "Pitch in hertz", "415")
+  expect [11, 19, 25].flat_map(number => printed(tab, "[data-step='{number}'] .headline"))
+    == ["6.5 wide", "9.2 wide", "10.4 wide"]
+  tab.set_printing(true)
+  second = ".leaf[data-stage='2']"
+  expect tab.texts(css("{second} .strip-title")) == ["Lesson · Stage 2 of 3 · Sharps"]
+  expect tab.texts(css("{second} .step-number")).join(" ") == "13 14 15 16 17 18 19 20"
+  expect tab.count(css("{second} .arc")) == 8
+  expect key_numbers(tab, second).join(", ")
+    == "F3 (10), F♯3 13, G3 (4), G♯3 16, A3 (1), B3 (6), C4 (8), C♯4 14, D4 (2), D♯4 18, E4 (3)"
+  expect tab.texts(css(".foot")).map(it => it.contains("earlier stage")) == [false, true, true]
+}
+
+test "the choice of a stage is forgotten when she leaves Print, opens another variant or reloads" {
+  set_time_limit(120s)
+  var other = late_c4()
+  other.rename("Other")
+  tab = open_print(Book { paper: :a3, variants: [late_c4(), other] })
+  for way in ["Design", "Other", "Lesson", "reload"] {
+    tab.type("Stages", "Stage 2 of 3 · Two")
+    expect printed(tab, ".strip-stage") == ["Stage 2 of 3 · Two"] and tab.is_disabled("Undo")
+    if way == "reload" { tab.reload() } else { tab.click(role(:tab, way)) }
+    expect printed(tab, ".strip-stage").size == 3
+    tab.click(role(:tab, "Print"))
+    expect printed(tab, ".strip-stage").size == 3
+  }
+}
+
+test "a variant with no steps prints one blank strip, however many stages it has" {
+  tab = open_print(Book { variants: [in_stages([("", ""), ("", "")])] })
+  expect printed(tab, ".sheet-heading") == ["Sheet 1 of 1 · E4 to D5 · Lesson · Stage 1 of 2"]
+  tab.type("Stages", "Stage 2 of 2")
+  expect printed(tab, ".sheet-heading") == ["Sheet 1 of 1 · E4 to D5 · Lesson · Stage 2 of 2"]
+}
+
+test "the warnings cover every stage, and labels on different strips don't overlap" {
+  var made = in_stages([("", "C4>G4"), ("", "A4>C8"), ("", "D4>G3")])
+  for stage in [0, 1, 2, 2] {
+    made.pin(made.insert(1, :remind(49), stage: stage), Pin { across: 0, up: 40_000 })
+  }
+
+  tab = open_print(Book { keyboard: Keyboard { compass: :to_a7 }, variants: [made] })
+  for choice in ["Every stage", "Stage 1 of 3"] {
+    tab.type("Stages", choice)
+    expect tab.texts(css(".alert")) == [
+      "This piano lacks a key in step 3, so the strip runs past its end.",
+      "A note isn’t set yet in steps 1, 5. Flags are printed too.",
+      "Labels overlap in steps 6, 7. Drag them apart first.",
+    ]
+  }
 }

@@ -3,6 +3,7 @@
 import ../rules/curves { in_mm }
 import ../rules/keyboard { inch, mm }
 import ../rules/layout { Strip }
+import ../rules/lettering
 import ../rules/notes { Span }
 import ../rules/sheets { Paper, Piece }
 import ./drawing { Drawing }
@@ -18,6 +19,8 @@ const piece_height = in_mm(layout.face_height + layout.foot_height)
 pub view Sheet(strip: Strip, keys: Span, piece: Piece, number: Int, count: Int, paper: Paper) {
   room = in_mm(paper.room())
   range = "{notes.name(piece.keys.first)} to {notes.name(piece.keys.last)}"
+  heading = "Sheet {number} of {count} · {range} · {strip.whole_title()}"
+  heading_size = in_mm(lettering.bold_size_to_fit(heading, 4 * mm, paper.room()))
 
   <svg
     class="sheet-drawing"
@@ -27,7 +30,7 @@ pub view Sheet(strip: Strip, keys: Span, piece: Piece, number: Int, count: Int, 
     role="group"
     aria-label="Sheet {number}"
   >
-    <text class="sheet-heading" y="4">"Sheet {number} of {count} · {range} · {strip.title}"</text>
+    <text class="sheet-heading" y="4" style.font-size="{heading_size}px">{heading}</text>
     <text x="0" y="9">"✂ Cut on the solid outline. Fold on the dash-dot line."</text>
     <text class="measured right" x={room} y="9">
       "{strip.tuning} · {in_mm(strip.keyboard.width)} mm from {strip.keyboard.compass.label}"
@@ -73,7 +76,22 @@ view Diamonds() {
   <path class="diamond" d="M 0 {piece_height - 6.0} l 2.5 2.5 l -2.5 2.5 l -2.5 -2.5 z"/>
 }
 
+const legend: List<Text> = [
+  "Round number, solid arc: tune the note that the arrow points to.",
+  "Square number, dashed arc: only listen, and compare the rate.",
+  "Flag on a key: that step needs it before it’s set. With a +, later ones do too.",
+]
+
+const later_legend =
+  legend + ["Number on a key with no disc: that step set it, in an earlier stage."]
+
 view FootNotes(strip: Strip, keys: Span) {
+  (lines, top, spacing) = if strip.stage == 0 {
+    (legend, 14.8, 4.2)
+  } else {
+    (later_legend, 13.6, 3.4)
+  }
+
   x = in_mm(strip.keyboard.tail_left(keys.first) + layout.edge_padding)
 
   <g class="foot" transform="translate({x} {fold})">
@@ -83,11 +101,7 @@ view FootNotes(strip: Strip, keys: Span) {
     <text class="placing" y="9.7">
       "The left end lines up with the left side of {notes.name(keys.first)}, at the back of the key."
     </text>
-    <text y="14.8">"Round number, solid arc: tune the note that the arrow points to."</text>
-    <text y="19">"Square number, dashed arc: only listen, and compare the rate."</text>
-    <text y="23.2">
-      "Flag on a key: that step needs it before it’s set. With a +, later ones do too."
-    </text>
+    for at, line in lines key at { <text y={top + spacing * F64(at)}>{line}</text> }
   </g>
 }
 

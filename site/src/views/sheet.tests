@@ -2,8 +2,8 @@
 // at the key that the foot names, and lay each cut edge on the dotted line before it. Then they
 // measure against a model of the piano, which shares no code with the page's own keyboard.
 import random
-import test_tabs { BoundingBox, BrowserTab, css }
-import ../helpers { open_with }
+import test_tabs { BoundingBox, BrowserTab, css, role }
+import ../helpers { in_stages, open_with }
 import ../rules/book { Book }
 import ../rules/keyboard { Keyboard }
 import ../rules/notes { Note, named }
@@ -120,14 +120,11 @@ fn printouts() -> List<Book> {
   books
 }
 
-test "each key's dot, name, tick and outline are over that key, from wherever the strip starts" {
-  set_time_limit(180s)
-  book = printouts()[each(0..printouts().size)]
-  (tab, piano) = (print(book), book.keyboard)
+// Returns the last key of the strip.
+fn expect_true_keys(tab: BrowserTab, piano: Keyboard) -> Int {
   var note: Int = first_key(tab)
-  expect (note == 1) == book.prints_every_key
   for piece in glue(tab, piano) {
-    name = ".key-mark text:not(.set-by)"
+    name = ".key-mark > text:not(.set-by)"
     (words, names) = (tab.texts(on_sheet(piece.sheet, name)), piece.measure(tab, name))
     (dots, ticks) = (piece.measure(tab, ".dot"), piece.measure(tab, ".key-mark path"))
     for at, outline in piece.measure(tab, ".key-mark rect") {
@@ -145,7 +142,36 @@ test "each key's dot, name, tick and outline are over that key, from wherever th
     expect piece.right.is_near(tail_edge(piano, note), tolerance)
   }
 
-  if book.prints_every_key { expect note == named("A7") + 1 }
+  note - 1
+}
+
+test "each key's dot, name, tick and outline are over that key, from wherever the strip starts" {
+  set_time_limit(180s)
+  book = printouts()[each(0..printouts().size)]
+  tab = print(book)
+  expect (first_key(tab) == 1) == book.prints_every_key
+  last = expect_true_keys(tab, book.keyboard)
+  if book.prints_every_key { expect last == named("A7") }
+}
+
+test "each stage's keys and arcs line up across its joins, though it doesn't reach the fork" {
+  set_time_limit(180s)
+  lesson = in_stages([("", "A4>A3"), ("", "A3>A♯0"), ("", "A7>C5")])
+  book = Book { ..printouts()[each(0, 3, 4, 6, 9)], variants: [lesson] }
+  (tab, piano) = (open_with(book), book.keyboard)
+  tab.click(role(:tab, "Print"))
+  for (stage, low, high) in [(2, "A♯0", "A3"), (3, "C5", "A7")] {
+    tab.type("Stages", "Stage {stage} of 3")
+    tab.set_printing(true)
+    ends = [first_key(tab), expect_true_keys(tab, piano)].map(note => notes.name(note))
+    expect ends == (if book.prints_every_key { ["A0", "A7"] } else { [low, high] })
+    pieces = glue(tab, piano)
+    expect pieces.size > 1
+    arc = unbroken(tab, pieces, ".curve")
+    expect arc.x.is_near(tail_middle(piano, named(low)), tolerance)
+    expect (arc.x + arc.width).is_near(tail_middle(piano, named(high)), tolerance)
+    tab.set_printing(false)
+  }
 }
 
 test "the dotted line, the diamonds and the tab agree, and every sheet has a true ruler" {
