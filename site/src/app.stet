@@ -58,7 +58,9 @@ view Page() {
       </tabs.Panel>
     </main>
     // The browser's own Print command gives the sheets from any screen.
-    if @screen != :print { <div class="print-only"><Sheets strips={printout.strips(desk.strips, none)}/></div> }
+    if @screen != :print {
+      <div class="print-only"><Sheets strips={printout.strips(desk.strips, none)}/></div>
+    }
     <toasts.ToastList/>
     <tooltips.Tooltips/>
   </div>

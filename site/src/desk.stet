@@ -18,11 +18,22 @@ var history = undo.History<Book>.new()
 // The field that the last change was typed in, if it was.
 var typing_in: Text? = none
 
+// The id of the stage that she chose, and the `variant_key` then. Any other variant shows its
+// first.
+var chosen_stage: (Int, Text)? = none
+
 pub live work = @saved.value
 pub live variant = @work.variant()
 pub live keyboard = @work.keyboard
 pub live strips = layout.lay_out(@variant, @keyboard)
-pub live strip = @strips[0]
+
+pub live stage = if @chosen_stage is some((id, key)) and key == @variant_key {
+  @variant.stage_position(id) else 0
+} else {
+  0
+}
+
+pub live strip = @strips[@stage]
 pub live can_undo = @history.can_undo()
 pub live can_redo = @history.can_redo()
 pub live is_unreadable = @saved.is_unreadable or (@saved.found is none and @older.is_unreadable)
@@ -30,6 +41,9 @@ pub live is_unreadable = @saved.is_unreadable or (@saved.found is none and @olde
 // This changes whenever another variant is shown. The position alone wouldn't, since a deleted
 // variant's neighbor can take it.
 pub live variant_key = "{@work.open} of {@work.variants.size}"
+
+// This changes whenever another stage is shown, but not when the one that's shown is moved.
+pub live stage_key = "{@variant.stages[@stage].id} in {@variant_key}"
 
 // Saves a change as a step that can be undone. A run of changes from one `field` is a single step.
 pub fn change(make_change: pure fn(edit Book), field: Text? = none) {
@@ -53,6 +67,16 @@ pub fn add_variant(added: Variant) { change(it => it = it.with_added(added)) }
 // Looking at another variant isn't a step to undo.
 pub fn open_variant(at: Size) {
   @saved.change(it => if at < it.variants.size { it.open = at })
+}
+
+// Nor is looking at another stage, which isn't saved either.
+pub fn show_stage(at: Size) { @chosen_stage = (@variant.stages[at].id, @variant_key) }
+
+// Ids and keys are used again, so a choice that no longer applies mustn't linger.
+task forget_old_choice {
+  restart on @stage_key
+
+  show_stage(@stage)
 }
 
 pub fn stop_typing() { @typing_in = none }

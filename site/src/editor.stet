@@ -23,6 +23,13 @@ task start_afresh {
   select(none)
 }
 
+// Delete mustn't take a step that isn't on the strip that's shown.
+task let_go_of_hidden_step {
+  run while @selected is none and @selected_id is some(id) and desk.variant.position(id) is not none
+
+  @selected_id = none
+}
+
 task let_go_of_missing_key {
   run while @first_key is some(note) and note > desk.keyboard.compass.top
 
@@ -46,8 +53,9 @@ pub fn action_for(note: Note) -> Action? {
 // Pressing the first key of a pair again lets it go.
 pub fn press_key(note: Note) {
   if action_for(note) is some(wanted) {
-    desk.change_variant(it => it.insert(it.steps.size, wanted))
-    select(desk.variant.steps.last()?.id)
+    stage = desk.stage
+    desk.change_variant(it => it.insert(it.steps_in(stage).size, wanted, stage: stage))
+    select(desk.variant.steps_in(stage).last()?.id)
     if @tool == :remind { Window.focus("wording") }
   } else {
     @first_key = if @first_key is none { note } else { none }
@@ -58,6 +66,13 @@ pub fn press_key(note: Note) {
 pub fn select(id: Int?) {
   @first_key = none
   @selected_id = id
+  at = desk.variant.position(id else return) else return
+  desk.show_stage(desk.variant.stage_of(at))
+}
+
+pub fn choose_stage(stage: Size) {
+  select(none)
+  desk.show_stage(stage)
 }
 
 // Goes forward or back through the sequence, and round from either end.
@@ -68,7 +83,23 @@ pub fn select_next(by: Int) {
   select(steps[at.floor_mod(steps.size)].id)
 }
 
-pub fn move(id: Int, to: Size) { desk.change_variant(it => it.move(id, to)) }
+pub fn move(id: Int, stage: Size, to: Size) {
+  desk.change_variant(it => it.move(id, to, stage: stage))
+  desk.show_stage(stage)
+}
+
+// Moves a step of the stage that's shown one place. From an end, that's into the stage beside it.
+pub fn move_by(id: Int, by: Int) {
+  (stage, steps) = (desk.stage, desk.variant.steps_in(desk.stage))
+  at = steps.find_where(step => step.id == id) else return
+  if at + by < 0 {
+    move(id, stage - 1, desk.variant.steps_in(stage - 1).size)
+  } else if at + by >= steps.size {
+    move(id, stage + 1, 0)
+  } else {
+    move(id, stage, at + by)
+  }
+}
 
 pub fn move_label(id: Int, across: Int, down: Int) {
   if across == 0 and down == 0 { return }

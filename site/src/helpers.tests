@@ -69,7 +69,11 @@ pub fn in_stages(stages: [(StageName, Text)]) -> Variant {
     for step in steps.words() {
       ends = step.replace("-", " ").replace(">", " ").words().list().map(it => notes.named(it))
       pair = Pair { from: ends[0], to: ends[1] }
-      made.insert(made.steps.size, if step.has('>') { :tune(pair) } else { :check(pair) }, stage: stage)
+      made.insert(
+        made.steps.size,
+        if step.has('>') { :tune(pair) } else { :check(pair) },
+        stage: stage,
+      )
     }
   }
 
@@ -88,4 +92,19 @@ pub fn real_lesson() -> Variant {
 // Two stages need C4 before the third sets it.
 pub fn late_c4() -> Variant {
   in_stages([("One", "A4>A3 C4>G4"), ("Two", "C4>F3 C4>E4"), ("Three", "A3>C4")])
+}
+
+pub fn stage_heading(number: Int) -> Text { css(".stage[data-stage='{number}'] .stage-heading") }
+
+// What the editor's strip says of its stage, such as "Stage 2 of 3 · Sharps".
+pub fn shown_stage(tab: BrowserTab) -> Text { tab.texts(css(".standing .strip-stage")).join("") }
+
+// The numbers under each of the list's headings, such as "1 2 | 3".
+pub fn outline(tab: BrowserTab) -> Text {
+  List
+    .filled_by(
+      tab.count(css(".stage")),
+      at => tab.texts(css(".stage[data-stage='{at + 1}'] .ordinal")).join(" "),
+    )
+    .join(" | ")
 }

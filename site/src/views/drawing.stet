@@ -44,7 +44,9 @@ view Title(strip: Strip) {
 
   <text class="strip-title" x={x} y="7.4" font-size={in_mm(size)}>
     {strip.title}
-    if not strip.stage_title.is_empty() { " · " <tspan class="strip-stage">{strip.stage_title}</tspan> }
+    if not strip.stage_title.is_empty() {
+      " · " <tspan class="strip-stage">{strip.stage_title}</tspan>
+    }
   </text>
   <text class="strip-tuning" x={x} y="11.8">"{strip.tuning} · rates in beats a second"</text>
 }

@@ -90,14 +90,14 @@ view StepButtons(caption: Caption) {
     <IconButton
       icon={icons.arrow_up}
       label="Move earlier"
-      disabled={at == 0}
-      on.click={editor.move(id, at - 1)}
+      disabled={at == 0 and desk.stage == 0}
+      on.click={editor.move_by(id, -1)}
     />
     <IconButton
       icon={icons.arrow_down}
       label="Move later"
-      disabled={caption.number == desk.variant.steps.size}
-      on.click={editor.move(id, at + 1)}
+      disabled={caption.number == desk.variant.steps.size and desk.stage == desk.strips.size - 1}
+      on.click={editor.move_by(id, 1)}
     />
     if caption.step.action is :tune(pair) {
       <IconButton

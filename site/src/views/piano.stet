@@ -48,7 +48,7 @@ pub view Piano() {
   var zoom = if Window.size().0 < phone_width { 1 } else { 2 }
 
   task show_the_strip {
-    restart on @zoom, desk.variant_key
+    restart on @zoom, desk.stage_key
 
     await next_draw()
     center_the_strip()

@@ -20,6 +20,14 @@ h2 { margin: 0; font-size: 1.15rem }
 .step-list :global(li) { gap: 0; padding: 0; border: 0 }
 .hint { margin: 0; padding: 0.6rem 0.9rem; border-top: 1px solid var(--border); font-size: 0.85rem }
 
+.stage h3 { margin: 0.15rem 0; font-size: 0.9rem }
+.stage + .stage { margin-top: 0.5rem }
+.stage-heading { width: 100%; padding: 0.3rem 0.6rem; border-radius: 8px; background: var(--muted); font-weight: 600; text-align: start; white-space: normal; overflow-wrap: anywhere }
+.stage-heading[aria-pressed="true"] { background: var(--primary); color: var(--primary-foreground) }
+
+/* This gives an empty stage somewhere to drop a step. */
+.stage :global(ul:not(:has(li))::after) { content: "No steps yet"; display: block; padding: 0.5rem 0.6rem; color: var(--muted-foreground); font-size: 0.85rem }
+
 .step {
   display: grid;
   flex: 1;

@@ -1,7 +1,7 @@
-// The sequence as a list, to select from and to put in order.
+// The sequence as a list under its stages' headings, to select from and to put in order.
 import browser
 import icons { Icon }
-import extra/sortable { Sortable }
+import extra/sortable
 import ../desk
 import ../editor
 import ../rules/captions { Caption }
@@ -18,7 +18,13 @@ fn show_selected_row() {
 }
 
 pub view Steps() {
-  live rows = desk.strip.figures.map(figure => figure.caption)
+  live rows = desk.strips.map(strip => strip.figures.map(figure => figure.caption))
+  live board = sortable.board(
+    @rows,
+    caption => caption.step.id,
+    caption => caption.subject(),
+    on.move: editor.move(value.id, value.to.list, value.to.index),
+  )
 
   task follow_selection {
     restart on editor.selected
@@ -33,25 +39,40 @@ pub view Steps() {
       <FlagCount/>
     </header>
     <div class="step-list" id="step-list" tabindex="-1">
-      if @rows.is_empty() {
+      for at, stage in desk.variant.stages key stage.id {
+        title = desk.variant.stage_title(at)
+        <section class="stage" data-stage={at + 1}>
+          if not title.is_empty() {
+            <h3>
+              <button
+                class="plain stage-heading"
+                aria-pressed={at == desk.stage}
+                on.click={editor.choose_stage(at)}
+              >
+                {title}
+              </button>
+            </h3>
+          }
+          if not desk.variant.steps.is_empty() {
+            <sortable.Column
+              board={@board}
+              index={at}
+              label={if title.is_empty() { "Steps" } else { title }}
+            >
+              view row(caption) { <StepRow caption={caption}/> }
+            </sortable.Column>
+          }
+        </section>
+      }
+      if desk.variant.steps.is_empty() {
         <p class="empty">
           "No steps yet. {notes.name(desk.strip.fork)} is set from the fork, so click that key first."
         </p>
-      } else {
-        <Sortable
-          items={@rows}
-          id={caption => caption.step.id}
-          name={caption => caption.subject()}
-          label="Steps"
-          on.move={editor.move(value.id, value.to.index)}
-        >
-          view row(caption) { <StepRow caption={caption}/> }
-        </Sortable>
       }
     </div>
     if editor.selected is some(caption) {
       <Inspector caption={caption}/>
-    } else if not @rows.is_empty() {
+    } else if not desk.variant.steps.is_empty() {
       <p class="hint muted">
         "Choose a step to hear it or add your own words. Drag its handle to reorder it."
       </p>
@@ -60,14 +81,15 @@ pub view Steps() {
 }
 
 view FlagCount() {
-  live flagged = desk.strip.figures.filter(figure => figure.caption.unset is not none)
+  live flagged =
+    desk.strips.flat_map(strip => strip.figures.filter(figure => figure.caption.unset is not none))
 
   <div id="flag-count" role="status">
     if @flagged.first() is some(first) {
       <button class="small danger" on.click={editor.select(first.caption.step.id)}>
         <Icon name={icons.flag}/>"{@flagged.size} flagged"
       </button>
-    } else if not desk.strip.figures.is_empty() {
+    } else if not desk.variant.steps.is_empty() {
       <span class="status success">"In order"</span>
     }
   </div>

@@ -1,5 +1,9 @@
 import test_tabs { BrowserTab, css, open_tab, role }
-import ../helpers { add_variant, on_strip, open_empty, play, step_row }
+import ../helpers {
+  add_variant, in_stages, key_numbers, late_c4, on_strip, open_empty, open_with, outline, play,
+  shown_stage, stage_heading, step_row,
+}
+import ../rules/book { Book }
 
 with test_tabs
 
@@ -101,4 +105,79 @@ test "each visit to the wording is its own step to undo, however it ends and whe
   tab.click("Undo")
   tab.click(role(:tab, "Compare"))
   expect tab.texts(css(".strip-card .wording")) == ["1st"]
+}
+
+test "a step or a heading shows its stage, and that isn't something to undo" {
+  set_time_limit(120s)
+  tab = open_with(Book { variants: [late_c4()] })
+  expect outline(tab) == "1 2 | 3 4 | 5" and on_strip(tab, "step-number") == ["1", "2"]
+  tab.click(step_row(4))
+  expect shown_stage(tab) == "Stage 2 of 3 · Two" and on_strip(tab, "step-number") == ["3", "4"]
+  tab.click("Next step")
+  expect on_strip(tab, "step-number") == ["5"]
+  tab.click("3 flagged")
+  expect shown_stage(tab) == "Stage 1 of 3 · One"
+  tab.click(stage_heading(2))
+  tab.press("delete")
+  expect on_strip(tab, "step-number") == ["3", "4"] and tab.is_disabled("Undo")
+  add_variant(tab, "Copy of this one")
+  expect shown_stage(tab) == "Stage 1 of 3 · One"
+  tab.click(role(:tab, "Lesson"))
+  expect shown_stage(tab) == "Stage 1 of 3 · One"
+}
+
+test "a new step ends the stage that's shown, and is moved over a stage's edge by itself" {
+  set_time_limit(120s)
+  tab = open_with(Book { variants: [late_c4()] })
+  expect tab.has_text(css("#prompt"), "Step 3.")
+  play(tab, "A3 C4")
+  expect outline(tab) == "1 2 3 | 4 5 | 6" and tab.texts(css(".step:has(.flag) .ordinal")) == ["2"]
+  for at, number in ["C4 3", "C4 (3)", "C4 6"] {
+    tab.click(stage_heading(at + 1))
+    expect key_numbers(tab, ".standing").has(number)
+  }
+
+  for button in [step_row(3), "Move later"] { tab.click(button) }
+  expect outline(tab) == "1 2 | 3 4 5 | 6"
+  expect on_strip(tab, "subject") == ["A3 → C4", "C4 → F3", "C4 → E4"]
+  tab.click("Move later")
+  expect on_strip(tab, "subject") == ["C4 → F3", "A3 → C4", "C4 → E4"]
+  expect tab.texts(css(".step:has(.flag) .ordinal")) == ["2", "3"]
+  for _ in 0..2 { tab.click("Move earlier") }
+  expect on_strip(tab, "subject") == ["A4 → A3", "C4 → G4", "A3 → C4"]
+}
+
+test "the only step can be moved through empty stages, which stay" {
+  tab = open_with(Book { variants: [in_stages([("", ""), ("", "A4>A3"), ("", "")])] })
+  for button in [step_row(1), "Move earlier"] { tab.click(button) }
+  expect outline(tab) == "1 |  | " and tab.is_disabled("Move earlier")
+  for _ in 0..2 { tab.click("Move later") }
+  expect outline(tab) == " |  | 1" and tab.is_disabled("Move later")
+  tab.click("Delete step")
+  expect outline(tab) == " |  | " and shown_stage(tab) == "Stage 3 of 3"
+}
+
+test "a step is dragged into any stage, even an empty one" {
+  set_time_limit(120s)
+  (stage, wanted) = each((1, "1 | 2 |  | 3"), (3, " | 1 | 2 | 3"), (4, " | 1 |  | 2 3"))
+  made = in_stages([("", ""), ("", "A4>A3 A3>D4"), ("", ""), ("", "D4>G3")])
+  tab = open_with(Book { variants: [made] })
+  tab.hover(css("li:has([data-step='1']) button:not(.step)"))
+  tab.pointer_down()
+  for x in [30.0, 25.0, 20.0] { tab.point_at(css(".stage[data-stage='{stage}'] ul"), x, 5.0) }
+  tab.pointer_up()
+  expect outline(tab) == wanted
+  expect shown_stage(tab) == "Stage {stage} of 4" and on_strip(tab, "subject")[0] == "A4 → A3"
+}
+
+test "the piano scrolls to the stage that's chosen, and on to a step that's far from its middle" {
+  tab = open_with(Book {
+    variants: [in_stages([("", "A4>A3"), ("", "A1>A0"), ("", "A0>A1 A6>A7")])],
+  })
+
+  piano = tab.bounding_box(css("#piano"))
+  for (button, number) in [(stage_heading(2), 2), (step_row(4), 4)] {
+    tab.click(button)
+    expect piano.overlaps(tab.bounding_box(css(".standing .label[data-step='{number}']")))
+  }
 }

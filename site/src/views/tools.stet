@@ -29,7 +29,8 @@ pub view Tools() {
       }
     </div>
     <p id="prompt" role="status">
-      <strong>"Step {desk.variant.steps.size + 1}. "</strong>{prompt(editor.tool, editor.first_key)}
+      <strong>"Step {desk.variant.end_of(desk.stage) + 1}. "</strong>
+      {prompt(editor.tool, editor.first_key)}
     </p>
   </div>
 }
