@@ -101,6 +101,12 @@ pub fn move_by(id: Int, by: Int) {
   }
 }
 
+pub fn start_stage_at(id: Int) {
+  at = desk.variant.position(id) else return
+  desk.change_variant(it => it.divide_at(at))
+  select(id)
+}
+
 pub fn move_label(id: Int, across: Int, down: Int) {
   if across == 0 and down == 0 { return }
   pin = desk.strip.nudged(id, across, down).figure(id)?.pin()

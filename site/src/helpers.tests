@@ -108,3 +108,13 @@ pub fn outline(tab: BrowserTab) -> Text {
     )
     .join(" | ")
 }
+
+pub fn change_stage(tab: BrowserTab, choice: Str) {
+  tab.click("This stage")
+  tab.click(role(:menuitem, choice))
+}
+
+pub fn rename_stage(tab: BrowserTab, name: Str) {
+  change_stage(tab, "Rename stage…")
+  enter_in(tab, "Name", name)
+}

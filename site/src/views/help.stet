@@ -14,6 +14,10 @@ pub view Help(on.close) {
         "width, and click pairs of keys in the order that you tune them. Drag a label, and its arc follows."
       </p>
       <p>
+        "To teach a long lesson in stages, choose a step and start a stage there, with the scissors. "
+        "Each stage has its own strip."
+      </p>
+      <p>
         "A rate is the difference between the two notes’ nearest shared partials, for ideal strings. "
         "Real strings are stiff, so a real piano will differ a little."
       </p>

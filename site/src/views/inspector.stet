@@ -99,6 +99,12 @@ view StepButtons(caption: Caption) {
       disabled={caption.number == desk.variant.steps.size and desk.stage == desk.strips.size - 1}
       on.click={editor.move_by(id, 1)}
     />
+    <IconButton
+      icon={icons.scissors}
+      label="Start a stage here"
+      disabled={at == desk.variant.stages[desk.stage].start}
+      on.click={editor.start_stage_at(id)}
+    />
     if caption.step.action is :tune(pair) {
       <IconButton
         icon={icons.arrow_left_right}

@@ -8,11 +8,12 @@ import ../rules/captions { Caption }
 import ../rules/notes
 import ./drawing { ink, kind }
 import ./inspector { Inspector }
+import ./stages { StageBar }
 
 // This scrolls only the list. On a narrow screen, scrolling the page would take the keys away.
-fn show_selected_row() {
+fn show_row(selector: Str) {
   list = document.query_selector("#step-list") else return
-  row = list.query_selector("[aria-pressed=true].step") else return
+  row = list.query_selector(selector) else return
   (outer, inner) = (list.get_bounding_client_rect(), row.get_bounding_client_rect())
   list.scroll_top += max(0.0, inner.bottom - outer.bottom) + min(0.0, inner.top - outer.top)
 }
@@ -27,10 +28,17 @@ pub view Steps() {
   )
 
   task follow_selection {
-    restart on editor.selected
+    restart on editor.selected, desk.stage
 
     await next_draw()
-    show_selected_row()
+    show_row("[aria-pressed=true].step")
+  }
+
+  task follow_stage {
+    restart on desk.stage, desk.stage_key
+
+    await next_draw()
+    if editor.selected is none { show_row("[aria-pressed=true].stage-heading") }
   }
 
   <aside class="steps" aria-label="Sequence">
@@ -38,6 +46,7 @@ pub view Steps() {
       <h2>"Sequence"</h2>
       <FlagCount/>
     </header>
+    <StageBar/>
     <div class="step-list" id="step-list" tabindex="-1">
       for at, stage in desk.variant.stages key stage.id {
         title = desk.variant.stage_title(at)

@@ -1,7 +1,6 @@
 // The row of variants, with the menus that add to it and change it.
 import icons { Icon }
 import uploads
-import widgets/dialog
 import widgets/menus { Menu, MenuItem }
 import widgets/tabs
 import widgets/toasts
@@ -9,6 +8,7 @@ import ../desk
 import ../rules/starters { Starter }
 import ../rules/variant { Name }
 import ../sharing
+import ./name_dialog { NameDialog }
 
 // `children` shows the open variant.
 pub view Variants(children: view()) {
@@ -36,7 +36,15 @@ pub view Variants(children: view()) {
   </div>
   <tabs.Panel id="variants">children()</tabs.Panel>
   if @is_renaming {
-    <RenameDialog key={desk.variant_key} on.close={@is_renaming = false}/>
+    <NameDialog
+      key={desk.variant_key}
+      label="Rename this variant"
+      name={desk.variant.title()}
+      max_length={variant.max_name}
+      is_required={true}
+      on.rename={rename_open(value)}
+      on.close={@is_renaming = false}
+    />
   }
 }
 
@@ -66,25 +74,7 @@ fn delete_open() {
   desk.change(it => it = it.without_open())
 }
 
-view RenameDialog(on.close) {
-  var typed = desk.variant.title()
-
-  fn rename() {
-    name = Name.of(@typed.trim()) else return
-    desk.change_variant(it => it.rename(name))
-    on.close()
-  }
-
-  <dialog.Dialog aria-label="Rename this variant" on.close={on.close()}>
-    <form on.submit={rename()}>
-      <label>
-        "Name"
-        <input autofocus required maxlength={variant.max_name} value={edit @typed}/>
-      </label>
-      <footer>
-        <button type="button" on.click={on.close()}>"Cancel"</button>
-        <button class="primary" disabled={@typed.is_blank()}>"Rename"</button>
-      </footer>
-    </form>
-  </dialog.Dialog>
+fn rename_open(typed: Str) {
+  name = Name.of(typed) else return
+  desk.change_variant(it => it.rename(name))
 }

@@ -1,0 +1,1 @@
+.stage-bar { --gap: 0.25rem; flex: none; padding: 0 0.4rem 0.25rem }
