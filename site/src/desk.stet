@@ -82,17 +82,25 @@ task forget_old_choice {
 pub fn stop_typing() { @typing_in = none }
 
 // The history has whichever variant was open at the time, which may not be the one that changes.
-fn restore(version: Book) { @saved.set(version.open_at_change_from(@work)) }
+// Of the stages that change, she'd rather see the one with her selected step, or stay where she is.
+fn restore(version: Book, selected_id: Int?) {
+  opened = version.open_at_change_from(@work)
+  changed = opened.stages_changed_from(@work)
+  @saved.set(opened)
+  show_stage(
+    changed.min_by(at => (@strips[at].figure(selected_id) is none, at != @stage)) else return
+  )
+}
 
-pub fn go_back() {
+pub fn go_back(selected_id: Int?) {
   var earlier = copy @work
-  if @history.undo(edit earlier) { restore(earlier) }
+  if @history.undo(edit earlier) { restore(earlier, selected_id) }
   stop_typing()
 }
 
-pub fn go_forward() {
+pub fn go_forward(selected_id: Int?) {
   var later = copy @work
-  if @history.redo(edit later) { restore(later) }
+  if @history.redo(edit later) { restore(later, selected_id) }
   stop_typing()
 }
 

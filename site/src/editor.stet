@@ -121,10 +121,10 @@ pub fn delete_selected() {
 
 pub fn undo() {
   @first_key = none
-  desk.go_back()
+  desk.go_back(@selected_id)
 }
 
 pub fn redo() {
   @first_key = none
-  desk.go_forward()
+  desk.go_forward(@selected_id)
 }

@@ -63,10 +63,11 @@ pub fn Book.without_open(self) -> Book {
   Book { ..self, variants: @variants[..@open] + @variants[@open + 1..], open: max(@open - 1, 0) }
 }
 
-// This book, open at the variant that it changes or brings back if it takes another's place.
+// This book, open at the variant that it changes or brings back if it takes another's place. If it
+// changes none, the variant that's open stays so.
 pub fn Book.open_at_change_from(self, other: Book) -> Book {
   claim result.has_settings_of(self) and result.variants == @variants
-  claim if @variants == other.variants { result.open == @open }
+  claim if @variants == other.variants { result.open == other.open }
   claim if @variants != other.variants and @variants.size == other.variants.size {
     result.variant() != other.variants[result.open]
   }
@@ -77,5 +78,13 @@ pub fn Book.open_at_change_from(self, other: Book) -> Book {
     if other.variants.get(at) != own { return Book { ..self, open: at } }
   }
 
-  self
+  Book { ..self, open: other.open }
+}
+
+// The open variant's stages that change, if this book takes another's place.
+pub fn Book.stages_changed_from(self, other: Book) -> List<Size> {
+  claim if @variants == other.variants { result.is_empty() }
+
+  if @variants.size != other.variants.size { return [] }
+  @variant().stages_changed_from(other.variants[@open])
 }

@@ -271,3 +271,31 @@ pub fn Variant.swap_with_previous(edit self, stage: Size) {
   @stages[stage - 1] = Stage { ..later, start }
   @stages[stage] = Stage { ..earlier, start: start + end - middle }
 }
+
+// The stages that change if this variant takes the place of another, which is one edit away. If
+// the edit adds a stage, it's that one. If it takes a stage away, it's the one before.
+pub fn Variant.stages_changed_from(self, other: Variant) -> List<Size> {
+  claim every at in result { at < @stages.size }
+  claim if @stages.size == other.stages.size {
+    every at, stage in @stages {
+      result.has(at)
+        != (stage.id == other.stages[at].id
+          and stage.name == other.stages[at].name
+          and @steps_in(at) == other.steps_in(at))
+    }
+  } else {
+    result.size == 1
+  }
+
+  shared = List.filled_by(min(@stages.size, other.stages.size), at => Size(at))
+  if @stages.size != other.stages.size {
+    // No edit adds a first stage, or takes it away.
+    at = shared[1..].first_where(it => @stages[it].id != other.stages[it].id) else shared.size
+    return [if @stages.size > other.stages.size { at } else { at - 1 }]
+  }
+
+  shared.filter(at => {
+    (stage, was) = (@stages[at], other.stages[at])
+    stage.id != was.id or stage.name != was.name or @steps_in(at) != other.steps_in(at)
+  })
+}

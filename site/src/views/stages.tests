@@ -1,7 +1,7 @@
-import test_tabs { BrowserTab, css, open_tab }
+import test_tabs { BrowserTab, css, open_tab, role }
 import ../helpers {
-  add_variant, change_stage, key_flags, late_c4, on_strip, open_with, outline, play, real_lesson,
-  rename_stage, shown_stage, stage_heading, step_row,
+  add_variant, change_stage, enter_in, in_stages, key_flags, late_c4, on_strip, open_with, outline,
+  play, real_lesson, rename_stage, shown_stage, stage_heading, step_row,
 }
 import ../rules/book { Book }
 
@@ -60,6 +60,7 @@ test "a stage that's moved takes its steps along, and is flagged for what it now
   expect on_strip(tab, "step-number").join(" ") == "13 14 15 16 17 18 19"
   expect flags_by_stage(tab) == ["", "F♯3 14, G♯3 18, C♯4 17, D♯4 13", ""]
   for button in [stage_heading(1), "Undo"] { tab.click(button) }
+  expect shown_stage(tab) == "Stage 2 of 3 · Sharps"
   expect flags_by_stage(tab) == ["", "", ""]
   tab.click(stage_heading(2))
   change_stage(tab, "Move stage later")
@@ -120,4 +121,101 @@ test "each tab keeps to its own stage, while another moves it, and leaves it whe
   expect headings(second) == ["Stage 1 of 2 · One", "Stage 2 of 2 · Three"]
   first.press("delete")
   expect outline(second) == "1 2 3 | 4 5 6 7"
+}
+
+// Each edit is made with the second of four stages shown. The numbers are those of the stages that
+// Undo and Redo then show, if the first is shown before they're pressed.
+table Edit   | undone: Int | redone: Int {
+  add_step   | 2           | 2
+  reword     | 2           | 2
+  drag_label | 2           | 2
+  delete     | 2           | 2
+  move_step  | 2           | 2
+  divide     | 2           | 3
+  add        | 4           | 5
+  rename     | 2           | 2
+  move       | 2           | 2
+  join_empty | 3           | 2
+  join_last  | 4           | 3
+}
+
+fn make_edit(tab: BrowserTab, kind: Edit) {
+  for button in [stage_heading(2), step_row(3)] { tab.click(button) }
+  match kind {
+    :add_step => play(tab, "A4 E4")
+    :reword => tab.paste("Your wording", "Slowly")
+    :drag_label => tab.press_in(css(".standing .label[data-step='3']"), "up")
+    :delete => tab.click("Delete step")
+    :move_step => tab.click("Move later")
+    :divide => tab.click("Start a stage here")
+    :add => tab.click("New stage")
+    :rename => rename_stage(tab, "X")
+    :move => change_stage(tab, "Move stage later")
+    :join_empty | :join_last => {
+      tab.click(stage_heading(kind.undone))
+      change_stage(tab, "Join to the stage before")
+    }
+  }
+}
+
+test "each change is one Undo, and Undo and Redo show a stage that they change" {
+  set_time_limit(240s)
+  made = in_stages([("", "A4>A3"), ("", "A3>D4 D4>G3"), ("", ""), ("", "G3>C4")])
+  tab = open_with(Book { variants: [made] })
+  for kind in Edit.all {
+    make_edit(tab, kind)
+    for (button, number) in [("Undo", kind.undone), ("Redo", kind.redone), ("Undo", kind.undone)] {
+      tab.click(stage_heading(1))
+      tab.click(button)
+      expect (kind, shown_stage(tab).first_chars(7)) == (kind, "Stage {number}")
+    }
+
+    expect tab.is_disabled("Undo") and outline(tab) == "1 | 2 3 |  | 4"
+  }
+}
+
+test "Undo follows the selected step back to its stage, and finds a stage in another variant" {
+  set_time_limit(120s)
+  tab = open_with(Book { variants: [late_c4()] })
+  add_variant(tab, "Copy of this one")
+  for button in [step_row(5), "Move earlier", "Undo"] { tab.click(button) }
+  expect shown_stage(tab) == "Stage 3 of 3 · Three" and tab.is_visible("5. Tune C4 from A3")
+  for button in ["Delete step", role(:tab, "Lesson"), "Undo"] { tab.click(button) }
+  expect tab.texts(css(".standing .strip-title")) == ["Lesson 2 · Stage 3 of 3 · Three"]
+}
+
+test "Undo and Redo of a keyboard or print setting leave the same variant and stage shown" {
+  set_time_limit(180s)
+  tab = open_with(Book { variants: [late_c4()] })
+  add_variant(tab, "Copy of this one")
+  enter_in(tab, "Measured width", "1200")
+  tab.type("Unit", "inches")
+  tab.type("Measured across", "A0 to A7 (85 keys)")
+  for button in [role(:tab, "Print"), "Cover the whole keyboard"] { tab.click(button) }
+  tab.type("Paper", "A3")
+  for button in [role(:tab, "Lesson"), "Undo"] { tab.click(button) }
+  expect tab.count(css(".paper-a4")) == 15
+  for button in [role(:tab, "Design"), stage_heading(2)] { tab.click(button) }
+  for (button, times, width) in [("Undo", 4, "1225"), ("Redo", 5, "47.2441")] {
+    for _ in 0..times {
+      tab.click(button)
+      expect tab.texts(css(".standing .strip-title")) == ["Lesson · Stage 2 of 3 · Two"]
+    }
+
+    expect tab.value("Measured width") == width
+  }
+}
+
+test "the stage that's chosen for printing stays so if Undo moves it, but not if it goes" {
+  set_time_limit(120s)
+  tab = open_with(Book { paper: :a3, variants: [late_c4()] })
+  for button in [step_row(4), "Start a stage here"] { tab.click(button) }
+  change_stage(tab, "Move stage later")
+  tab.click(role(:tab, "Print"))
+  tab.type("Stages", "Stage 4 of 4")
+  tab.click("Undo")
+  expect tab.texts(css(".leaf :is(.strip-stage, .subject)")) == ["Stage 3 of 4", "C4 → E4"]
+  expect tab.value("Stages") == "2"
+  tab.click("Undo")
+  expect tab.count(css(".leaf")) == 3 and tab.value("Stages") == "all"
 }
