@@ -13,6 +13,7 @@ pub data Book is Json {
   unit: Unit = :millimeters,
   paper: Paper = :a4,
   prints_every_key: Bool = false,
+  lists_steps: Bool = false,
 } where open < variants.size
 
 pub fn Book.new() -> Book { Book { variants: [Starter.circle.variant()] } }
@@ -39,6 +40,7 @@ spec fn Book.has_settings_of(self, other: Book) -> Bool {
     and @unit == other.unit
     and @paper == other.paper
     and @prints_every_key == other.prints_every_key
+    and @lists_steps == other.lists_steps
 }
 
 // The new variant is opened, and is numbered if another has its name.

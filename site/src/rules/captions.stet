@@ -56,6 +56,15 @@ pub fn Caption.subject(self) -> Text {
   }
 }
 
+// Such as "Tune" and "A3 → D4".
+pub fn Caption.kind_and_notes(self) -> (Text, Text) {
+  match @step.action {
+    :tune(pair) => ("Tune", "{notes.name(pair.from)} → {notes.name(pair.to)}")
+    :check(pair) => ("Check", "{notes.name(pair.from)} with {notes.name(pair.to)}")
+    :remind(note) => ("Reminder", "at {notes.name(note)}")
+  }
+}
+
 pub fn Caption.instruction(self) -> Text {
   match @step.action {
     :tune(pair) => "Tune {notes.name(pair.to)} from {notes.name(pair.from)}"

@@ -5,9 +5,11 @@ import ../rules/captions { step_numbers }
 import ../rules/curves { in_mm }
 import ../rules/entries
 import ../rules/layout { Strip }
+import ../rules/listing { Row }
 import ../rules/notes { Span }
 import ../rules/printout
 import ../rules/sheets { Paper, Piece }
+import ./list_page { ListPage }
 import ./sheet { Sheet }
 
 var is_gray = false
@@ -18,6 +20,10 @@ fn keys_of(strip: Strip) -> Span {
 
 fn pieces_of(strip: Strip) -> List<Piece> {
   sheets.split(desk.keyboard, keys_of(strip), desk.work.paper)
+}
+
+fn list_of(strips: [Strip]) -> List<List<Row>> {
+  if desk.work.lists_steps { listing.pages(strips, desk.work.paper) } else { [] }
 }
 
 pub view Printing() {
@@ -49,11 +55,25 @@ pub view Printing() {
 }
 
 pub view Sheets(strips: [Strip]) {
+  live pages = list_of(strips)
+
   <div class="sheets" class.gray={@is_gray}>
     if strips.is_empty() {
       <p class="empty screen-only">"This stage has no steps, so there’s nothing to print."</p>
     }
     for strip in strips key strip.stage { <StripSheets strip={strip}/> }
+    for at, rows in @pages key at {
+      <Leaf data-page={at + 1}>
+        <ListPage
+          title={desk.variant.title()}
+          tuning={desk.variant.tuning.summary()}
+          rows={rows}
+          number={at + 1}
+          count={@pages.size}
+          paper={desk.work.paper}
+        />
+      </Leaf>
+    }
   </div>
 }
 
@@ -91,12 +111,16 @@ view Leaf(children: view(), ...div) {
 // `children` is the choice of a stage.
 view Choices(strips: [Strip], children: view()) {
   live pieces = strips.map(strip => pieces_of(strip))
+  live pages = list_of(strips).size
 
   lengths = @pieces.map(own => in_mm(own.sum(piece => piece.join_at())).to_fixed(0))
   width = "{entries.show_width(desk.keyboard.width, desk.work.unit)} {desk.work.unit.label}"
 
   <aside class="choices card stack" aria-label="Printing">
-    <h2>{@pieces.sum(own => own.size).with_noun("sheet", "sheets")}</h2>
+    <h2>
+      {@pieces.sum(own => own.size).with_noun("sheet", "sheets")}
+      if @pages > 0 { " and a list of {@pages.with_noun("page", "pages")}" }
+    </h2>
     if lengths.last() is some(last) {
       <p id="print-summary">
         if lengths.size == 1 {
@@ -122,6 +146,14 @@ view Choices(strips: [Strip], children: view()) {
         on.change={desk.change(it => it.prints_every_key = checked)}
       />
       "Cover the whole keyboard"
+    </label>
+    <label>
+      <input
+        type="checkbox"
+        checked={desk.work.lists_steps}
+        on.change={desk.change(it => it.lists_steps = checked)}
+      />
+      "List the steps"
     </label>
     <label><input type="checkbox" checked={edit @is_gray}/>"Preview in gray"</label>
     <button class="primary" disabled={strips.is_empty()} on.click={Window.print()}>
