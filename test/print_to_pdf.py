@@ -64,11 +64,44 @@ def check(paper, pdf):
     assert abs(glued - KEYBOARD_WIDTH) < 0.1, f"on {paper}, the glued strip is {glued} mm long"
 
 
+# The size on paper of the list's smallest type, in points.
+SMALLEST_TYPE = """() => Math.min(...[...document.querySelectorAll('.list-page text')].map(
+    words => parseFloat(getComputedStyle(words).fontSize) * words.getScreenCTM().a * 72 / 96))"""
+
+
+def check_stages(tab, paper):
+    """Two whole strips and a long list take a page to each leaf, and nothing is shrunk to fit."""
+    steps = [{"id": at, "action": {"remind": 1 + at}, "wording": "Listen " * (at % 15)}
+             for at in range(80)]
+    stages = [{"id": 1, "start": 0}, {"id": 2, "start": 30}, {"id": 3, "start": 30}]
+    tab.open({
+        "keyboard": {"width": KEYBOARD_WIDTH * 1000},
+        "variants": [{"name": "音" * 48, "steps": steps, "stages": stages}],
+        "paper": paper,
+        "prints_every_key": True,
+        "lists_steps": True,
+    })
+    sheets = PAPERS[paper][2]
+    listed = tab.run("() => document.querySelectorAll('.list-page').length")
+    pdf = print_to_pdf(tab)
+    pages = pdf.count(b"/MediaBox")
+    assert listed > 1 and pages == 2 * sheets + listed, f"{paper}: {pages} pages, {listed} listed"
+
+    glued = sum(cut_widths(pdf)) - 2 * (sheets - 1) * TAB_WIDTH
+    assert abs(glued - 2 * KEYBOARD_WIDTH) < 0.2, f"on {paper}, two strips are {glued} mm long"
+
+    tab.call("Emulation.setEmulatedMedia", media="print")
+    smallest = tab.run(SMALLEST_TYPE)
+    tab.call("Emulation.setEmulatedMedia", media="")
+    assert smallest >= 10, f"on {paper}, the list has type of {smallest} points"
+
+
 def main():
     with open_tab() as tab:
         for paper in PAPERS:
             open_strip(tab, paper)
             check(paper, print_to_pdf(tab))
+            check_stages(tab, paper)
 
         # The browser's Print command can come before she has left the field.
         open_strip(tab, "a4", width=1225)

@@ -28,13 +28,25 @@ STEPS = [
     {"id": 5, "action": {"tune": {"from": 29, "to": 30}}},
 ]
 
+# The second stage has earlier numbers on a white key and on a black one. A list follows its sheet.
+STAGED = {
+    "name": "Lesson",
+    "steps": [
+        {"id": 1, "action": {"tune": {"from": 49, "to": 42}}},
+        {"id": 2, "action": {"tune": {"from": 42, "to": 46}}},
+        {"id": 3, "action": {"check": {"from": 42, "to": 47}}, "wording": "Compare"},
+    ],
+    "stages": [{"id": 1, "start": 0}, {"id": 2, "name": "Checks", "start": 2}],
+}
+STAGED_PARTS = [".strip-stage", ".earlier", ".foot text", ".list-page text", ".listed polygon"]
+
 # The box around each match, in the picture's pixels. A part of the strip is cut down to its own
 # piece, and left out if it belongs to another. One that isn't laid out at all has no box.
 FIND = """selector => [...document.querySelectorAll(`.leaf ${selector}`)].flatMap(part => {
     let { left, right, top, bottom, width, height } = part.getBoundingClientRect()
     if (width == 0 && height == 0) return [null]
     const leaf = part.closest('.leaf')
-    if (leaf.querySelector('.paper').parentNode.contains(part)) {
+    if (leaf.querySelector('.paper')?.parentNode.contains(part)) {
         const cut = leaf.querySelector('.cut').getBoundingClientRect()
         const end = leaf.querySelector('.join')?.getBoundingClientRect().left ?? cut.right
         left = Math.max(left, cut.left)
@@ -81,18 +93,23 @@ def check(tab, whole, part):
     assert min(contrasts) >= LEAST_CONTRAST, f"{part} doesn't show: its contrasts are {contrasts}"
 
 
+def check_sheets(tab, book, sheets, parts):
+    tab.open(book)
+    tab.call("Emulation.setEmulatedMedia", media="print")
+
+    # This is as wide as A4 is inside its margins, and tall enough for all the sheets.
+    tab.call("Emulation.setDeviceMetricsOverride",
+             width=1062, height=720 * sheets, deviceScaleFactor=2, mobile=False)
+    assert tab.run("() => document.querySelectorAll('.leaf').length") == sheets
+    whole = take_picture(tab)
+    for part in parts:
+        check(tab, whole, part)
+
+
 def main():
     with open_tab() as tab:
-        tab.open({"variants": [{"name": "Lesson", "steps": STEPS}]})
-        tab.call("Emulation.setEmulatedMedia", media="print")
-
-        # This is as wide as A4 is inside its margins, and tall enough for both sheets.
-        tab.call("Emulation.setDeviceMetricsOverride",
-                 width=1062, height=1440, deviceScaleFactor=2, mobile=False)
-        assert tab.run("() => document.querySelectorAll('.leaf').length") == 2
-        whole = take_picture(tab)
-        for part in PARTS:
-            check(tab, whole, part)
+        check_sheets(tab, {"variants": [{"name": "Lesson", "steps": STEPS}]}, 2, PARTS)
+        check_sheets(tab, {"variants": [STAGED], "lists_steps": True}, 3, STAGED_PARTS)
 
 
 main()

@@ -1,5 +1,5 @@
 import test_tabs { css, open_tab }
-import ./helpers { enter_in, on_strip, open_empty, play, variant_names }
+import ./helpers { enter_in, key_numbers, on_strip, open_empty, play, variant_names }
 
 with test_tabs
 
@@ -30,4 +30,15 @@ test "any other file is refused, and changes nothing" {
   tab.type("Open a file", "odd.json")
   expect tab.is_visible("“odd.json” isn’t a strip that this page saved.")
   expect variant_names(tab) == ["Lesson"]
+}
+
+test "a file from before stages opens as one, whose strip reaches the fork and names no stage" {
+  tab = open_empty()
+  older = `{"name":"Old","steps":[{"id":1,"action":{"tune":{"from":33,"to":37}}}]}`
+  tab.add_file("old.json", "application/json", older)
+  tab.type("Open a file", "old.json")
+  expect tab.count(css(".stage")) == 1 and not tab.screen().contains("Stage 1")
+  tab.set_printing(true)
+  expect tab.texts(css(".sheet-heading, .strip-title")) == ["Sheet 1 of 1 · F3 to A4 · Old", "Old"]
+  expect key_numbers(tab, ".leaf") == ["A3 1", "A4 FORK"] and tab.count(css(".foot text")) == 5
 }

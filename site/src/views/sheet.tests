@@ -331,6 +331,28 @@ test "a sheet has room for its piece, a foot of 25 mm with its words, and the ru
   }
 }
 
+test "a later stage's numbers fit the narrowest keys, and its foot's words fit the shortest strip" {
+  set_time_limit(120s)
+  piano = Keyboard { width: 900 * mm }
+  tab = open_with(Book {
+    keyboard: piano,
+    variants: [in_stages([("", "A4>A♯0 A4>B0"), ("", "A0>C1")])],
+  })
+
+  tab.click(role(:tab, "Print"))
+  tab.type("Stages", "Stage 2 of 2")
+  tab.set_printing(true)
+  expect tab.texts(css(".earlier")) == ["1", "2"]
+  expect_readable_keys(tab, piano)
+  piece = glue(tab, piano)[0]
+  (fold_line, cut) = (piece.measure(tab, ".fold")[0].y, bottom(piece.measure(tab, ".cut")[0]))
+  lines = piece.measure(tab, ".foot text")
+  expect lines.size == 6
+  for line in lines {
+    expect fold_line < line.y and bottom(line) < cut and line.x + line.width < piece.right
+  }
+}
+
 // Steps among a few notes, with their labels left alone, piled up, or dragged past an edge. The
 // tallest label has wide letters that wrap badly.
 fn jumble(edit dice: random.Rng, steps: Int) -> Variant {
