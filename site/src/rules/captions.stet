@@ -35,16 +35,11 @@ pub fn of(variant: Variant) -> List<Caption> {
   })
 }
 
-// The steps that are the first to set a note.
-pub fn first_setters(said: [Caption]) -> List<Caption> {
-  var found = List<Caption>()
-  for caption in said {
-    if caption.step.action is :tune(pair) and not found.any(other => other.step.sets(pair.to)) {
-      found.push(caption)
-    }
-  }
+// Dividing or joining stages never changes any step's number, rate, wording or flag.
+pub proof fn stages_change_no_caption(before: Variant, after: Variant, at: Size) {
+  require after.steps == before.steps and after.tuning == before.tuning and at < before.steps.size
 
-  found
+  claim identical(of(after)[at], of(before)[at])
 }
 
 // Such as "A3 → D4", "check F3 – A3" or "at A4".

@@ -5,7 +5,7 @@ import ./keyboard { Keyboard, keys_are_in_order, mm }
 import ./lettering
 import ./notes { Span }
 import ./placing { Frame, Wish }
-import ./sequence { Action, Pin }
+import ./sequence { Action, Pin, Step }
 import ./tuning { Tuning }
 import ./variant { Variant }
 
@@ -44,8 +44,8 @@ pub data Strip {
   tuning: Text,
   fork: notes.Note,
   figures: List<Figure>,
-  // The first step to set each note, if that's in an earlier stage.
-  set_earlier: List<Caption>,
+  // The `earlier_to_set` of each note, from A0 up.
+  set_earlier: List<Int?>,
 }
 
 fn label_area(keyboard: Keyboard) -> Frame {
@@ -146,6 +146,31 @@ spec fn draws(figure: Figure, caption: Caption, keyboard: Keyboard) -> Bool {
     and figure.label.bottom() < baseline
 }
 
+// For each note, the number of the first step that sets it, once `done` steps have been taken.
+fn first_setters(steps: [Step], done: Size) -> List<Int?> {
+  require done <= steps.size
+  claim result.size == 88
+  claim every note: notes.Note { is_first_to_set(steps, done, note, result[note - 1]) }
+
+  var numbers: List<Int?> = List.filled(notes.highest, none)
+  for at in 0..done {
+    invariant numbers.size == 88
+    invariant every note: notes.Note { is_first_to_set(steps, at, note, numbers[note - 1]) }
+
+    if steps[at].action is :tune(pair) and numbers[pair.to - 1] is none {
+      numbers[pair.to - 1] = at + 1
+    }
+  }
+
+  numbers
+}
+
+spec fn is_first_to_set(steps: [Step], done: Int, note: notes.Note, number: Int?) -> Bool {
+  before = (number else (done + 1)) - 1
+  (number is none or (0 <= before < min(done, steps.size) and steps[before].sets(note)))
+    and every at in 0..min(before, steps.size) { not steps[at].sets(note) }
+}
+
 // One strip for each stage, in order.
 pub fn lay_out(variant: Variant, keyboard: Keyboard) -> List<Strip> {
   claim result.size == variant.stages.size
@@ -166,8 +191,14 @@ pub fn lay_out(variant: Variant, keyboard: Keyboard) -> List<Strip> {
     }
   }
 
+  // It knows the first step of the earlier stages to set each note, and nothing of the later ones.
+  claim every stage, strip in result {
+    every note: notes.Note {
+      is_first_to_set(variant.steps, variant.stages[stage].start, note, strip.earlier_to_set(note))
+    }
+  }
+
   said = captions.of(variant)
-  setters = captions.first_setters(said)
   List.filled_by(variant.stages.size, stage => {
     start = variant.stages[stage].start
     Strip {
@@ -178,7 +209,7 @@ pub fn lay_out(variant: Variant, keyboard: Keyboard) -> List<Strip> {
       tuning: variant.tuning.summary(),
       fork: variant.tuning.reference.fork.note,
       figures: place_figures(said[start..variant.end_of(stage)], keyboard),
-      set_earlier: setters.filter(caption => caption.number <= start),
+      set_earlier: first_setters(variant.steps, start),
     }
   })
 }
@@ -253,10 +284,8 @@ pub fn Strip.first_to_set(self, note: notes.Note) -> Caption? {
   @figures.first_where(figure => figure.caption.step.sets(note))?.caption
 }
 
-// The first step of an earlier stage that tunes a note.
-pub fn Strip.earlier_to_set(self, note: notes.Note) -> Caption? {
-  @set_earlier.first_where(caption => caption.step.sets(note))
-}
+// The number of the first step that tunes a note, if that's in an earlier stage.
+pub fn Strip.earlier_to_set(self, note: notes.Note) -> Int? { @set_earlier[note - 1] }
 
 // A key's flag gives the lowest number among this stage's steps whose flags name its note.
 pub data KeyFlag { number: Int, has_more: Bool }
@@ -330,10 +359,14 @@ pub fn Strip.used_keys(self) -> Span {
   top = max(@keyboard.compass.top, @keyboard.note_at(right))
 
   // Near an end of the keyboard, the title finds its room on the other side.
-  Span {
-    first: @keyboard.note_at(min(left - spare, @keyboard.tail_right(top) - title_width)),
-    last: min(top, @keyboard.note_at(max(right + spare, title_width))),
-  }
+  first = @keyboard.note_at(min(left - spare, @keyboard.tail_right(top) - title_width))
+  last = @keyboard.note_at(max(right + spare, title_width))
+  proof keys_are_in_order(@keyboard, @fork, first)
+  proof keys_are_in_order(@keyboard, last, @fork)
+  proof keys_are_in_order(@keyboard, last, first)
+  proof keys_are_in_order(@keyboard, top, first)
+  prove first <= last and first <= top
+  Span { first, last: min(top, last) }
 }
 
 // Every key that was measured, and any above those that a step needs.
@@ -344,9 +377,34 @@ pub fn Strip.every_key(self) -> Span {
   Span { first: notes.lowest, last: max(@keyboard.compass.top, @used_keys().last) }
 }
 
+// Each step is on its own stage's strip, once, and on no other.
+pub proof fn steps_are_on_one_strip(variant: Variant, keyboard: Keyboard, at: Size) {
+  require at < variant.steps.size
+  require lay_out(variant, keyboard) returns _
+
+  spec strips = lay_out(variant, keyboard)
+  spec own = variant.stage_of(at)
+  spec place = at - variant.stages[own].start
+
+  claim own < strips.size and 0 <= place < strips[own].figures.size
+  claim draws(strips[own].figures[place], captions.of(variant)[at], keyboard)
+  claim strips[own].figures[place].caption.step == variant.steps[at]
+  claim strips[own].figures[place].caption.number == at + 1
+  claim every stage, strip in strips {
+    every other, figure in strip.figures {
+      if figure.caption.step.id == variant.steps[at].id { stage == own and other == place }
+    }
+  }
+
+  prove variant.stages[own].start <= at < variant.end_of(own)
+  prove strips[own].figures.size == variant.steps_in(own).size
+  prove draws(strips[own].figures[place], captions.of(variant)[at], keyboard)
+}
+
 // Every note that a step names is among its stage's keys, with its end of the arc on it.
 pub proof fn steps_stand_on_the_strip(variant: Variant, keyboard: Keyboard, at: Size) {
   require at < variant.steps.size
+  require lay_out(variant, keyboard) returns _
 
   spec stage = variant.stage_of(at)
   spec strip = lay_out(variant, keyboard)[stage]
@@ -359,10 +417,15 @@ pub proof fn steps_stand_on_the_strip(variant: Variant, keyboard: Keyboard, at: 
 
   spec (from, to) = (ends.0, ends.1)
 
+  require strip.used_keys() returns _
+
   claim figure.from_x == keyboard.mark(from) and figure.to_x == keyboard.mark(to)
   claim keys.first <= from <= keys.last and keys.first <= to <= keys.last
 
+  steps_are_on_one_strip(variant, keyboard, at)
+
   // The strip reaches past each mark, and the keys are in order, so it takes in that mark's key.
+  prove strip.keyboard == keyboard
   prove keys.first == 1 or keyboard.tail_left(keys.first) < leftmost(figure)
   keys_are_in_order(keyboard, from, keys.first)
   keys_are_in_order(keyboard, to, keys.first)
@@ -378,22 +441,33 @@ pub proof fn flags_reach_their_keys(
   note: notes.Note,
 ) {
   require sequence.is_right_flag(variant.steps, variant.tuning.reference.fork.note, at, note)
+  require lay_out(variant, keyboard) returns _
 
   spec stage = variant.stage_of(at)
   spec strip = lay_out(variant, keyboard)[stage]
 
+  require strip.used_keys() returns _
+
   claim strip.key_flag(note) is some(flag) and flag.number <= at + 1
   claim strip.used_keys().first <= note <= strip.used_keys().last
 
+  steps_are_on_one_strip(variant, keyboard, at)
   prove strip.figures[at - variant.stages[stage].start].caption.unset == note
   steps_stand_on_the_strip(variant, keyboard, at)
 }
 
 pub proof fn missing_keys_are_reported(variant: Variant, keyboard: Keyboard, at: Size) {
   require at < variant.steps.size and keyboard.compass == :to_a7
+  require lay_out(variant, keyboard) returns _
 
   spec ends = variant.steps[at].action.ends()
   spec strip = lay_out(variant, keyboard)[variant.stage_of(at)]
 
   claim if ends.0 > 85 or ends.1 > 85 { strip.past_the_end().has(at + 1) }
+
+  steps_are_on_one_strip(variant, keyboard, at)
+  figure = strip.figures[at - variant.stages[variant.stage_of(at)].start]
+  prove strip.keyboard == keyboard and figure.caption.number == at + 1
+  prove if ends.0 > 85 { figure.from_x > keyboard.width }
+  prove if ends.1 > 85 { figure.to_x > keyboard.width }
 }

@@ -2,7 +2,7 @@
 // top left corner of a page's margins.
 import ./captions { Caption }
 import ./keyboard { mm }
-import ./layout { Strip }
+import ./layout { Figure, Strip }
 import ./lettering
 import ./sheets { Paper }
 
@@ -37,24 +37,41 @@ fn row_below(y: Int, heading: Str, caption: Caption, paper: Paper) -> Row {
   }
 }
 
+spec fn captions_in(rows: [Row]) -> [Caption] { rows.map(row => row.caption) }
+
+spec fn captions_of(figures: [Figure]) -> [Caption] { figures.map(figure => figure.caption) }
+
+// No step overlaps the next, and only one that's too tall for a page could run into the margin.
+spec fn fits(page: [Row], paper: Paper) -> Bool {
+  every at in 1..page.size {
+    page[at - 1].bottom() <= page[at].top and page[at].bottom() + 24 * mm <= paper.height
+  }
+}
+
 // A stage's heading is over its first step, and again at the top of any page that it runs on to.
 pub fn pages(strips: [Strip], paper: Paper) -> List<List<Row>> {
   // Every step of these strips is on just one page, in order.
   claim identical(
-    result.flat_map(page => page.map(row => row.caption)),
-    strips.flat_map(strip => strip.figures.map(figure => figure.caption)),
+    result.flat_map(page => captions_in(page)),
+    strips.flat_map(strip => captions_of(strip.figures)),
   )
-
-  // Only a step that's too tall for a page of its own could run into the margin.
-  claim every page in result {
-    page.size > 0 and every at in 1..page.size {
-      page[at - 1].bottom() <= page[at].top and page[at].bottom() + 24 * mm <= paper.height
-    }
-  }
+  claim every page in result { page.size > 0 and fits(page, paper) }
 
   var full = List<List<Row>>(), rows = List<Row>()
-  for strip in strips {
+  for done, strip in strips {
+    invariant fits(rows, paper) and every page in full { page.size > 0 and fits(page, paper) }
+    invariant identical(
+      full.flat_map(page => captions_in(page)) + captions_in(rows),
+      strips[..done].flat_map(it => captions_of(it.figures)),
+    )
+
     for at, figure in strip.figures {
+      invariant fits(rows, paper) and every page in full { page.size > 0 and fits(page, paper) }
+      invariant identical(
+        full.flat_map(page => captions_in(page)) + captions_in(rows),
+        strips[..done].flat_map(it => captions_of(it.figures)) + captions_of(strip.figures[..at]),
+      )
+
       y = rows.last()?.bottom() else header_height
       var row = row_below(y, if at == 0 { strip.stage_title } else { "" }, figure.caption, paper)
       if row.bottom() > page_height(paper) and not rows.is_empty() {

@@ -78,8 +78,8 @@ view KeyMark(strip: Strip, note: Note) {
       size = lettering.bold_size_to_fit("{caption.number}", 2800, 4200)
       <circle class="disc ink-{ink(caption)}" cx={x} cy="14.9" r="2.4"/>
       <text class="set-by on-disc" x={x} y="15.9" font-size={in_mm(size)}>"{caption.number}"</text>
-    } else if strip.earlier_to_set(note) is some(caption) {
-      <text class="set-by earlier" x={x} y="15.9" font-size="3">"{caption.number}"</text>
+    } else if strip.earlier_to_set(note) is some(number) {
+      <text class="set-by earlier" x={x} y="15.9" font-size="3">"{number}"</text>
     }
   </g>
 }
