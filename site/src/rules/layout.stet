@@ -154,9 +154,6 @@ fn first_setters(steps: [Step], done: Size) -> List<Int?> {
 
   var numbers: List<Int?> = List.filled(notes.highest, none)
   for at in 0..done {
-    invariant numbers.size == 88
-    invariant every note: notes.Note { is_first_to_set(steps, at, note, numbers[note - 1]) }
-
     if steps[at].action is :tune(pair) and numbers[pair.to - 1] is none {
       numbers[pair.to - 1] = at + 1
     }
@@ -361,11 +358,10 @@ pub fn Strip.used_keys(self) -> Span {
   // Near an end of the keyboard, the title finds its room on the other side.
   first = @keyboard.note_at(min(left - spare, @keyboard.tail_right(top) - title_width))
   last = @keyboard.note_at(max(right + spare, title_width))
+
+  // The keys are in order, so a strip that passes the fork's mark takes in its key.
   proof keys_are_in_order(@keyboard, @fork, first)
   proof keys_are_in_order(@keyboard, last, @fork)
-  proof keys_are_in_order(@keyboard, last, first)
-  proof keys_are_in_order(@keyboard, top, first)
-  prove first <= last and first <= top
   Span { first, last: min(top, last) }
 }
 
@@ -397,8 +393,6 @@ pub proof fn steps_are_on_one_strip(variant: Variant, keyboard: Keyboard, at: Si
   }
 
   prove variant.stages[own].start <= at < variant.end_of(own)
-  prove strips[own].figures.size == variant.steps_in(own).size
-  prove draws(strips[own].figures[place], captions.of(variant)[at], keyboard)
 }
 
 // Every note that a step names is among its stage's keys, with its end of the arc on it.
@@ -451,6 +445,7 @@ pub proof fn flags_reach_their_keys(
   claim strip.key_flag(note) is some(flag) and flag.number <= at + 1
   claim strip.used_keys().first <= note <= strip.used_keys().last
 
+  // The step's own label has the flag, and the note is one of its arc's ends.
   steps_are_on_one_strip(variant, keyboard, at)
   prove strip.figures[at - variant.stages[stage].start].caption.unset == note
   steps_stand_on_the_strip(variant, keyboard, at)

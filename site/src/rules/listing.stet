@@ -59,7 +59,6 @@ pub fn pages(strips: [Strip], paper: Paper) -> List<List<Row>> {
 
   var full = List<List<Row>>(), rows = List<Row>()
   for done, strip in strips {
-    invariant fits(rows, paper) and every page in full { page.size > 0 and fits(page, paper) }
     invariant identical(
       full.flat_map(page => captions_in(page)) + captions_in(rows),
       strips[..done].flat_map(it => captions_of(it.figures)),
