@@ -1,7 +1,9 @@
 // Long sessions of edits, undo and redo, on the page and on a plain model of it at once.
 import random
 import test_tabs { BrowserTab, css }
-import ./helpers { enter_in, key_flags, open_empty, play, step_row }
+import ./helpers {
+  change_stage, enter_in, key_flags, key_numbers, open_empty, play, stage_heading, step_row,
+}
 
 with test_tabs
 
@@ -13,10 +15,10 @@ table Key | label: Str | semitones: Int {
   a4      | "A4"       | 0
 }
 
-data Line { is_check: Bool, from: Key, to: Key, wording: Text }
+data Line { is_check: Bool, from: Key, to: Key, wording: Text, stage: Int }
 
 // `a4` is that note's pitch, whichever note the fork has.
-data Model { lines: List<Line> = [], fork: Key = :a4, a4: Int = 440 }
+data Model { lines: List<Line> = [], stages: Int = 1, fork: Key = :a4, a4: Int = 440 }
 
 fn Line.subject(self) -> Text {
   if @is_check { "check {@from.label} – {@to.label}" } else { "{@from.label} → {@to.label}" }
@@ -38,12 +40,12 @@ fn Model.rate(self, line: Line) -> Text {
   "{(F64(@a4) * gap.abs()).to_fixed(1)} {word}"
 }
 
-// Each flag, after its step's number.
-fn Model.flags(self) -> List<Text> {
+// Each of a stage's flags, after its step's number.
+fn Model.flags(self, stage: Int) -> List<Text> {
   var done: List<Key> = [@fork], found = List<Text>()
   for at, line in @lines {
     needed: List<Key> = if line.is_check { [line.from, line.to] } else { [line.from] }
-    if needed.first_where(note => not done.has(note)) is some(note) {
+    if line.stage == stage and needed.first_where(note => not done.has(note)) is some(note) {
       found += ["{at + 1}", "{note.label} isn’t set yet"]
     }
 
@@ -54,8 +56,8 @@ fn Model.flags(self) -> List<Text> {
 }
 
 // Each key that a flag names, with the first such step's number, and a plus if there are more.
-fn Model.key_flags(self) -> List<Text> {
-  flags = @flags()
+fn Model.key_flags(self, stage: Int) -> List<Text> {
+  flags = @flags(stage)
   Key.all.filter_map(note => {
     warning: Text = "{note.label} isn’t set yet"
     plus = if flags.count(words => words == warning) > 1 { "+" } else { "" }
@@ -64,26 +66,122 @@ fn Model.key_flags(self) -> List<Text> {
   })
 }
 
-fn expect_to_show(tab: BrowserTab, label: Str, number: Str, model: Model) {
-  expect tab.texts(css("{label} .subject")) == model.lines.map(line => line.subject())
-  expect tab.texts(css("{label} .headline")) == model.lines.map(line => model.rate(line))
-  expect tab.texts(css("{label} .wording"))
-    == model.lines.map(line => line.wording).filter(words => words != "")
-  expect tab.texts(css("{label}:has(.flag) :is({number}, .flag)")) == model.flags()
+// What's under a key's name on a stage's strip, as `key_numbers` gives it.
+fn Model.key_number(self, note: Key, stage: Int) -> Text? {
+  if note == @fork { return "{note.label} FORK" }
+  if @lines.find_where(it => it.stage == stage and not it.is_check and it.to == note) is some(at) {
+    return "{note.label} {at + 1}"
+  }
+
+  earlier = try @lines.find_where(it => it.stage < stage and not it.is_check and it.to == note)
+  "{note.label} ({earlier + 1})"
 }
 
-type Edit = add | move_earlier | move_later | swap | delete | change_fork | change_pitch
+fn expect_to_show(tab: BrowserTab, label: Str, number: Str, model: Model, stage: Int) {
+  lines = model.lines.filter(line => line.stage == stage)
+  expect tab.texts(css("{label} .subject")) == lines.map(line => line.subject())
+  expect tab.texts(css("{label} .headline")) == lines.map(line => model.rate(line))
+  expect tab.texts(css("{label} .wording"))
+    == lines.map(line => line.wording).filter(words => words != "")
+  expect tab.texts(css("{label}:has(.flag) :is({number}, .flag)")) == model.flags(stage)
+}
+
+fn expect_strip(tab: BrowserTab, drawing: Str, model: Model, stage: Int) {
+  expect_to_show(tab, "{drawing} .label", ".step-number", model, stage)
+  expect key_flags(tab, drawing) == model.key_flags(stage)
+  names = tab.texts(css("{drawing} .key-mark > text:not(.set-by)"))
+  expect key_numbers(tab, drawing) == Key.all
+    .filter(note => names.has(note.label))
+    .filter_map(note => model.key_number(note, stage))
+}
+
+fn expect_to_agree(tab: BrowserTab, model: Model) {
+  expect tab.count(css(".stage")) == model.stages
+  for stage in 0..model.stages {
+    expect_to_show(tab, ".stage[data-stage='{stage + 1}'] .step", ".ordinal", model, stage)
+  }
+
+  // The editor has the strip of the stage whose heading is lit.
+  expect_strip(
+    tab,
+    ".standing",
+    model,
+    tab.count(css(".stage:has(~ .stage h3 [aria-pressed=true])")),
+  )
+  tab.set_printing(true)
+  for stage in 0..model.stages {
+    expect_strip(tab, ".leaf[data-stage='{stage + 1}']", model, stage)
+  }
+
+  tab.set_printing(false)
+}
+
+type Edit =
+  | add
+  | move_earlier
+  | move_later
+  | swap
+  | delete
+  | change_fork
+  | change_pitch
+  | divide
+  | add_stage
+  | move_stage
+  | join
 
 fn press_for_step(tab: BrowserTab, at: Int, button: Str) {
   if tab.attribute(step_row(at + 1), "aria-pressed") != "true" { tab.click(step_row(at + 1)) }
   tab.click(button)
 }
 
-// Makes an edit on both the page and the model. If it doesn't apply, a step is added instead.
-fn make_edit(tab: BrowserTab, edit model: Model, edit dice: random.Rng) {
+// Makes an edit on both the page and the model. If it doesn't apply, a step is added instead, and
+// its position is returned.
+fn make_edit(tab: BrowserTab, edit model: Model, edit dice: random.Rng, kinds: [Edit]) -> Int? {
   at = dice.below(model.lines.size + 1)
   is_step = at < model.lines.size
-  match Edit.all[dice.below(Edit.all.size)] {
+  shown = if model.stages > 1 { dice.below(model.stages) } else { 0 }
+  own = model.lines.get(at)?.stage else 0
+  (is_first, is_last) =
+    (model.lines.get(at - 1)?.stage != own, model.lines.get(at + 1)?.stage != own)
+  if model.stages > 1 { tab.click(stage_heading(shown + 1)) }
+  match kinds[dice.below(kinds.size)] {
+    :move_earlier if is_step and is_first and own > 0 => {
+      press_for_step(tab, at, "Move earlier")
+      model.lines[at].stage -= 1
+    }
+    :move_later if is_step and is_last and own + 1 < model.stages => {
+      press_for_step(tab, at, "Move later")
+      model.lines[at].stage += 1
+    }
+    :divide if is_step and not is_first => {
+      press_for_step(tab, at, "Start a stage here")
+      for edit line in model.lines[at..] { line.stage += 1 }
+      model.stages += 1
+    }
+    :add_stage if model.stages < 3 => {
+      tab.click("New stage")
+      model.stages += 1
+    }
+    :move_stage if shown > 0 => {
+      change_stage(tab, "Move stage earlier")
+      for edit line in model.lines {
+        if line.stage == shown {
+          line.stage -= 1
+        } else if line.stage == shown - 1 {
+          line.stage += 1
+        }
+      }
+
+      model.lines.sort_by(line => line.stage)
+    }
+    :join if shown > 0 => {
+      change_stage(tab, "Join to the stage before")
+      for edit line in model.lines {
+        if line.stage >= shown { line.stage -= 1 }
+      }
+
+      model.stages -= 1
+    }
     :move_earlier if is_step and at > 0 => {
       press_for_step(tab, at, "Move earlier")
       model.lines.swap(at, at - 1)
@@ -117,20 +215,29 @@ fn make_edit(tab: BrowserTab, edit model: Model, edit dice: random.Rng) {
         from: Key.all[from],
         to: Key.all[to],
         wording: "{dice.below(100)} at 440",
+        stage: shown,
       }
 
       tab.click(if line.is_check { "Check" } else { "Tune" })
       play(tab, "{line.from.label} {line.to.label}")
       tab.paste("Your wording", line.wording)
-      model.lines.push(line)
+      end = model.lines.count(other => other.stage <= shown)
+      model.lines.insert(end, line)
+      return end
     }
   }
+
+  none
 }
 
 test "the list, the strip and the sheets agree with a model, through edits, undo and redo" {
   set_time_limit(240s)
   tab = open_empty()
-  var dice = random.new(each(1, 2, 3)), states: List<Model> = [Model {}], now = 0
+  seed = each(1..=6)
+
+  // The first three sessions keep to one stage.
+  kinds = if seed <= 3 { Edit.all[..Int(Edit.divide)] } else { Edit.all[..] }
+  var dice = random.new(seed), states: List<Model> = [Model {}], now = 0
   for _ in 0..40 {
     match dice.below(5) {
       0 if now > 0 => {
@@ -143,13 +250,13 @@ test "the list, the strip and the sheets agree with a model, through edits, undo
       }
       else => {
         var model = states[now]
-        make_edit(tab, edit model, edit dice)
+        added = make_edit(tab, edit model, edit dice, kinds)
         states.truncate(now + 1)
 
         // A new step and its wording are undone one at a time.
-        if model.lines.size > states[now].lines.size {
+        if added is some(at) {
           var unworded = model
-          unworded.lines[model.lines.size - 1].wording = ""
+          unworded.lines[at].wording = ""
           states.push(unworded)
         }
 
@@ -158,12 +265,6 @@ test "the list, the strip and the sheets agree with a model, through edits, undo
       }
     }
 
-    expect_to_show(tab, ".step", ".ordinal", states[now])
-    expect_to_show(tab, ".standing .label", ".step-number", states[now])
-    expect key_flags(tab, ".standing") == states[now].key_flags()
-    tab.set_printing(true)
-    expect_to_show(tab, ".leaf .label", ".step-number", states[now])
-    expect key_flags(tab, ".leaf") == states[now].key_flags()
-    tab.set_printing(false)
+    expect_to_agree(tab, states[now])
   }
 }

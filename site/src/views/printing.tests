@@ -318,3 +318,14 @@ test "the warnings cover every stage, and labels on different strips don't overl
     ]
   }
 }
+
+test "the sheets are printed, and not a stage's menu or its dialog for a name" {
+  tab = open_with(Book { paper: :a3, variants: [late_c4()] })
+  for button in ["This stage", "Rename stage…"] {
+    tab.click(button)
+    tab.set_printing(true)
+    expect tab.texts(css(".strip-title")).size == 3
+      and not tab.is_visible(css("dialog, [role=menu]"))
+    tab.set_printing(false)
+  }
+}
