@@ -18,8 +18,7 @@ var history = undo.History<Book>.new()
 // The field that the last change was typed in, if it was.
 var typing_in: Text? = none
 
-// The id of the stage that she chose, and the `variant_key` then. Any other variant shows its
-// first.
+// The chosen stage's id, and the `variant_key` at the time. Any other variant shows its first.
 var chosen_stage: (Int, Text)? = none
 
 pub live work = @saved.value
