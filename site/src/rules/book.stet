@@ -48,6 +48,7 @@ pub fn Book.with_added(take self, take added: Variant) -> Book {
   claim result.has_settings_of(old self)
   claim result.variants == old @variants + [result.variant()]
   claim result.variant().steps == old added.steps and result.variant().tuning == old added.tuning
+  claim result.variant().test_notes == old added.test_notes
 
   added.rename(@unused_name(added.title()))
   Book { ..self, variants: @variants + [added], open: @variants.size }

@@ -1,4 +1,5 @@
-// One design of a strip: its name, its tuning, its steps and the stages that they're taught in.
+// One design of a strip: its name, its tuning, its steps, the stages that they're taught in, and
+// its test notes.
 import json { Json }
 import ./notes { Note }
 import ./sequence { Action, Pin, Step, Wording }
@@ -21,6 +22,7 @@ pub type Variant {
   pub readonly tuning: Tuning = Tuning {},
   pub readonly steps: List<Step>,
   pub readonly stages: List<Stage> = [Stage { id: 1, start: 0 }],
+  pub readonly test_notes: Set<Note> = Set(),
 }
   // allow(slow-guard): a piano has 88 notes, so a sequence has a few hundred steps at most.
   claim every a in 0..@steps.size {
@@ -41,6 +43,7 @@ pub fn Variant.new(name: Name) -> Variant { Variant { name, steps: [] } }
 
 pub fn Variant.rename(edit self, name: Name) {
   claim @name == name and @tuning == old @tuning and @steps == old @steps and @stages == old @stages
+  claim @test_notes == old @test_notes
 
   @name = name
 }
@@ -91,8 +94,19 @@ pub fn Variant.stage_of(self, at: Size) -> Size {
 pub fn Variant.retune(edit self, tuning: Tuning) {
   claim @tuning == tuning
   claim @steps == old @steps and @name == old @name and @stages == old @stages
+  claim @test_notes == old @test_notes
 
   @tuning = tuning
+}
+
+// Marks a note as a test note, or unmarks it if it's one already.
+pub fn Variant.toggle_test_note(edit self, note: Note) {
+  claim identical(self, Variant { ..old self, test_notes: @test_notes })
+  claim every other: Note {
+    (@test_notes.has(other) != (old @test_notes).has(other)) == (other == note)
+  }
+
+  if @test_notes.has(note) { _ = @test_notes.swap_remove(note) } else { @test_notes.add(note) }
 }
 
 fn unused_id(used: [Int]) -> Int {
@@ -131,7 +145,7 @@ pub fn Variant.insert(
 ) -> ignorable Int {
   require stage < @stages.size
   spec place = min(old @stages[stage].start + at, old @end_of(stage))
-  claim @tuning == old @tuning and @name == old @name
+  claim @tuning == old @tuning and @name == old @name and @test_notes == old @test_notes
   claim @steps == old @steps[..place] + [Step { id: result, action, wording }] + old @steps[place..]
   claim @has_stages_of(old self, stage, none)
 
@@ -142,7 +156,7 @@ pub fn Variant.insert(
 }
 
 pub fn Variant.remove(edit self, id: Int) {
-  claim @tuning == old @tuning and @name == old @name
+  claim @tuning == old @tuning and @name == old @name and @test_notes == old @test_notes
   claim every at, step in old @steps {
     if step.id == id {
       @steps == old @steps[..at] + old @steps[at + 1..]
@@ -160,7 +174,7 @@ pub fn Variant.remove(edit self, id: Int) {
 // Sends a step to a position in a stage, or to its end if that's past it.
 pub fn Variant.move(edit self, id: Int, to: Size, stage: Size = 0) {
   require stage < @stages.size
-  claim @tuning == old @tuning and @name == old @name
+  claim @tuning == old @tuning and @name == old @name and @test_notes == old @test_notes
   claim is_permutation(@steps, old @steps)
 
   // The step lands where it was sent, and the others keep their order and their stages.
@@ -181,6 +195,7 @@ pub fn Variant.move(edit self, id: Int, to: Size, stage: Size = 0) {
 
 pub fn Variant.reword(edit self, id: Int, wording: Wording) {
   claim @tuning == old @tuning and @name == old @name and @stages == old @stages
+  claim @test_notes == old @test_notes
   claim @steps
     == (old @steps).map(step => if step.id == id { Step { ..step, wording } } else { step })
 
@@ -190,6 +205,7 @@ pub fn Variant.reword(edit self, id: Int, wording: Wording) {
 
 pub fn Variant.set_action(edit self, id: Int, action: Action) {
   claim @tuning == old @tuning and @name == old @name and @stages == old @stages
+  claim @test_notes == old @test_notes
   claim @steps
     == (old @steps).map(step => if step.id == id { Step { ..step, action } } else { step })
 
@@ -199,6 +215,7 @@ pub fn Variant.set_action(edit self, id: Int, action: Action) {
 
 pub fn Variant.pin(edit self, id: Int, pin: Pin?) {
   claim @tuning == old @tuning and @name == old @name and @stages == old @stages
+  claim @test_notes == old @test_notes
   claim @steps == (old @steps).map(step => if step.id == id { Step { ..step, pin } } else { step })
 
   at = @position(id) else return
@@ -207,6 +224,7 @@ pub fn Variant.pin(edit self, id: Int, pin: Pin?) {
 
 pub fn Variant.unpin_all(edit self) {
   claim @tuning == old @tuning and @name == old @name and @stages == old @stages
+  claim @test_notes == old @test_notes
   claim @steps.size == old @steps.size
   claim every at, was in old @steps {
     @steps[at].pin is none and @steps[at].action == was.action and @steps[at].wording == was.wording
@@ -258,6 +276,7 @@ pub fn Variant.join_to_previous(edit self, stage: Size) {
 pub fn Variant.swap_with_previous(edit self, stage: Size) {
   require 0 < stage < @stages.size
   claim @tuning == old @tuning and @name == old @name and @stages.size == old @stages.size
+  claim @test_notes == old @test_notes
   claim every at in 0..@stages.size {
     was = if at == stage { at - 1 } else if at == stage - 1 { stage } else { at }
     @steps_in(at) == (old self).steps_in(was)

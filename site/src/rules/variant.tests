@@ -28,6 +28,22 @@ test "a file from before stages has one, with no name" {
   expect opened.stages.map(stage => stage.name) == [""] and opened.steps_in(0).size == 1
 }
 
+fn with_test_notes(listed: Str) -> Variant? {
+  json.try_decode<Variant>(`{"name":"x","steps":[],"test_notes":[` + listed + `]}`)
+}
+
+test "a file from before test notes has none, and one that marks no real key is refused" {
+  expect json.decode<Variant>(`{"name":"x","steps":[]}`).test_notes.size == 0
+  expect with_test_notes("1,88")?.test_notes == Set.of([Note(88), Note(1)])
+  expect with_test_notes(each("0", "89")) is none
+}
+
+test "a second toggle unmarks just that note" {
+  var made = Variant("Test")
+  for note in [33, 21, 45, 33] { made.toggle_test_note(note) }
+  expect made.test_notes == Set.of([Note(21), Note(45)])
+}
+
 fn with_stages(stages: Str) -> Variant? {
   steps = `[{"id":1,"action":{"remind":4}},{"id":2,"action":{"remind":5}}]`
   json.try_decode<Variant>(`{"name":"x","steps":` + steps + `,"stages":[` + stages + `]}`)
