@@ -4,7 +4,8 @@ import ./notes { Note }
 import ./sequence { Step }
 import ./variant { Variant }
 
-pub data Caption { number: Int, step: Step, beat: Beat?, unset: Note? }
+// `unset` is the note that a step is flagged for, and `test_note` the one that it's spared for.
+pub data Caption { number: Int, step: Step, beat: Beat?, unset: Note?, test_note: Note? }
 
 pub fn of(variant: Variant) -> List<Caption> {
   claim result.size == variant.steps.size
@@ -13,9 +14,14 @@ pub fn of(variant: Variant) -> List<Caption> {
   }
 
   // A tuning step or a check is flagged just when it needs a note that's neither the fork's nor
-  // tuned earlier, and the flag names that note.
+  // tuned earlier, and the flag names that note. A check is spared for a test note, and says so.
+  spec fork = variant.tuning.reference.fork.note
   claim every at in 0..result.size {
-    sequence.is_right_flag(variant.steps, variant.tuning.reference.fork.note, at, result[at].unset)
+    sequence.is_right_flag(variant.steps, fork, variant.test_notes, at, result[at].unset)
+  }
+
+  claim every at in 0..result.size {
+    sequence.is_right_remark(variant.steps, fork, variant.test_notes, at, result[at].test_note)
   }
 
   // Each beat is that of the step's own two notes, in the tuning that the variant has now.
@@ -27,17 +33,18 @@ pub fn of(variant: Variant) -> List<Caption> {
     }
   }
 
-  flags = variant.flags()
+  (flags, remarks) = (variant.flags(), variant.remarks())
   List.filled_by(variant.steps.size, at => {
     step = variant.steps[at]
     beat = step.action.pair().map(pair => beats.between(variant.tuning, pair.from, pair.to))
-    Caption { number: at + 1, step, beat, unset: flags[at] }
+    Caption { number: at + 1, step, beat, unset: flags[at], test_note: remarks[at] }
   })
 }
 
-// Dividing or joining stages never changes any step's number, rate, wording or flag.
+// Dividing or joining stages never changes any step's number, rate, wording, flag or remark.
 pub proof fn stages_change_no_caption(before: Variant, after: Variant, at: Size) {
   require after.steps == before.steps and after.tuning == before.tuning and at < before.steps.size
+  require after.test_notes == before.test_notes
 
   claim identical(of(after)[at], of(before)[at])
 }
@@ -79,6 +86,12 @@ pub fn Caption.warning(self) -> Text? {
   claim if @unset is some(note) and result is some(words) { words.starts_with(notes.name(note)) }
 
   "{notes.name(try @unset)} isn’t set yet"
+}
+
+pub fn Caption.remark(self) -> Text? {
+  claim result == @test_note.map(note => "test note {notes.name(note)}")
+
+  "test note {notes.name(try @test_note)}"
 }
 
 // Such as "step 3" or "steps 3, 7".

@@ -9,3 +9,12 @@ test "captions give each step's notes, rate and warning" {
   expect said[3] == "4|D4 → G3|0.7 narrow|"
   expect said[7] == "8|check F3 – A3|6.9 wide|A3 isn’t set yet"
 }
+
+test "a check that's spared its warning names its test note, and keeps its rate" {
+  var made = Starter.circle.variant()
+  made.remove(made.steps[1].id)
+  made.toggle_test_note(notes.named("A3"))
+  said = of(made).map(it => "{it.headline()}|{it.warning() else ""}|{it.remark() else ""}")
+  expect said[1] == "1.0 wide|A3 isn’t set yet|"
+  expect said[7] == "6.9 wide||test note A3"
+}

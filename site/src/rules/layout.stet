@@ -434,7 +434,9 @@ pub proof fn flags_reach_their_keys(
   at: Size,
   note: notes.Note,
 ) {
-  require sequence.is_right_flag(variant.steps, variant.tuning.reference.fork.note, at, note)
+  require sequence.is_right_flag(
+    variant.steps, variant.tuning.reference.fork.note, variant.test_notes, at, note,
+  )
   require lay_out(variant, keyboard) returns _
 
   spec stage = variant.stage_of(at)

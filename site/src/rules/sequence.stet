@@ -40,11 +40,24 @@ fn is_set(note: Note, reference: Note, done: [Step]) -> Bool {
   note == reference or done.any(step => step.sets(note))
 }
 
-fn unset_note(action: Action, reference: Note, done: [Step]) -> Note? {
+// Only a check can use a test note as it is. A note that was tuned from one would be as far out.
+fn unset_note(action: Action, reference: Note, test_notes: Set<Note>, done: [Step]) -> Note? {
   pair = try action.pair()
-  if not is_set(pair.from, reference, done) { return pair.from }
-  if action is :check(_) and not is_set(pair.to, reference, done) { return pair.to }
+  if action is :tune(_) {
+    return if is_set(pair.from, reference, done) { none } else { pair.from }
+  }
+
+  if not test_notes.has(pair.from) and not is_set(pair.from, reference, done) { return pair.from }
+  if not test_notes.has(pair.to) and not is_set(pair.to, reference, done) { return pair.to }
   none
+}
+
+fn spared_note(action: Action, reference: Note, test_notes: Set<Note>, done: [Step]) -> Note? {
+  :check(pair) = action else return none
+  note = try [pair.from, pair.to].first_where(
+    it => test_notes.has(it) and not is_set(it, reference, done)
+  )
+  if unset_note(action, reference, test_notes, done) is none { note } else { none }
 }
 
 spec fn was_set_before(steps: [Step], reference: Note, at: Int, note: Note) -> Bool {
@@ -54,23 +67,64 @@ spec fn was_set_before(steps: [Step], reference: Note, at: Int, note: Note) -> B
 }
 
 // The note that a step's flag has to name, if it has to have one. A check that lacks both of its
-// notes names the first.
-pub spec fn is_right_flag(steps: [Step], reference: Note, at: Size, flag: Note?) -> Bool {
+// notes names the first, and never lacks a test note.
+pub spec fn is_right_flag(
+  steps: [Step],
+  reference: Note,
+  test_notes: Set<Note>,
+  at: Size,
+  flag: Note?,
+) -> Bool {
   step = steps.get(at) else return false
   match step.action {
-    :tune(pair) | :check(pair) if not was_set_before(steps, reference, at, pair.from) =>
-      flag == pair.from
-    :check(pair) if not was_set_before(steps, reference, at, pair.to) => flag == pair.to
+    :tune(pair) if not was_set_before(steps, reference, at, pair.from) => flag == pair.from
+    :check(pair)
+      if not (test_notes.has(pair.from) or was_set_before(steps, reference, at, pair.from)) =>
+        flag == pair.from
+    :check(pair)
+      if not (test_notes.has(pair.to) or was_set_before(steps, reference, at, pair.to)) =>
+        flag == pair.to
     else => flag is none
   }
 }
 
-// For each step, a note that it needs and that nobody has set by then.
-pub fn flags(steps: [Step], reference: Note) -> List<Note?> {
-  claim result.size == steps.size
-  claim every at in 0..steps.size { is_right_flag(steps, reference, at, result[at]) }
+// The note that a step's remark has to name, if it has to have one. It's the note that the step
+// would be flagged for if no note were marked, so long as the marks leave it with no flag.
+pub spec fn is_right_remark(
+  steps: [Step],
+  reference: Note,
+  test_notes: Set<Note>,
+  at: Size,
+  remark: Note?,
+) -> Bool {
+  step = steps.get(at) else return false
+  match step.action {
+    :check(_) if not is_right_flag(steps, reference, test_notes, at, none) => remark is none
+    :check(pair) if not was_set_before(steps, reference, at, pair.from) => remark == pair.from
+    :check(pair) if not was_set_before(steps, reference, at, pair.to) => remark == pair.to
+    else => remark is none
+  }
+}
 
-  List.filled_by(steps.size, at => unset_note(steps[at].action, reference, steps[..at]))
+// For each step, a note that it needs and that nobody has set by then.
+pub fn flags(steps: [Step], reference: Note, test_notes: Set<Note>) -> List<Note?> {
+  claim result.size == steps.size
+  claim every at in 0..steps.size { is_right_flag(steps, reference, test_notes, at, result[at]) }
+
+  List.filled_by(steps.size, at => unset_note(steps[at].action, reference, test_notes, steps[..at]))
+}
+
+// For each step, the test note that it's spared a flag for.
+pub fn remarks(steps: [Step], reference: Note, test_notes: Set<Note>) -> List<Note?> {
+  claim result.size == steps.size
+  claim every at in 0..steps.size {
+    is_right_remark(steps, reference, test_notes, at, result[at])
+  }
+
+  List.filled_by(
+    steps.size,
+    at => spared_note(steps[at].action, reference, test_notes, steps[..at]),
+  )
 }
 
 // Whether a note is in tune once an apprentice has followed these steps to the letter, on a piano
@@ -82,13 +136,20 @@ spec fn ends_in_tune(steps: [Step], reference: Note, note: Note) -> Bool {
   ends_in_tune(steps[..steps.size - 1], reference, source)
 }
 
-// A strip with no flags never leaves a note that it tunes out of tune with the fork.
-pub proof fn no_flags_means_in_tune(steps: [Step], reference: Note, done: Size, note: Note) {
-  require done <= steps.size and flags(steps, reference).all(flag => flag is none)
+// A strip with no flags never leaves a note that it tunes out of tune with the fork, whichever
+// notes are marked as test notes.
+pub proof fn no_flags_means_in_tune(
+  steps: [Step],
+  reference: Note,
+  test_notes: Set<Note>,
+  done: Size,
+  note: Note,
+) {
+  require done <= steps.size and flags(steps, reference, test_notes).all(flag => flag is none)
   require was_set_before(steps, reference, done, note)
   claim ends_in_tune(steps[..done], reference, note)
 
   if done == 0 { return }
   source = if steps[done - 1].action is :tune(pair) and pair.to == note { pair.from } else { note }
-  no_flags_means_in_tune(steps, reference, done - 1, source)
+  no_flags_means_in_tune(steps, reference, test_notes, done - 1, source)
 }

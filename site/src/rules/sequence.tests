@@ -8,8 +8,18 @@ fn check(from: Str, to: Str) -> Step {
   Step { id: 0, action: :check(Pair { from: named(from), to: named(to) }) }
 }
 
-fn flagged(steps: [Step]) -> Text {
-  flags(steps, named("A4")).map(flag => flag.map(note => notes.name(note)) else "-").join(" ")
+fn marked(names: Str) -> Set<Note> { Set.of(names.words().list().map(it => named(it))) }
+
+fn spelled(found: [Note?]) -> Text {
+  found.map(it => it.map(note => notes.name(note)) else "-").join(" ")
+}
+
+fn flagged(steps: [Step], test_notes: Str = "") -> Text {
+  spelled(flags(steps, named("A4"), marked(test_notes)))
+}
+
+fn remarked(steps: [Step], test_notes: Str) -> Text {
+  spelled(remarks(steps, named("A4"), marked(test_notes)))
 }
 
 expect flagged([]) == ""
@@ -36,3 +46,28 @@ test "a reminder needs no note, and sets none" {
 test "two notes can't vouch for each other" {
   expect flagged([tune("C4", "G4"), tune("G4", "C4")]) == "C4 -"
 }
+
+test "a check on a test note has a remark for a flag, until that note is tuned" {
+  steps = [check("F3", "A4"), check("A4", "F3"), tune("A4", "F3"), check("F3", "A4")]
+  expect flagged(steps, test_notes: "F3") == "- - - -" and remarked(steps, "F3") == "F3 F3 - -"
+  expect flagged(steps, test_notes: "F2") == "F3 F3 - -" and remarked(steps, "F2") == "- - - -"
+}
+
+test "a step that tunes from an untuned test note is still flagged, and has no remark" {
+  steps = [tune("F3", "C4"), tune("A4", "F3"), tune("F3", "C4")]
+  expect flagged(steps, test_notes: "F3 C4") == "F3 - -" and remarked(steps, "F3 C4") == "- - -"
+}
+
+test "a check that also lacks an ordinary note is flagged for that one, and has no remark" {
+  steps = [check("F3", "C4"), check("C4", "F3")]
+  expect flagged(steps, test_notes: "F3") == "C4 C4" and remarked(steps, "F3") == "- -"
+}
+
+test "a remark names the first untuned test note, which is never the fork's" {
+  steps = [
+    check("F3", "F2"), check("F2", "F3"), check("A4", "F2"), tune("A4", "F3"), check("F3", "F2"),
+  ]
+  expect remarked(steps, "F2 F3 A4") == "F3 F2 F2 - F2"
+}
+
+expect remarked([Step { id: 0, action: :remind(named("F3")) }], "F3") == "-"

@@ -62,7 +62,13 @@ pub fn Variant.stage_title(self, stage: Size) -> Text {
   if name.is_empty() { place } else { "{place} · {name}" }
 }
 
-pub fn Variant.flags(self) -> List<Note?> { sequence.flags(@steps, @tuning.reference.fork.note) }
+pub fn Variant.flags(self) -> List<Note?> {
+  sequence.flags(@steps, @tuning.reference.fork.note, @test_notes)
+}
+
+pub fn Variant.remarks(self) -> List<Note?> {
+  sequence.remarks(@steps, @tuning.reference.fork.note, @test_notes)
+}
 
 pub fn Variant.position(self, id: Int) -> Size? { @steps.find_where(step => step.id == id) }
 
