@@ -24,7 +24,9 @@ html, body { background: light-dark(#f6f1e7, #1c1917) }
 .history { --gap: 0.25rem; margin-inline-start: auto }
 
 .bench { display: grid; grid-template-columns: minmax(0, 1fr); gap: 0.7rem; align-content: start }
-.tools p { margin: 0 }
+
+/* Every prompt takes the same room, so the keys don't move between the two clicks of a pair. */
+.tools p { flex: 1 1 28rem; margin: 0 }
 
 .design { display: grid; grid-template-columns: minmax(0, 1fr); gap: 1rem }
 
@@ -63,6 +65,10 @@ html, body { background: light-dark(#f6f1e7, #1c1917) }
   .variant-bar { column-gap: 0 }
   .variant-bar [role="tablist"] { order: 1; width: 100%; margin: 0 }
   .tools p { width: 100%; min-height: 2lh }
+}
+
+@media (width < 28rem) {
+  .tools svg { display: none }
 }
 
 /* These margins are narrower than the sheets' own, so a browser never has to shrink one to fit. */

@@ -14,6 +14,7 @@ const editing: List<Command<Shortcut>> = [
   Command { id: :tool(:tune), label: "Add tuning steps", keys: "t" },
   Command { id: :tool(:check), label: "Add checks", keys: "c" },
   Command { id: :tool(:remind), label: "Add reminders", keys: "r" },
+  Command { id: :tool(:test_note), label: "Mark test notes", keys: "m" },
   Command { id: :step(1), label: "Next step", keys: "n" },
   Command { id: :step(-1), label: "Previous step", keys: "p" },
   Command { id: :listen, label: "Listen to the step", keys: "l" },

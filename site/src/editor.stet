@@ -8,6 +8,7 @@ pub table Tool | label: Str {
   tune         | "Tune"
   check        | "Check"
   remind       | "Reminder"
+  test_note    | "Test note"
 }
 
 pub var tool = Tool.tune
@@ -43,6 +44,7 @@ pub fn choose_tool(chosen: Tool) {
 
 // The step that pressing this key would add.
 pub fn action_for(note: Note) -> Action? {
+  if @tool == :test_note { return none }
   if @tool == :remind { return :remind(note) }
   from = try @first_key
   if from == note { return none }
@@ -52,7 +54,9 @@ pub fn action_for(note: Note) -> Action? {
 
 // Pressing the first key of a pair again lets it go.
 pub fn press_key(note: Note) {
-  if action_for(note) is some(wanted) {
+  if @tool == :test_note {
+    desk.change_variant(it => it.toggle_test_note(note))
+  } else if action_for(note) is some(wanted) {
     stage = desk.stage
     desk.change_variant(it => it.insert(it.steps_in(stage).size, wanted, stage: stage))
     select(desk.variant.steps_in(stage).last()?.id)

@@ -118,3 +118,15 @@ pub fn rename_stage(tab: BrowserTab, name: Str) {
   change_stage(tab, "Rename stage…")
   enter_in(tab, "Name", name)
 }
+
+// F3 proves an octave and a fourth before step 6 tunes it.
+pub fn lesson_on_f3() -> Variant { in_stages([("", "A4>A3 F3-A3 F3-A4 A3>D4 F3-D4 A3>F3 F3-A3")]) }
+
+// Clicks some keys with "Test note".
+pub fn mark(tab: BrowserTab, names: Str) {
+  tab.click("Test note")
+  play(tab, names)
+}
+
+// The keys that have a test note's badge, from the bass up.
+pub fn marked_keys(tab: BrowserTab) -> List<Text> { tab.texts(css(".key:has(.test-badge)")) }

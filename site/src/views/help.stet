@@ -18,6 +18,10 @@ pub view Help(on.close) {
         "Each stage has its own strip."
       </p>
       <p>
+        "A check may use a note that needn’t be in tune. Mark that key with “Test note”, and the check "
+        "isn’t flagged for it. A step that tunes from it is still flagged until it’s set."
+      </p>
+      <p>
         "A rate is the difference between the two notes’ nearest shared partials, for ideal strings. "
         "Real strings are stiff, so a real piano will differ a little."
       </p>

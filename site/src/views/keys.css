@@ -42,4 +42,8 @@
 .key.black:is(.in-step, [aria-pressed="true"]) { --top: #6b5630; --front: #e5b748 }
 .key:focus-visible { outline: 3px solid #1668d9; outline-offset: -3px }
 
-@container (width < 32px) { .key span { display: none } }
+.test-badge { position: absolute; top: 6%; width: min(2rem, 52cqw); aspect-ratio: 1; translate: -50%; border-radius: 50%; background: #1d1a17; color: #fff }
+.black .test-badge { top: 10%; width: min(2rem, 90cqw); background: #fff; color: #1d1a17 }
+.test-badge :global(svg) { position: absolute; inset: 15%; width: 70%; height: 70% }
+
+@container (width < 32px) { .key-name { display: none } }

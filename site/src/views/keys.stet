@@ -1,4 +1,5 @@
 // The piano's keys, drawn to the same scale as the strip above them.
+import icons { Icon }
 import ../desk
 import ../editor
 import ../rules/notes { Note }
@@ -43,6 +44,7 @@ pub view Keys(on.aim: Note?) {
 view PianoKey(note: Note, ...button) {
   (left, right) = desk.keyboard.front(note)
   ends = editor.selected?.step.action.ends()
+  is_test_note = desk.variant.test_notes.has(note)
   <button
     id="key-{note}"
     class="plain key"
@@ -50,11 +52,16 @@ view PianoKey(note: Note, ...button) {
     class.in-step={ends is some((from, to)) and (note == from or note == to)}
     style.left="{percent(left)}%"
     style.width="{percent(right - left)}%"
-    aria-label={notes.name(note)}
+    aria-label={if is_test_note { "{notes.name(note)}, test note" } else { notes.name(note) }}
     aria-pressed={editor.first_key == note}
     on.click={editor.press_key(note)}
     ...
   >
-    <span>{notes.name(note)}</span>
+    if is_test_note {
+      // The badge is on the key's tail, where no black key covers it.
+      across = F64(desk.keyboard.mark(note) - left) * 100.0 / F64(right - left)
+      <span class="test-badge" style.left="{across}%"><Icon name={icons.flask_conical}/></span>
+    }
+    <span class="key-name">{notes.name(note)}</span>
   </button>
 }

@@ -11,6 +11,7 @@ fn prompt(tool: Tool, first_key: Note?) -> Text {
     (:check, none) => "Click the two keys to play together."
     (:check, some(note)) => "With {notes.name(note)}: now click the other key."
     (:remind, _) => "Click the key that the reminder belongs to."
+    (:test_note, _) => "Click a key to mark it as a test note, or to unmark it."
   }
 }
 
@@ -23,13 +24,16 @@ pub view Tools() {
             :tune => <Icon name={icons.redo}/>
             :check => <Icon name={icons.ear}/>
             :remind => <Icon name={icons.sticky_note}/>
+            :test_note => <Icon name={icons.flask_conical}/>
           }
           {tool.label}
         </button>
       }
     </div>
     <p id="prompt" role="status">
-      <strong>"Step {desk.variant.end_of(desk.stage) + 1}. "</strong>
+      if editor.tool != :test_note {
+        <strong>"Step {desk.variant.end_of(desk.stage) + 1}. "</strong>
+      }
       {prompt(editor.tool, editor.first_key)}
     </p>
   </div>
