@@ -29,16 +29,21 @@ STEPS = [
 ]
 
 # The second stage has earlier numbers on a white key and on a black one. A list follows its sheet.
+# Step 3 has a flag, and step 4 a remark.
 STAGED = {
     "name": "Lesson",
     "steps": [
         {"id": 1, "action": {"tune": {"from": 49, "to": 42}}},
         {"id": 2, "action": {"tune": {"from": 42, "to": 46}}},
         {"id": 3, "action": {"check": {"from": 42, "to": 47}}, "wording": "Compare"},
+        {"id": 4, "action": {"check": {"from": 44, "to": 49}}, "wording": "Compare"},
     ],
+    "test_notes": [44],
     "stages": [{"id": 1, "start": 0}, {"id": 2, "name": "Checks", "start": 2}],
 }
-STAGED_PARTS = [".strip-stage", ".earlier", ".foot text", ".list-page text", ".listed polygon"]
+STAGED_PARTS = [
+    ".strip-stage", ".earlier", ".label .remark", ".foot text", ".list-page text", ".listed polygon",
+]
 
 # The box around each match, in the picture's pixels. A part of the strip is cut down to its own
 # piece, and left out if it belongs to another. One that isn't laid out at all has no box.

@@ -1,6 +1,6 @@
 // Steps that many page tests take.
 import json
-import test_tabs { BrowserTab, css, open_blank_tab, role }
+import test_tabs { BoundingBox, BrowserTab, css, open_blank_tab, role }
 import ./rules/book { Book }
 import ./rules/notes
 import ./rules/sequence { Pair }
@@ -130,3 +130,10 @@ pub fn mark(tab: BrowserTab, names: Str) {
 
 // The keys that have a test note's badge, from the bass up.
 pub fn marked_keys(tab: BrowserTab) -> List<Text> { tab.texts(css(".key:has(.test-badge)")) }
+
+pub fn is_inside(box: BoundingBox, frame: BoundingBox) -> Bool {
+  frame.x <= box.x
+    and box.x + box.width <= frame.x + frame.width
+    and frame.y <= box.y
+    and box.y + box.height <= frame.y + frame.height
+}

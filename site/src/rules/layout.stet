@@ -62,8 +62,9 @@ fn label_size(caption: Caption, lines: [Text]) -> (Int, Int) {
     width = max(width, label_padding + lettering.width(line, small_size))
   }
 
-  if caption.warning() is some(warning) {
-    width = max(width, badge_width + lettering.width(warning, small_size))
+  // A step has a flag or a remark, but never both.
+  if (caption.warning() else caption.remark()) is some(last_line) {
+    width = max(width, badge_width + lettering.width(last_line, small_size))
     height += line_height + mm
   }
 

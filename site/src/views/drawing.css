@@ -32,6 +32,7 @@ text, .strip-stage { font-family: Arial, "Liberation Sans", Helvetica, sans-seri
 .remind .plate { fill: #fff6c9 }
 .headline { font-weight: bold }
 .wording { font-style: italic }
+.remark { fill: #4a443e }
 
 .step-number circle { fill: var(--ink) }
 .step-number rect { fill: #fff; stroke: var(--ink); stroke-width: 0.5 }

@@ -146,6 +146,9 @@ pub view Label(figure: Figure, ...g) {
         <text x={beside_badge} y="-1.6">{warning}</text>
       </g>
     }
+    if caption.remark() is some(remark) {
+      <text class="remark" x={beside_badge} y={in_mm(frame.height) - 1.6}>{remark}</text>
+    }
   </g>
 }
 

@@ -3,6 +3,7 @@ text { font-family: Arial, "Liberation Sans", Helvetica, sans-serif; fill: #1d1a
 .strong { font-weight: bold }
 .page-number { text-anchor: end }
 .column { fill: #4a443e }
+.remark { fill: #4a443e; font-style: italic }
 .ordinal { fill: var(--ink) }
 .flag :is(text, polygon) { fill: #a3140f }
 

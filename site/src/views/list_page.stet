@@ -74,5 +74,8 @@ view ListedStep(row: Row) {
         <text class="strong" x="4.5">{warning}</text>
       </g>
     }
+    if caption.remark() is some(remark) {
+      <text class="remark" x={wording_x} y={in_mm(row.lines.size * line_height)}>{remark}</text>
+    }
   </g>
 }

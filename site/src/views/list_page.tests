@@ -1,5 +1,5 @@
-import test_tabs { BoundingBox, css, role }
-import ../helpers { enter_in, in_stages, open_with, real_lesson }
+import test_tabs { css, role }
+import ../helpers { enter_in, in_stages, is_inside, open_with, real_lesson }
 import ../rules/book { Book }
 import ../rules/sequence { Pair }
 import ../rules/variant { Variant }
@@ -94,13 +94,6 @@ fn fullest(letters: Str) -> Variant {
   made
 }
 
-fn is_inside(box: BoundingBox, frame: BoundingBox) -> Bool {
-  frame.x <= box.x
-    and box.x + box.width <= frame.x + frame.width
-    and frame.y <= box.y
-    and box.y + box.height <= frame.y + frame.height
-}
-
 const sentence = "Listen for a slow, even roll, and then test it. "
 
 test "with the longest names and wording, every title and every listed step is whole" {
@@ -138,6 +131,27 @@ test "with the longest names and wording, every title and every listed step is w
   for at, frame in frames {
     expect frame.width / pixels_per_mm < in_mm(paper.width) - 23.95
     expect frame.height / pixels_per_mm < in_mm(paper.height) - 23.95
+    boxes = tab.bounding_boxes(css("[data-page='{at + 1}'] text"))
+    for which, box in boxes {
+      expect is_inside(box, frame) and not boxes[..which].any(other => other.overlaps(box))
+    }
+  }
+}
+
+test "under the longest wording, every remark has a line to itself, inside the margins" {
+  set_time_limit(120s)
+  var made = Variant("Lesson")
+  made.toggle_test_note(34)
+  for at in 0..20 {
+    made.insert(at, :check(Pair { from: 34, to: 49 }), wording: filled(sentence, 100))
+  }
+
+  tab = open_with(Book { variants: [made], lists_steps: true })
+  tab.set_printing(true)
+  expect tab.texts(css(".listed .remark")) == List.filled(20, "test note F♯3")
+  frames = tab.bounding_boxes(css(".list-page"))
+  expect frames.size > 1
+  for at, frame in frames {
     boxes = tab.bounding_boxes(css("[data-page='{at + 1}'] text"))
     for which, box in boxes {
       expect is_inside(box, frame) and not boxes[..which].any(other => other.overlaps(box))

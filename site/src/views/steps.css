@@ -47,6 +47,7 @@ h2 { margin: 0; font-size: 1.15rem }
 .tune .ordinal { border-radius: 50%; background: var(--ink); color: #fff }
 .headline { font-weight: 600; font-variant-numeric: tabular-nums }
 .remind .headline { color: var(--muted-foreground); font-weight: normal }
-.wording, .flag { grid-column: 2 / -1; font-size: 0.85rem; overflow-wrap: anywhere }
+.wording, .flag, .remark { grid-column: 2 / -1; font-size: 0.85rem; overflow-wrap: anywhere }
 .wording { color: var(--muted-foreground); font-style: italic }
+.remark { color: var(--muted-foreground) }
 .flag { display: flex; align-items: center; gap: 0.3rem; color: light-dark(#a3140f, #ff9a90); font-weight: 600 }

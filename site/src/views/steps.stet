@@ -121,5 +121,6 @@ view StepRow(caption: Caption) {
     if caption.warning() is some(warning) {
       <span class="flag"><Icon name={icons.flag}/>{warning}</span>
     }
+    if caption.remark() is some(remark) { <span class="remark">{remark}</span> }
   </button>
 }
