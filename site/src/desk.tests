@@ -2,7 +2,8 @@
 import random
 import test_tabs { BrowserTab, css }
 import ./helpers {
-  change_stage, enter_in, key_flags, key_numbers, open_empty, play, stage_heading, step_row,
+  change_stage, enter_in, key_flags, key_numbers, mark, marked_keys, open_empty, play,
+  stage_heading, step_row,
 }
 
 with test_tabs
@@ -18,7 +19,13 @@ table Key | label: Str | semitones: Int {
 data Line { is_check: Bool, from: Key, to: Key, wording: Text, stage: Int }
 
 // `a4` is that note's pitch, whichever note the fork has.
-data Model { lines: List<Line> = [], stages: Int = 1, fork: Key = :a4, a4: Int = 440 }
+data Model {
+  lines: List<Line> = [],
+  stages: Int = 1,
+  fork: Key = :a4,
+  a4: Int = 440,
+  test_notes: List<Key> = [],
+}
 
 fn Line.subject(self) -> Text {
   if @is_check { "check {@from.label} – {@to.label}" } else { "{@from.label} → {@to.label}" }
@@ -44,7 +51,12 @@ fn Model.rate(self, line: Line) -> Text {
 fn Model.flags(self, stage: Int) -> List<Text> {
   var done: List<Key> = [@fork], found = List<Text>()
   for at, line in @lines {
-    needed: List<Key> = if line.is_check { [line.from, line.to] } else { [line.from] }
+    needed: List<Key> = if line.is_check {
+      [line.from, line.to].filter(note => not @test_notes.has(note))
+    } else {
+      [line.from]
+    }
+
     if line.stage == stage and needed.first_where(note => not done.has(note)) is some(note) {
       found += ["{at + 1}", "{note.label} isn’t set yet"]
     }
@@ -53,6 +65,15 @@ fn Model.flags(self, stage: Int) -> List<Text> {
   }
 
   found
+}
+
+// Each of a stage's remarks, after its step's number. They're the flags that the marks take away.
+fn Model.remarks(self, stage: Int) -> List<Text> {
+  kept = @flags(stage)
+  Model { ..self, test_notes: [] }.flags(stage)
+    .chunks(2)
+    .filter(flag => not kept.has(flag[0]))
+    .flat_map(flag => [flag[0], "test note {flag[1].cut(' ').0}"])
 }
 
 // Each key that a flag names, with the first such step's number, and a plus if there are more.
@@ -84,6 +105,7 @@ fn expect_to_show(tab: BrowserTab, label: Str, number: Str, model: Model, stage:
   expect tab.texts(css("{label} .wording"))
     == lines.map(line => line.wording).filter(words => words != "")
   expect tab.texts(css("{label}:has(.flag) :is({number}, .flag)")) == model.flags(stage)
+  expect tab.texts(css("{label}:has(.remark) :is({number}, .remark)")) == model.remarks(stage)
 }
 
 fn expect_strip(tab: BrowserTab, drawing: Str, model: Model, stage: Int) {
@@ -97,6 +119,8 @@ fn expect_strip(tab: BrowserTab, drawing: Str, model: Model, stage: Int) {
 
 fn expect_to_agree(tab: BrowserTab, model: Model) {
   expect tab.count(css(".stage")) == model.stages
+  expect marked_keys(tab)
+    == model.test_notes.sorted_by(it => it.semitones).map(it => Text(it.label))
   for stage in 0..model.stages {
     expect_to_show(tab, ".stage[data-stage='{stage + 1}'] .step", ".ordinal", model, stage)
   }
@@ -128,6 +152,7 @@ type Edit =
   | add_stage
   | move_stage
   | join
+  | toggle_mark
 
 fn press_for_step(tab: BrowserTab, at: Int, button: Str) {
   if tab.attribute(step_row(at + 1), "aria-pressed") != "true" { tab.click(step_row(at + 1)) }
@@ -199,6 +224,15 @@ fn make_edit(tab: BrowserTab, edit model: Model, edit dice: random.Rng, kinds: [
       press_for_step(tab, at, "Delete step")
       _ = model.lines.remove(at)
     }
+    :toggle_mark => {
+      note = Key.all[dice.below(4)]
+      mark(tab, note.label)
+      if model.test_notes.find(note) is some(place) {
+        _ = model.test_notes.remove(place)
+      } else {
+        model.test_notes.push(note)
+      }
+    }
     :change_fork => {
       model.fork = if model.fork == :a4 { :a3 } else { :a4 }
       tab.type("Fork’s note", model.fork.label)
@@ -211,7 +245,7 @@ fn make_edit(tab: BrowserTab, edit model: Model, edit dice: random.Rng, kinds: [
       from = dice.below(4)
       to = (from + 1 + dice.below(3)) % 4
       line = Line {
-        is_check: dice.below(3) == 0,
+        is_check: dice.below(3) < (if kinds.has(:toggle_mark) { 2 } else { 1 }),
         from: Key.all[from],
         to: Key.all[to],
         wording: "{dice.below(100)} at 440",
@@ -233,10 +267,15 @@ fn make_edit(tab: BrowserTab, edit model: Model, edit dice: random.Rng, kinds: [
 test "the list, the strip and the sheets agree with a model, through edits, undo and redo" {
   set_time_limit(240s)
   tab = open_empty()
-  seed = each(1..=6)
+  seed = each(1..=8)
 
-  // The first three sessions keep to one stage.
-  kinds = if seed <= 3 { Edit.all[..Int(Edit.divide)] } else { Edit.all[..] }
+  // The first three sessions keep to one stage, and the last two often mark test notes.
+  kinds: List<Edit> = match seed {
+    1..=3 => Edit.all[..Int(Edit.divide)]
+    4..=6 => Edit.all[..Int(Edit.toggle_mark)]
+    else => Edit.all + [:toggle_mark, :toggle_mark, :toggle_mark]
+  }
+
   var dice = random.new(seed), states: List<Model> = [Model {}], now = 0
   for _ in 0..40 {
     match dice.below(5) {
@@ -267,4 +306,6 @@ test "the list, the strip and the sheets agree with a model, through edits, undo
 
     expect_to_agree(tab, states[now])
   }
+
+  expect seed <= 6 or states.any(model => not model.remarks(0).is_empty())
 }
