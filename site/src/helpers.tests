@@ -120,7 +120,9 @@ pub fn rename_stage(tab: BrowserTab, name: Str) {
 }
 
 // F3 proves an octave and a fourth before step 6 tunes it.
-pub fn lesson_on_f3() -> Variant { in_stages([("", "A4>A3 F3-A3 F3-A4 A3>D4 F3-D4 A3>F3 F3-A3")]) }
+pub fn lesson_on_f3() -> Variant {
+  in_stages([("", "A4>A3 F3-A3 F3-A4 A3>D4 F3-D4 A3>F3 F3-A3")])
+}
 
 // Clicks some keys with "Test note".
 pub fn mark(tab: BrowserTab, names: Str) {

@@ -49,6 +49,30 @@ pub proof fn stages_change_no_caption(before: Variant, after: Variant, at: Size)
   claim identical(of(after)[at], of(before)[at])
 }
 
+// Marking or unmarking a test note never changes any step's number, rate or wording, nor the flag
+// of any step but a check.
+pub proof fn test_notes_change_only_checks_flags(before: Variant, after: Variant, at: Size) {
+  require after.steps == before.steps and after.tuning == before.tuning and at < before.steps.size
+
+  spec (was, now) = (of(before)[at], of(after)[at])
+
+  claim now.number == was.number and now.step == was.step and identical(now.beat, was.beat)
+  claim if was.step.action is not :check(_) { identical(now, was) }
+}
+
+// No mark hides a note that isn't set. A step that would be flagged without the marks has a flag or
+// a remark, and never both. Any other step has neither, and only a marked note is remarked on.
+pub proof fn test_notes_hide_nothing(unmarked: Variant, marked: Variant, at: Size) {
+  require marked.steps == unmarked.steps and marked.tuning == unmarked.tuning
+  require unmarked.test_notes.is_empty() and at < unmarked.steps.size
+
+  spec (was, now) = (of(unmarked)[at], of(marked)[at])
+
+  claim was.test_note is none
+  claim (was.unset is none) == (now.unset is none and now.test_note is none)
+  claim if now.test_note is some(note) { now.unset is none and marked.test_notes.has(note) }
+}
+
 // Such as "A3 → D4", "check F3 – A3" or "at A4".
 pub fn Caption.subject(self) -> Text {
   match @step.action {
