@@ -74,6 +74,11 @@ class Tab:
             while (!document.querySelector(selector)) await new Promise(go => setTimeout(go, 10))
         }""", selector)
 
+    def press(self, key, **more):
+        """Presses a real key, of which `more` has what Input.dispatchKeyEvent is to say."""
+        self.call("Input.dispatchKeyEvent", type="keyDown", key=key, **more)
+        self.call("Input.dispatchKeyEvent", type="keyUp", key=key)
+
     def load(self):
         self.call("Page.navigate", url=self.address)
         while self.read().get("method") != "Page.loadEventFired":

@@ -1,3 +1,4 @@
+import random
 import test_tabs { BrowserTab, css, open_tab, role }
 import ./helpers { enter_in, on_strip, open_empty, piano_key, play, step_row }
 
@@ -93,4 +94,82 @@ test "Ctrl+Z first drops a number that isn't entered yet" {
   expect step_count(tab) == 17 and tab.value("Measured width") == "1232"
   tab.click(step_row(1))
   expect not tab.screen().contains("wasn’t used")
+}
+
+test "a number that Ctrl+Z took back can be entered again, without leaving its field" {
+  set_time_limit(120s)
+  tab = open_empty()
+  for hertz in ["415", "430"] { enter_in(tab, "Pitch in hertz", hertz) }
+  for key in ["1", "ctrl+z", "ctrl+z"] { tab.press(key) }
+  expect tab.value("Pitch in hertz") == "415"
+  tab.type("Pitch in hertz", "430")
+  tab.press(each("enter", "tab"))
+  expect tab.has_text(css(".standing .strip-tuning"), "A4 = 430 Hz")
+}
+
+const number_fields: List<Text> = ["Measured width", "Pitch in hertz", "Offset of C"]
+
+// What the fields and the sequence show, and what has been saved.
+fn look(tab: BrowserTab) -> List<Text> {
+  wording: List<Text> = if tab.is_visible("Your wording") {
+    [tab.value("Your wording")]
+  } else {
+    []
+  }
+
+  number_fields.map(field => tab.value(field))
+    + wording
+    + tab.texts(css(".step"))
+    + [tab.stored(:unsent, "tuning-strips") else ""]
+}
+
+type Move = number | draft | step | reminder | wording | undo | redo
+
+test "wherever the cursor is, the keys do what the buttons do in another browser" {
+  set_time_limit(240s)
+  (keys, buttons) = (open_empty(), open_tab("/", browser: "other"))
+  buttons.store(:local, "tuning-strips", keys.stored(:local, "tuning-strips"))
+  for tab in [keys, buttons] {
+    tab.type(css("#temperament"), "My own offsets")
+    play(tab, "A4 A3")
+  }
+
+  var dice = random.new(each(1..=3))
+  var moves: List<Move> = Move.all[..] + Move.all + [:undo, :undo, :redo]
+  dice.shuffle(edit moves)
+  for turn, move in moves {
+    at = dice.below(number_fields.size)
+    (field, number) = (number_fields[at], "{[1200, 400, 1][at] + turn}")
+    if move is :undo | :redo {
+      in_wording = keys.is_visible("Your wording") and dice.below(2) == 0
+      keys.press_in(
+        if in_wording { "Your wording" } else { field },
+        if move == :undo { "ctrl+z" } else { "ctrl+shift+z" },
+      )
+      button = if move == :undo { "Undo" } else { "Redo" }
+      if buttons.is_enabled(button) { buttons.click(button) }
+    } else if move == :draft {
+      // Ctrl+Z drops what isn't entered, and does no more. Ctrl+Shift+Z enters it, as a click
+      // would.
+      keys.type(field, number)
+      is_dropped = dice.below(2) == 0
+      keys.press(if is_dropped { "ctrl+z" } else { "ctrl+shift+z" })
+      if not is_dropped { enter_in(buttons, field, number) }
+    } else {
+      for tab in [keys, buttons] {
+        tab.focus("Tune")
+        match move {
+          :number => enter_in(tab, field, number)
+          :wording if tab.is_visible("Your wording") => tab.type("Your wording", "{turn}")
+          :reminder => add_reminder(tab)
+          else => {
+            tab.click("Tune")
+            play(tab, "A3 D4")
+          }
+        }
+      }
+    }
+
+    expect (move, look(keys)) == (move, look(buttons))
+  }
 }
