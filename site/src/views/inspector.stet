@@ -1,5 +1,6 @@
 // The selected step, and what can be done to it.
 import icons { Icon }
+import ../commands
 import ../desk
 import ../editor
 import ../listening
@@ -8,6 +9,7 @@ import ../rules/captions { Caption }
 import ../rules/sequence { Pair, Step, Wording }
 import ../rules/tones
 import ./drawing { ink }
+import ./field { Field }
 import ./icon_button { IconButton }
 
 pub view Inspector(caption: Caption) {
@@ -71,14 +73,15 @@ view WordingField(step: Step) {
     desk.change_variant(it => it.reword(id, wording), field: "wording {id}")
   }
 
-  <input
+  <Field
     id="wording"
     aria-label="Your wording"
     placeholder="Your words for the apprentice"
     autocomplete="off"
     maxlength={sequence.max_wording}
     value="{step.wording}"
-    on.input={save(step.id, value)}
+    on.type={save(step.id, value)}
+    on.shortcut={commands.run(value)}
     on.focus={desk.stop_typing()}
   />
 }

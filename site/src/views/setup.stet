@@ -1,11 +1,13 @@
 // The keyboard's width, the reference pitch and the temperament.
 import browser
 import widgets/toasts
+import ../commands { Shortcut }
 import ../desk
 import ../rules/entries { Unit }
 import ../rules/keyboard { Compass }
 import ../rules/notes { PitchClass }
 import ../rules/tuning { Cents, Fork, Temperament, Tuning, without_zeros }
+import ./field { Field }
 
 live current = desk.variant.tuning
 
@@ -72,10 +74,10 @@ pub view Setup() {
 view KeyboardFields() {
   <fieldset>
     <legend>"Keyboard width"</legend>
-    <input
+    <NumberField
       aria-label="Measured width"
-      value={entries.show_width(desk.keyboard.width, desk.work.unit)}
-      on.change={enter(() => set_width(value))}
+      entered={entries.show_width(desk.keyboard.width, desk.work.unit)}
+      on.enter={enter(() => set_width(value))}
     />
     <select aria-label="Unit" value={desk.work.unit} on.change={desk.change(it => it.unit = value)}>
       for unit in Unit.all { <option value={unit.name}>{unit.label}</option> }
@@ -103,11 +105,11 @@ view PitchFields() {
         <option value={fork.name}>{notes.name(fork.note)}</option>
       }
     </select>
-    <input
+    <NumberField
       aria-label="Pitch in hertz"
       inputmode="decimal"
-      value={without_zeros(@current.reference.hertz)}
-      on.change={enter(() => set_pitch(value))}
+      entered={without_zeros(@current.reference.hertz)}
+      on.enter={enter(() => set_pitch(value))}
     />
     "Hz"
     <small>"This note is set before step 1."</small>
@@ -133,11 +135,36 @@ view OffsetFields() {
 view Offset(place: PitchClass, cents: Cents) {
   <label class="offset">
     {notes.letters[place]}
-    <input
+    <NumberField
       aria-label="Offset of {notes.letters[place]}"
       readonly={@current.temperament != :own}
-      value={without_zeros(cents)}
-      on.change={enter(() => set_offset(place, value))}
+      entered={without_zeros(cents)}
+      on.enter={enter(() => set_offset(place, value))}
     />
   </label>
+}
+
+view NumberField(entered: Str, on.enter: Text, ...input) {
+  // What she has typed and not yet entered.
+  var draft: Text? = none
+
+  fn finish() { on.enter(@draft.take() else return) }
+
+  // A click on Redo would enter the draft first, so its key does too.
+  fn run(shortcut: Shortcut) {
+    if shortcut == :undo and @draft.take() is not none { return }
+    finish()
+    commands.run(shortcut)
+  }
+
+  // After an Undo under the cursor, the browser sends no change if she types the undone number.
+  <Field
+    value={@draft else entered}
+    on.type={@draft = if value == entered { none } else { value }}
+    on.shortcut={run(value)}
+    on.change={finish()}
+    on.keydown.enter={finish()}
+    on.blur={finish()}
+    ...
+  />
 }
