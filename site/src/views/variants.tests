@@ -174,3 +174,53 @@ test "Undo and Redo show any variant that they change or bring back, whichever s
     }
   }
 }
+
+const starter = "Fourths and fifths"
+
+fn ask_to_delete_monday() -> BrowserTab {
+  tab = open_tab("/")
+  add_variant(tab, "Copy of this one")
+  for button in ["This variant", "Rename…"] { tab.click(button) }
+  enter_in(tab, "Name", "Monday")
+  for button in ["This variant", "Delete"] { tab.click(button) }
+  tab
+}
+
+test "deleting a variant asks first, and Cancel, Escape or a hasty Enter changes nothing" {
+  set_time_limit(120s)
+  tab = ask_to_delete_monday()
+  for words in [
+    "Delete “Monday”?",
+    "It has 17 steps.",
+    "Undo can’t bring it back after the page is reloaded, closed or used in another tab.",
+  ] {
+    expect tab.has_text(css("dialog"), words)
+  }
+
+  expect tab.is_focused("Cancel")
+  way = each("Cancel", "escape", "enter")
+  if way == "Cancel" { tab.click(way) } else { tab.press(way) }
+  expect variant_names(tab) == [starter, "Monday"] and not tab.is_visible(css("dialog"))
+  tab.click("Undo")
+  expect variant_names(tab) == [starter, "{starter} 2"]
+}
+
+test "once she agrees, the variant goes with no promise, and one Undo brings it back whole" {
+  set_time_limit(120s)
+  tab = ask_to_delete_monday()
+  before = tab.stored(:unsent, "tuning-strips")
+  tab.click(css("dialog button", text: "Delete"))
+  expect variant_names(tab) == [starter] and tab.is_visible("Deleted “Monday”.")
+  tab.click("Undo")
+  expect shown_name(tab) == "Monday" and tab.stored(:unsent, "tuning-strips") == before
+}
+
+test "the variant that was named goes, though another tab has opened the starter since" {
+  set_time_limit(120s)
+  tab = ask_to_delete_monday()
+  other = open_tab("/")
+  other.click(role(:tab, starter))
+  expect tab.has_text(css("dialog"), "Monday")
+  tab.click(css("dialog button", text: "Delete"))
+  expect variant_names(tab) == [starter] and variant_names(other) == [starter]
+}
