@@ -1,4 +1,5 @@
 import icons { Icon }
+import widgets/dialog
 import widgets/shortcuts
 import widgets/tabs
 import widgets/toasts
@@ -6,6 +7,7 @@ import widgets/tooltips
 import ./commands
 import ./desk
 import ./editor
+import ./rules/book
 import ./rules/printout
 import ./rules/variant
 import ./speaker { Speaker, WebAudio }
@@ -24,6 +26,9 @@ with Speaker = WebAudio {}
 
 // Only the field that she types in rewords a step, so no change of pitch or temperament does.
 claim never uses variant.Variant.reword except [inspector.WordingField]
+
+// Undo may be gone by the time that she misses a variant, so none is deleted until she has agreed.
+claim before book.Book.without_open(_) { dialog.confirm returned true }
 
 table Screen | label: Str {
   design     | "Design"

@@ -1,3 +1,4 @@
+import json
 import random
 import test_tabs { BrowserTab, css, open_tab, role }
 import ../helpers {
@@ -223,4 +224,34 @@ test "the variant that was named goes, though another tab has opened the starter
   expect tab.has_text(css("dialog"), "Monday")
   tab.click(css("dialog button", text: "Delete"))
   expect variant_names(tab) == [starter] and variant_names(other) == [starter]
+}
+
+test "whatever another tab saves while she's asked, no variant goes but the one that was named" {
+  set_time_limit(240s)
+  (a, named, c, new) = (reminder_at("A3"), reminder_at("C4"), reminder_at("E4"), reminder_at("G4"))
+  var namesake = new
+  namesake.rename(named.name)
+  books: List<Book> = [
+    Book { variants: [a, named, c], open: 0 },
+    Book { variants: [a, named, c], open: 2 },
+    Book { variants: [named, c], open: 1 },
+    Book { variants: [a, c], open: 1 },
+    Book { variants: [new, a, named, c], open: 1 },
+    Book { variants: [a, namesake, c], open: 1 },
+    Book { variants: [named], open: 0 },
+  ]
+
+  // A tab that's frozen doesn't hear of the save.
+  (meanwhile, is_heard) = (books[each(0..7)], each(true, false))
+  tab = open_with(Book { variants: [a, named, c], open: 1 })
+  for button in ["This variant", "Delete"] { tab.click(button) }
+  tab.store(:unsent, "tuning-strips", json.encode(meanwhile), is_heard: is_heard)
+  tab.click(css("dialog button", text: "Delete"))
+  left = json.decode<Book>(tab.stored(:unsent, "tuning-strips") else "")
+  if meanwhile.variants == [a, named, c] {
+    expect left.variants == [a, c] and left.variant() == meanwhile.variant()
+    expect tab.is_visible("Deleted “C4”.")
+  } else {
+    expect left == meanwhile and tab.screen().contains("“C4” wasn’t deleted")
+  }
 }
