@@ -28,7 +28,7 @@ with Speaker = WebAudio {}
 claim never uses variant.Variant.reword except [inspector.WordingField]
 
 // Undo may be gone by the time that she misses a variant, so none is deleted until she has agreed.
-claim before book.Book.without_open(_) { dialog.confirm returned true }
+claim before book.Book.without(_, _, _) { dialog.confirm returned true }
 
 table Screen | label: Str {
   design     | "Design"
@@ -66,6 +66,7 @@ view Page() {
     if @screen != :print {
       <div class="print-only"><Sheets strips={printout.strips(desk.strips, none)}/></div>
     }
+    <dialog.ConfirmDialog/>
     <toasts.ToastList/>
     <tooltips.Tooltips/>
   </div>

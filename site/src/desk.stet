@@ -45,16 +45,18 @@ pub live variant_key = "{@work.open} of {@work.variants.size}"
 pub live stage_key = "{@variant.stages[@stage].id} in {@variant_key}"
 
 // Saves a change as a step that can be undone. A run of changes from one `field` is a single step.
-pub fn change(make_change: pure fn(edit Book), field: Text? = none) {
+// Returns false if it changed nothing.
+pub fn change(make_change: pure fn(edit Book), field: Text? = none) -> ignorable Bool {
   before = @saved.change(it => {
     was = copy it
     make_change(edit it)
     was
   })
 
-  if before == @work { return }
+  if before == @work { return false }
   if field is none or field != @typing_in { @history.record(before) }
   @typing_in = field
+  true
 }
 
 pub fn change_variant(make_change: pure fn(edit Variant), field: Text? = none) {

@@ -54,16 +54,22 @@ pub fn Book.with_added(take self, take added: Variant) -> Book {
   Book { ..self, variants: @variants + [added], open: @variants.size }
 }
 
-// The last variant stays, since the page always shows one.
-pub fn Book.without_open(self) -> Book {
+// Deletes the variant at a position among those that she saw. If they've changed since, it may be
+// another's position, so none is deleted. The last variant stays, since the page always shows one.
+pub fn Book.without(self, at: Size, seen: [Variant]) -> Book {
+  require at < seen.size
   claim result.has_settings_of(self)
-  claim result.variants.size == max(1, @variants.size - 1)
-  claim every at in 0..@open { result.variants[at] == @variants[at] }
-  claim every at in @open + 1..@variants.size { result.variants[at - 1] == @variants[at] }
-  claim if @variants.size == 1 { result == self }
+  claim if @variants != seen or seen.size == 1 {
+    result == self
+  } else {
+    result.variants == @variants[..at] + @variants[at + 1..]
+  }
 
-  if @variants.size == 1 { return self }
-  Book { ..self, variants: @variants[..@open] + @variants[@open + 1..], open: max(@open - 1, 0) }
+  claim if @open != at { result.variant() == @variant() }
+
+  if @variants != seen or seen.size == 1 { return self }
+  open = if @open < at { @open } else { max(@open - 1, 0) }
+  Book { ..self, variants: @variants[..at] + @variants[at + 1..], open }
 }
 
 // This book, open at the variant that it changes or brings back if it takes another's place. If it

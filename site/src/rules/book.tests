@@ -6,8 +6,9 @@ test "copies get names of their own, even from the longest name" {
 }
 
 test "deleting the first variant opens the next" {
-  book = Book { variants: [Variant("a"), Variant("b")] }.without_open()
-  expect book.variant().name == "b" and book.without_open() == book
+  both = Book { variants: [Variant("a"), Variant("b")] }
+  book = both.without(0, both.variants)
+  expect book.variant().name == "b" and book.without(0, book.variants) == book
 }
 
 test "a copy keeps the whole of a name in Russian" {

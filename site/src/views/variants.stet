@@ -1,6 +1,7 @@
 // The row of variants, with the menus that add to it and change it.
 import icons { Icon }
 import uploads
+import widgets/dialog
 import widgets/menus { Menu, MenuItem }
 import widgets/tabs
 import widgets/toasts
@@ -65,13 +66,37 @@ view VariantMenu(on.rename) {
     <MenuItem on.click={on.rename()}>"Rename…"</MenuItem>
     <MenuItem on.click={sharing.save_file()}>"Save as a file"</MenuItem>
     <MenuItem on.click={desk.change_variant(it => it.unpin_all())}>"Put all labels back"</MenuItem>
-    <MenuItem disabled={desk.work.variants.size == 1} on.click={delete_open()}>"Delete"</MenuItem>
+    <MenuItem disabled={desk.work.variants.size == 1} on.click={ask_to_delete()}>"Delete"</MenuItem>
   </Menu>
 }
 
-fn delete_open() {
-  toasts.show("Deleted “{desk.variant.title()}”. Undo brings it back.")
-  desk.change(it => it = it.without_open())
+const undo_warning =
+  "Undo can’t bring it back after the page is reloaded, closed or used in another tab."
+
+// Another tab can open or change any variant while the question is showing.
+action ask_to_delete() {
+  skip if running
+
+  seen = copy desk.work
+  name = "“{seen.variant().title()}”"
+  detail = "It has {seen.variant().steps.size.with_noun("step", "steps")}. {undo_warning}"
+  if not await dialog.confirm(
+    "Delete {name}?",
+    detail: detail,
+    accept: "Delete",
+    is_destructive: true,
+  ) {
+    return
+  }
+
+  if desk.change(it => it = it.without(seen.open, seen.variants)) {
+    toasts.show("Deleted {name}.")
+  } else {
+    toasts.show(
+      "{name} wasn’t deleted here, since the variants changed while you were asked.",
+      kind: :warning,
+    )
+  }
 }
 
 fn rename_open(typed: Str) {

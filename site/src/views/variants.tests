@@ -38,11 +38,17 @@ test "what's half done in one variant doesn't land in another" {
   expect tab.value("Pitch in hertz") == "442"
 }
 
+fn agree(tab: BrowserTab) { tab.click(css("dialog button", text: "Delete")) }
+
+fn delete_variant(tab: BrowserTab) {
+  for button in ["This variant", "Delete"] { tab.click(button) }
+  agree(tab)
+}
+
 test "a deleted variant comes back with undo, and the last one can't be deleted" {
   tab = open_empty()
   add_variant(tab, "Copy of this one")
-  tab.click("This variant")
-  tab.click("Delete")
+  delete_variant(tab)
   tab.click("This variant")
   expect variant_names(tab) == ["Lesson"] and tab.is_disabled("Delete")
   tab.press("escape")
@@ -68,8 +74,7 @@ test "a name that's meant for a variant that another tab deletes doesn't land on
   tab.click("Rename…")
   tab.type("Name", "Monday")
   other = open_tab("/")
-  other.click("This variant")
-  other.click("Delete")
+  delete_variant(other)
   tab.click("Rename")
   expect variant_names(tab) == ["Blank strip"]
 }
@@ -86,8 +91,7 @@ test "whichever variant is deleted, the editor starts afresh on the one that's t
   tab = open_with(Book { variants, open: each(0..3) })
   for button in [step_row(1), "This variant", "Rename…"] { tab.click(button) }
   other = open_tab("/")
-  other.click("This variant")
-  other.click("Delete")
+  delete_variant(other)
   other.reload()
   expect tab.bounding_box(css("#key-1")).x == other.bounding_box(css("#key-1")).x
   expect other.texts(css(".standing .strip-title")) == [tab.value("Name")]
@@ -142,7 +146,7 @@ fn make_edit(tab: BrowserTab, kind: Edit) -> Change {
       enter_in(tab, "Name", "Monday")
     }
     :add => add_variant(tab, "Copy of this one")
-    :delete => for button in ["This variant", "Delete"] { tab.click(button) }
+    :delete => delete_variant(tab)
   }
 
   Change { kind, before, after: look(tab) }
@@ -210,7 +214,7 @@ test "once she agrees, the variant goes with no promise, and one Undo brings it 
   set_time_limit(120s)
   tab = ask_to_delete_monday()
   before = tab.stored(:unsent, "tuning-strips")
-  tab.click(css("dialog button", text: "Delete"))
+  agree(tab)
   expect variant_names(tab) == [starter] and tab.is_visible("Deleted “Monday”.")
   tab.click("Undo")
   expect shown_name(tab) == "Monday" and tab.stored(:unsent, "tuning-strips") == before
@@ -222,7 +226,7 @@ test "the variant that was named goes, though another tab has opened the starter
   other = open_tab("/")
   other.click(role(:tab, starter))
   expect tab.has_text(css("dialog"), "Monday")
-  tab.click(css("dialog button", text: "Delete"))
+  agree(tab)
   expect variant_names(tab) == [starter] and variant_names(other) == [starter]
 }
 
@@ -246,7 +250,7 @@ test "whatever another tab saves while she's asked, no variant goes but the one 
   tab = open_with(Book { variants: [a, named, c], open: 1 })
   for button in ["This variant", "Delete"] { tab.click(button) }
   tab.store(:unsent, "tuning-strips", json.encode(meanwhile), is_heard: is_heard)
-  tab.click(css("dialog button", text: "Delete"))
+  agree(tab)
   left = json.decode<Book>(tab.stored(:unsent, "tuning-strips") else "")
   if meanwhile.variants == [a, named, c] {
     expect left.variants == [a, c] and left.variant() == meanwhile.variant()
