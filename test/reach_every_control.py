@@ -3,10 +3,16 @@
 
 A page test's click scrolls whatever it must, even a panel that no finger or wheel can move.
 """
+import itertools
+
 from chromium import open_tab
 
+# These are the least that's allowed, and each side of every size at which the styles change.
+WIDTHS = [320, 447, 448, 639, 640, 959, 960, 1280]
+HEIGHTS = [320, 400, 480, 575, 576, 703, 704, 1100]
+
 # Scrolls only what a person can, and lists what's still cut off or covered. A control has to show
-# whole. A row can be taller than its list, so its middle will do.
+# whole. A row can be taller than its list, so its top and its bottom may show in turn.
 OUT_OF_REACH = """selector => {
     const scroll = (element, share) => {
         for (let frame = element.parentElement; frame; frame = frame.parentElement) {
@@ -17,15 +23,22 @@ OUT_OF_REACH = """selector => {
             frame.scrollTop += box.top - top - (frame.clientHeight - box.height) * share
         }
     }
-    const shows = element => {
+    const shows = (element, [across, down]) => {
         const { x, y, width, height } = element.getBoundingClientRect()
-        const edges = [[1, height / 2], [width - 1, height / 2], [width / 2, 1], [width / 2, height - 1]]
-        return (element.matches('.step') ? [[width / 2, height / 2]] : edges).every(
-            ([across, down]) => element.contains(document.elementFromPoint(x + across, y + down)))
+        const hit = document.elementFromPoint(x + 1 + across * (width - 2), y + 1 + down * (height - 2))
+        return element.contains(hit)
     }
+    const reaches = (element, points) => [0.5, 0, 1].some(share => {
+        scroll(element, share)
+        return points.every(point => shows(element, point))
+    })
+    const [top, bottom, left, right] = [[0.5, 0], [0.5, 1], [0, 0.5], [1, 0.5]]
     const found = [...document.querySelectorAll(selector)]
     if (!found.length) return [selector]
-    return found.filter(it => ![0.5, 0, 1].some(share => (scroll(it, share), shows(it))))
+    return found
+        .filter(it => it.matches('.step')
+            ? !reaches(it, [top]) || !reaches(it, [bottom])
+            : !reaches(it, [top, bottom, left, right]))
         .map(it => it.ariaLabel ?? it.textContent)
 }"""
 
@@ -43,8 +56,10 @@ def resize(tab, width, height, is_touch):
              deviceScaleFactor=1, mobile=False)
 
 
-def expect_in_reach(tab, window):
-    missing = tab.run(OUT_OF_REACH, ".step") + tab.run(OUT_OF_REACH, ".inspector :is(button, input)")
+def expect_in_reach(tab, window, is_chosen=True):
+    missing = tab.run(OUT_OF_REACH, ".step")
+    if is_chosen:
+        missing += tab.run(OUT_OF_REACH, ".inspector :is(button, input)")
     assert not missing, f"at {window}, no scrolling reaches {missing}"
 
 
@@ -64,9 +79,24 @@ def change_the_starter(tab):
             tab.run(CLICK, "[aria-label=Undo]")
 
 
+def try_every_layout(tab):
+    """The last step has all six buttons, and the longest words about its interval."""
+    steps = [{"id": id, "action": {"remind": 40}, "wording": "Listen again. " * 7} for id in range(20)]
+    steps.append({"id": 20, "action": {"tune": {"from": 2, "to": 84}}, "pin": {"across": 0, "up": 40000}})
+    stages = [{"id": 1, "start": 0}, {"id": 2, "start": 10, "name": "W" * 32}]
+    tab.open({"variants": [{"name": "Lesson", "steps": steps, "stages": stages}]})
+    for is_chosen in [False, True]:
+        if is_chosen:
+            tab.run(CLICK, ".step[data-step='21']")
+        for is_touch, width, height in itertools.product([True, False], WIDTHS, HEIGHTS):
+            resize(tab, width, height, is_touch)
+            expect_in_reach(tab, (width, height, is_touch), is_chosen)
+
+
 def main():
-    with open_tab() as tab:
-        change_the_starter(tab)
+    for trial in [change_the_starter, try_every_layout]:
+        with open_tab() as tab:
+            trial(tab)
 
 
 main()
