@@ -8,7 +8,7 @@
 
 .row { --gap: 0.1rem; flex-wrap: nowrap }
 h3 { flex: 1; margin: 0; font-size: 1.05rem }
-input { width: 100% }
+.inspector :global(input) { width: 100% }
 
 .partials { margin: -0.5rem 0 0; color: var(--muted-foreground); font-size: 0.85rem }
 .pulse { display: grid; grid-template-columns: 5.6rem minmax(0, 1fr); gap: 0.5rem; align-items: center }

@@ -2,7 +2,7 @@
 .settings { display: flex; flex-wrap: wrap; justify-content: space-between; gap: 0.8rem 1.5rem }
 
 fieldset { display: grid; grid-template-columns: repeat(3, auto); align-content: start; align-items: center; gap: 0.25rem 0.35rem; min-width: 0; margin: 0; padding: 0; border: 0 }
-fieldset input { width: 5.4rem }
+fieldset :global(input) { width: 5.4rem }
 fieldset small { grid-column: 1 / -1 }
 legend { margin-bottom: 0.25rem; padding: 0; font-weight: 600 }
 select { min-width: 0 }
@@ -10,5 +10,5 @@ small { color: var(--muted-foreground) }
 
 .offsets { display: grid; grid-template-columns: repeat(auto-fit, minmax(4rem, 1fr)); gap: 0.35rem }
 .offset { gap: 0.1rem; text-align: center }
-.offset input { width: 100%; min-width: 0; padding-inline: 0.2rem; text-align: center }
-.offset input:read-only { border-color: transparent; background: var(--muted) }
+.offset :global(input) { width: 100%; min-width: 0; padding-inline: 0.2rem; text-align: center }
+.offset :global(input:read-only) { border-color: transparent; background: var(--muted) }
