@@ -79,10 +79,13 @@ class Tab:
         self.call("Input.dispatchKeyEvent", type="keyDown", key=key, **more)
         self.call("Input.dispatchKeyEvent", type="keyUp", key=key)
 
-    def load(self):
-        self.call("Page.navigate", url=self.address)
+    def visit(self, address):
+        self.call("Page.navigate", url=address)
         while self.read().get("method") != "Page.loadEventFired":
             pass
+
+    def load(self):
+        self.visit(self.address)
         self.wait_for(".leaf")
 
     def open(self, book):

@@ -11,9 +11,19 @@ from chromium import open_tab
 WIDTHS = [320, 447, 448, 639, 640, 959, 960, 1280]
 HEIGHTS = [320, 400, 480, 575, 576, 703, 704, 1100]
 
+# The page is shown in a frame, since Chromium now and then hangs if its own window is resized so often.
+SHOW = """async (address, book) => {
+    if (book) localStorage['tuning-strips'] = JSON.stringify(book)
+    document.body.innerHTML = `<iframe src="${address}" style="border: 0"></iframe>`
+    while (!frames[0].document.querySelector('.step')) await new Promise(go => setTimeout(go, 10))
+}"""
+
+RESIZE = "(width, height) => { Object.assign(frames[0].frameElement, { width, height }) }"
+
 # Scrolls only what a person can, and lists what's still cut off or covered. A control has to show
 # whole. A row can be taller than its list, so its top and its bottom may show in turn.
 OUT_OF_REACH = """selector => {
+    const { document } = frames[0]
     const scroll = (element, share) => {
         for (let frame = element.parentElement; frame; frame = frame.parentElement) {
             const isPage = frame == document.documentElement
@@ -43,17 +53,18 @@ OUT_OF_REACH = """selector => {
 }"""
 
 CLICK = """async selector => {
-    document.querySelector(selector).click()
+    frames[0].document.querySelector(selector).click()
     await new Promise(go => setTimeout(go, 50))
 }"""
 
-SUBJECTS = "() => [...document.querySelectorAll('.step .subject')].map(it => it.textContent)"
+SUBJECTS = "() => [...frames[0].document.querySelectorAll('.step .subject')].map(it => it.textContent)"
 
 
-def resize(tab, width, height, is_touch):
+def show(tab, is_touch, book=None):
     tab.call("Emulation.setTouchEmulationEnabled", enabled=is_touch)
-    tab.call("Emulation.setDeviceMetricsOverride", width=width, height=height,
-             deviceScaleFactor=1, mobile=False)
+    tab.visit(tab.address + "no-page")
+    tab.run(SHOW, tab.address, book)
+    assert tab.run("() => frames[0].matchMedia('(pointer: coarse)').matches") == is_touch
 
 
 def expect_in_reach(tab, window, is_chosen=True):
@@ -66,8 +77,8 @@ def expect_in_reach(tab, window, is_chosen=True):
 def change_the_starter(tab):
     for window in [(844, 390, True), (667, 375, True), (844, 340, True), (320, 320, True),
                    (683, 330, False), (1024, 400, False)]:
-        resize(tab, *window)
-        tab.load()
+        show(tab, window[2])
+        tab.run(RESIZE, *window[:2])
         for number in [1, 17, 3]:
             tab.run(CLICK, f".step[data-step='{number}']")
             expect_in_reach(tab, window)
@@ -84,12 +95,12 @@ def try_every_layout(tab):
     steps = [{"id": id, "action": {"remind": 40}, "wording": "Listen again. " * 7} for id in range(20)]
     steps.append({"id": 20, "action": {"tune": {"from": 2, "to": 84}}, "pin": {"across": 0, "up": 40000}})
     stages = [{"id": 1, "start": 0}, {"id": 2, "start": 10, "name": "W" * 32}]
-    tab.open({"variants": [{"name": "Lesson", "steps": steps, "stages": stages}]})
-    for is_chosen in [False, True]:
+    for is_touch, is_chosen in itertools.product([True, False], repeat=2):
+        show(tab, is_touch, {"variants": [{"name": "Lesson", "steps": steps, "stages": stages}]})
         if is_chosen:
             tab.run(CLICK, ".step[data-step='21']")
-        for is_touch, width, height in itertools.product([True, False], WIDTHS, HEIGHTS):
-            resize(tab, width, height, is_touch)
+        for width, height in itertools.product(WIDTHS, HEIGHTS):
+            tab.run(RESIZE, width, height)
             expect_in_reach(tab, (width, height, is_touch), is_chosen)
 
 
