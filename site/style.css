@@ -32,7 +32,7 @@ html, body { background: light-dark(#f6f1e7, #1c1917) }
 
 /* This leaves room for the selected step, which is fixed to the bottom of a narrow screen. */
 @media (width < 60rem) and (height >= 44rem) {
-  .design:has(.inspector) { padding-bottom: 12rem }
+  .design:has(.inspector) { padding-bottom: 16rem }
 }
 
 @media (width >= 60rem) {

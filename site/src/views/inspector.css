@@ -10,7 +10,7 @@
 h3 { flex: 1; margin: 0; font-size: 1.05rem }
 .inspector :global(input) { width: 100% }
 
-.partials { margin: -0.5rem 0 0; color: var(--muted-foreground); font-size: 0.85rem }
+.partials { margin: -0.4rem 0 0; color: var(--muted-foreground); font-size: 0.85rem }
 .pulse { display: grid; grid-template-columns: 5.6rem minmax(0, 1fr); gap: 0.5rem; align-items: center }
 .listen { border-color: transparent; background: var(--ink); color: #fff }
 .swell { width: 100%; height: 2rem; fill: color-mix(in srgb, var(--ink) 45%, var(--card)) }

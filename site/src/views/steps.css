@@ -2,7 +2,7 @@
   display: flex;
   flex-direction: column;
   max-height: 85dvh;
-  overflow: hidden;
+  overflow: hidden auto;
   border: 1px solid var(--border);
   border-radius: 12px;
   background: var(--card);
@@ -19,6 +19,12 @@ h2 { margin: 0; font-size: 1.15rem }
 .step-list :global(ul) { gap: 0 }
 .step-list :global(li) { gap: 0; padding: 0; border: 0 }
 .hint { margin: 0; padding: 0.6rem 0.9rem; border-top: 1px solid var(--border); font-size: 0.85rem }
+
+/* A phone on its side has no room for both the list and the selected step, so the page scrolls. */
+@media (width < 60rem) and (height < 36rem) {
+  .steps { max-height: none }
+  .step-list { flex: none; max-height: 50dvh }
+}
 
 .stage h3 { margin: 0.15rem 0; font-size: 0.9rem }
 .stage + .stage { margin-top: 0.5rem }
