@@ -3,7 +3,7 @@ import json
 import test_tabs { BoundingBox, BrowserTab, css, open_blank_tab, role }
 import ./rules/book { Book }
 import ./rules/notes
-import ./rules/sequence { Pair }
+import ./rules/sequence { Pair, Wording }
 import ./rules/variant { StageName, Variant }
 
 pub fn open_with(book: Book) -> BrowserTab {
@@ -87,6 +87,17 @@ pub fn real_lesson() -> Variant {
     ("Sharps", "B3>F♯3 F♯3>C♯4 A3-C♯4 C♯4>G♯3 G♯3-C4 G♯3>D♯4 B3-D♯4 F♯3-D♯4"),
     ("Closing", "D♯4>A♯3 F♯3-A♯3 A♯3-D4 F3>F4 C♯4-F4 G♯3-F4 A♯3-F4"),
   ])
+}
+
+// Fifths up and down the piano, each with the same wording, in stages of about the same length.
+pub fn long_lesson(steps: Size, stages: Size, wording: Wording) -> Variant {
+  var made = Variant("Lesson")
+  for at in 0..steps {
+    made.insert(at, :tune(Pair { from: 10 + at % 70, to: 17 + at % 70 }), wording: wording)
+  }
+
+  for stage in 1..stages { made.divide_at(stage * steps / stages) }
+  made
 }
 
 // Two stages need C4 before the third sets it.

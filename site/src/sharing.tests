@@ -1,5 +1,8 @@
 import test_tabs { css, open_tab }
-import ./helpers { enter_in, key_numbers, on_strip, open_empty, play, variant_names }
+import ./helpers {
+  enter_in, key_numbers, long_lesson, on_strip, open_empty, open_with, play, variant_names,
+}
+import ./rules/book { Book }
 
 with test_tabs
 
@@ -41,4 +44,19 @@ test "a file from before stages opens as one, whose strip reaches the fork and n
   tab.set_printing(true)
   expect tab.texts(css(".sheet-heading, .strip-title")) == ["Sheet 1 of 1 · F3 to A4 · Old", "Old"]
   expect key_numbers(tab, ".leaf") == ["A3 1", "A4 FORK"] and tab.count(css(".foot text")) == 5
+}
+
+test "a long lesson with a sentence on each step opens again" {
+  set_time_limit(240s)
+  sentence = "Listen to the beats and compare them with the last check: a little faster, and never with a jump."
+  lesson = long_lesson(640, 40, sentence)
+  teacher = open_with(Book { variants: [lesson] })
+  for button in ["This variant", "Save as a file"] { teacher.click(button) }
+  saved = teacher.downloads()[0]
+
+  apprentice = open_tab("/", browser: "apprentice")
+  apprentice.add_file(saved.name, "application/json", saved.body)
+  apprentice.type("Open a file", saved.name)
+  expect variant_names(apprentice) == ["Fourths and fifths", "Lesson"]
+  expect json.decode<Book>(apprentice.stored(:unsent, "tuning-strips") else "").variant() == lesson
 }
