@@ -1,3 +1,4 @@
+import json
 import test_tabs { css, open_tab }
 import ./helpers {
   enter_in, key_numbers, long_lesson, on_strip, open_empty, open_with, play, variant_names,
