@@ -5,8 +5,17 @@ import ./desk
 import ./rules/strip_file
 
 pub fn save_file() {
-  text = strip_file.write(desk.variant) else return
-  Files.download(File([text], "{desk.variant.title()}.strip.json"))
+  title = desk.variant.title()
+  if strip_file.write(desk.variant) is some(text) {
+    Files.download(File([text], "{title}.strip.json"))
+  } else {
+    room = "{strip_file.max_steps.with_commas()} steps in {strip_file.max_stages} stages"
+    toasts.show(
+      "“{title}” is too large to save as a file. There’s room for {room}.",
+      kind: :error,
+      duration: 10s,
+    )
+  }
 }
 
 pub action open_file(file: File) {

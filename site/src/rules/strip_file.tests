@@ -1,3 +1,4 @@
+import ../helpers { long_lesson }
 import ./sequence { Pair, Pin, Step }
 import ./variant { Stage }
 
@@ -47,4 +48,12 @@ test "whatever is saved opens again, on either side of each limit" {
 
 test "any short variant is saved, and opens again" (made: Variant) {
   expect read(write(made) else "") == :opened(made)
+}
+
+test "past 1,000 steps or 100 stages, only a file of up to 100 KB is saved or opened" {
+  (steps, stages) = each((1001, 1), (200, 101))
+  text = json.encode(long_lesson(steps, stages, ""))
+  expect read(text.pad_end(100_000)) is :opened(_) and read(text.pad_end(100_001)) == :too_large
+  expect write(long_lesson(steps, stages, "")) == text
+  expect write(long_lesson(steps, stages, "\u{0}".repeat(100))) is none
 }
