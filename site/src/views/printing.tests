@@ -1,6 +1,7 @@
 import test_tabs { BrowserTab, css, open_tab, role }
 import ../helpers {
-  add_variant, enter_in, in_stages, key_numbers, late_c4, open_empty, open_with, play, real_lesson,
+  add_variant, change_stage, enter_in, in_stages, key_numbers, late_c4, open_empty, open_with, play,
+  real_lesson, step_row,
 }
 import ../rules/book { Book }
 import ../rules/keyboard { Compass, Keyboard }
@@ -328,4 +329,38 @@ test "the sheets are printed, and not a stage's menu or its dialog for a name" {
       and not tab.is_visible(css("dialog, [role=menu]"))
     tab.set_printing(false)
   }
+}
+
+fn start_stage_at(tab: BrowserTab, number: Int) {
+  if tab.attribute(step_row(number), "aria-pressed") != "true" { tab.click(step_row(number)) }
+  tab.click("Start a stage here")
+}
+
+// The first and last step on each strip in the preview, such as "1-11 12-17".
+fn previewed(tab: BrowserTab) -> Text {
+  var runs = List<Text>()
+  for stage in 1..=5 {
+    numbers =
+      tab.texts(css(".leaf[data-stage='{stage}'] .step-number")).filter_map(it => it.to_int())
+    if numbers.min() is some(first) and numbers.max() is some(last) { runs.push("{first}-{last}") }
+  }
+
+  runs.join(" ")
+}
+
+test "once Undo has taken the chosen stage away, every stage is printed, whatever comes back" {
+  set_time_limit(120s)
+  tab = open_tab("/")
+  start_stage_at(tab, 12)
+  change_stage(tab, "Join to the stage before")
+  start_stage_at(tab, 3)
+  tab.click(role(:tab, "Print"))
+  tab.type("Stages", "Stage 2 of 2")
+  expect previewed(tab) == "3-17"
+  tab.click("Undo")
+  expect previewed(tab) == "1-17"
+  tab.click("Undo")
+  expect tab.value("Stages") == "all" and previewed(tab) == "1-11 12-17"
+  for _ in 0..2 { tab.click("Redo") }
+  expect tab.value("Stages") == "all" and previewed(tab) == "1-2 3-17"
 }
