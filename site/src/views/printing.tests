@@ -1,7 +1,8 @@
+import random
 import test_tabs { BrowserTab, css, open_tab, role }
 import ../helpers {
   add_variant, change_stage, enter_in, in_stages, key_numbers, late_c4, open_empty, open_with, play,
-  real_lesson, step_row,
+  real_lesson, stage_heading, step_row,
 }
 import ../rules/book { Book }
 import ../rules/keyboard { Compass, Keyboard }
@@ -363,4 +364,82 @@ test "once Undo has taken the chosen stage away, every stage is printed, whateve
   expect tab.value("Stages") == "all" and previewed(tab) == "1-11 12-17"
   for _ in 0..2 { tab.click("Redo") }
   expect tab.value("Stages") == "all" and previewed(tab) == "1-2 3-17"
+}
+
+// A stage in a plain model. No two stages that she starts ever have the same `birth`.
+data Run { birth: Int, steps: Int }
+
+// Starts, joins or moves a stage, on both the page and the model.
+fn restage(tab: BrowserTab, edit runs: List<Run>, birth: Int, edit dice: random.Rng) {
+  at = if runs.size == 1 { 0 } else { 1 + dice.below(runs.size - 1) }
+  if at == 0 or (runs.size < 4 and runs[at].steps > 1 and dice.below(3) == 0) {
+    kept = 1 + dice.below(runs[at].steps - 1)
+    start_stage_at(tab, runs[..at].sum(run => run.steps) + kept + 1)
+    runs.insert(at + 1, Run { birth, steps: runs[at].steps - kept })
+    runs[at].steps = kept
+    return
+  }
+
+  tab.click(stage_heading(at + 1))
+  if dice.below(2) == 0 {
+    change_stage(tab, "Move stage earlier")
+    runs.swap(at, at - 1)
+  } else {
+    change_stage(tab, "Join to the stage before")
+    joined = runs.remove(at)
+    runs[at - 1].steps += joined.steps
+  }
+}
+
+test "through any Undos and Redos, Print has every stage, or one that she chose and that never went" {
+  set_time_limit(240s)
+  tab = open_with(Book { variants: [in_stages([("", "A4>A3 A3>D4 D4>G3 G3>C4 C4>F3 A3>E4")])] })
+  var dice = random.new(each(1..=3)), states: List<List<Run>> = [[Run { birth: 0, steps: 6 }]]
+  for birth in 1..=6 {
+    var runs = states[birth - 1]
+    restage(tab, edit runs, birth, edit dice)
+    states.push(runs)
+  }
+
+  tab.click(role(:tab, "Print"))
+  var now = 6, chosen: Int? = none, was_gone = false
+  for turn in 0..18 {
+    if states[now].size > 1 and chosen is none and not was_gone {
+      at = 1 + dice.below(states[now].size - 1)
+      tab.type("Stages", "Stage {at + 1} of {states[now].size}")
+      chosen = states[now][at].birth
+    }
+
+    // She goes back to the start, forward to the end, and back again.
+    tab.click(if turn / 6 == 1 { "Redo" } else { "Undo" })
+    now += if turn / 6 == 1 { 1 } else { -1 }
+    if turn % 3 == 2 { was_gone = false }
+    if chosen is not none and not states[now].any(run => run.birth == chosen) {
+      (chosen, was_gone) = (none, true)
+    }
+
+    var wanted = List<Text>(), done = 0
+    for run in states[now] {
+      if (chosen else run.birth) == run.birth { wanted.push("{done + 1}-{done + run.steps}") }
+      done += run.steps
+    }
+
+    expect previewed(tab) == wanted.join(" ")
+  }
+}
+
+test "a tab that misses the chosen stage's going doesn't take a new stage for it" {
+  set_time_limit(120s)
+  tab = open_print(Book { variants: [in_stages([("", "A4>A3"), ("", "A3>D4 D4>G3")])] })
+  tab.type("Stages", "Stage 2 of 2")
+
+  // A tab that's frozen sees only the last of another's saves.
+  other = open_tab("/", browser: "other")
+  other.store(:local, "tuning-strips", tab.stored(:local, "tuning-strips"))
+  other.click(stage_heading(2))
+  change_stage(other, "Join to the stage before")
+  is_empty = each(false, true)
+  if is_empty { other.click("New stage") } else { start_stage_at(other, 3) }
+  tab.store(:unsent, "tuning-strips", other.stored(:unsent, "tuning-strips"))
+  expect tab.value("Stages") == "all" and previewed(tab) == if is_empty { "1-3" } else { "1-2 3-3" }
 }
