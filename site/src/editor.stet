@@ -107,7 +107,8 @@ pub fn move_by(id: Int, by: Int) {
 
 pub fn start_stage_at(id: Int) {
   at = desk.variant.position(id) else return
-  desk.change_variant(it => it.divide_at(at))
+  seed = desk.stage_seed()
+  desk.change_variant(it => it.divide_at(at, seed: seed))
   select(id)
 }
 

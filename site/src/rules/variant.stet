@@ -115,10 +115,10 @@ pub fn Variant.toggle_test_note(edit self, note: Note) {
   if @test_notes.has(note) { _ = @test_notes.swap_remove(note) } else { @test_notes.add(note) }
 }
 
-fn unused_id(used: [Int]) -> Int {
+fn unused_id(used: [Int], seed: u32 = 0) -> Int {
   claim every id in used { id != result }
 
-  var id = used.size + 1
+  var id = used.size + 1 + Int(seed)
   while used.has(id) { id += 1 }
   id
 }
@@ -239,25 +239,26 @@ pub fn Variant.unpin_all(edit self) {
   @steps = @steps.map(step => Step { ..step, pin: none })
 }
 
-// Starts an unnamed stage at a step, which can't be the first of its own.
-pub fn Variant.divide_at(edit self, at: Size) {
+// Starts an unnamed stage at a step, which can't be the first of its own. Its id is made from
+// `seed`.
+pub fn Variant.divide_at(edit self, at: Size, seed: u32 = 0) {
   require at < @steps.size and @stages[@stage_of(at)].start < at
   spec place = old @stage_of(at) + 1
   claim identical(self, Variant { ..old self, stages: @stages })
   claim @stages[..place] + @stages[place + 1..] == old @stages
   claim @stages[place].start == at and @stages[place].name == ""
 
-  id = unused_id(@stages.map(stage => stage.id))
+  id = unused_id(@stages.map(stage => stage.id), seed: seed)
   @stages.insert(@stage_of(at) + 1, Stage { id, start: at })
 }
 
-pub fn Variant.add_stage(edit self) {
+pub fn Variant.add_stage(edit self, seed: u32 = 0) {
   spec place = old @stages.size
   claim identical(self, Variant { ..old self, stages: @stages })
   claim @stages.size == place + 1 and @stages[..place] == old @stages
   claim @steps_in(place).is_empty() and @stages[place].name == ""
 
-  @stages.push(Stage { id: unused_id(@stages.map(stage => stage.id)), start: @steps.size })
+  @stages.push(Stage { id: unused_id(@stages.map(stage => stage.id), seed: seed), start: @steps.size })
 }
 
 pub fn Variant.rename_stage(edit self, stage: Size, name: StageName) {

@@ -33,6 +33,13 @@ pub view Printing() {
   live chosen = desk.variant.stage_position(@chosen_id)
   live strips = printout.strips(desk.strips, @chosen)
 
+  // Undo or Redo may bring the stage back, but by then she has seen that every stage is printed.
+  task forget_missing_stage {
+    run while @chosen_id is not none and @chosen is none
+
+    @chosen_id = none
+  }
+
   <div class="printing">
     <Choices strips={@strips}>
       if desk.variant.stages.size > 1 {

@@ -7,7 +7,8 @@ import ../rules/variant { StageName }
 import ./name_dialog { NameDialog }
 
 fn add() {
-  desk.change_variant(it => it.add_stage())
+  seed = desk.stage_seed()
+  desk.change_variant(it => it.add_stage(seed: seed))
   editor.choose_stage(desk.variant.stages.size - 1)
 }
 
