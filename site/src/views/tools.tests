@@ -105,6 +105,13 @@ test "a step that tunes from an untuned test note is still flagged, and only it 
   expect tab.texts(css(".alert")) == ["A note isn’t set yet in step 2. Flags are printed too."]
 }
 
+test "a check on that test note is still spared, after the step that's flagged for it" {
+  set_time_limit(120s)
+  tab = open_listed(in_stages([("", "F3>C4 F3-A4")]))
+  mark(tab, "F3")
+  expect said(tab, "flag") == "1 F3 isn’t set yet" and said(tab, "remark") == "2 test note F3"
+}
+
 test "the fork's note gets no remark, whichever fork is chosen" {
   set_time_limit(120s)
   tab = open_listed(in_stages([("", "A4-C5")]))
