@@ -11,7 +11,7 @@ from chromium import open_tab
 WIDTHS = [320, 447, 448, 639, 640, 959, 960, 1280]
 HEIGHTS = [320, 400, 480, 575, 576, 703, 704, 1100]
 
-# The page is shown in a frame, since Chromium now and then hangs if its own window is resized so often.
+# The page is shown in a frame, since Chromium can hang if its own window is resized so often.
 SHOW = """async (address, book) => {
     if (book) localStorage['tuning-strips'] = JSON.stringify(book)
     document.body.innerHTML = `<iframe src="${address}" style="border: 0"></iframe>`
@@ -35,8 +35,8 @@ OUT_OF_REACH = """selector => {
     }
     const shows = (element, [across, down]) => {
         const { x, y, width, height } = element.getBoundingClientRect()
-        const hit = document.elementFromPoint(x + 1 + across * (width - 2), y + 1 + down * (height - 2))
-        return element.contains(hit)
+        const point = [x + 1 + across * (width - 2), y + 1 + down * (height - 2)]
+        return element.contains(document.elementFromPoint(...point))
     }
     const reaches = (element, points) => [0.5, 0, 1].some(share => {
         scroll(element, share)
@@ -57,7 +57,9 @@ CLICK = """async selector => {
     await new Promise(go => setTimeout(go, 50))
 }"""
 
-SUBJECTS = "() => [...frames[0].document.querySelectorAll('.step .subject')].map(it => it.textContent)"
+SUBJECTS = """() => {
+    return [...frames[0].document.querySelectorAll('.step .subject')].map(it => it.textContent)
+}"""
 
 
 def show(tab, is_touch, book=None):
@@ -92,8 +94,9 @@ def change_the_starter(tab):
 
 def try_every_layout(tab):
     """The last step has all six buttons, and the longest words about its interval."""
-    steps = [{"id": id, "action": {"remind": 40}, "wording": "Listen again. " * 7} for id in range(20)]
-    steps.append({"id": 20, "action": {"tune": {"from": 2, "to": 84}}, "pin": {"across": 0, "up": 40000}})
+    steps = [{"id": id, "action": {"remind": 40}, "wording": "Listen. " * 12} for id in range(20)]
+    steps.append({"id": 20, "action": {"tune": {"from": 2, "to": 84}},
+                  "pin": {"across": 0, "up": 40000}})
     stages = [{"id": 1, "start": 0}, {"id": 2, "start": 10, "name": "W" * 32}]
     for is_touch, is_chosen in itertools.product([True, False], repeat=2):
         show(tab, is_touch, {"variants": [{"name": "Lesson", "steps": steps, "stages": stages}]})

@@ -1,5 +1,5 @@
 #!/usr/bin/env python3
-"""Saves the longest lesson and opens it again in the built page, and tries files that are too large."""
+"""Saves the longest lesson in the built page and opens it again, and tries huge files."""
 import json
 import time
 
@@ -38,7 +38,8 @@ def lesson(steps, stages):
     return {
         "name": "Lesson",
         "steps": [{"id": at + 1, "action": {"tune": {"from": 37 + at % 12, "to": 49}},
-                   "wording": "うなりをよく聞いて、" * 10, "pin": {"across": at, "up": 40000}}
+                   "wording": "うなりをよく聞いて、" * 10,
+                   "pin": {"across": at, "up": 40000}}
                   for at in range(steps)],
         "stages": [{"id": at + 1, "name": "音" * 32, "start": at * steps // stages}
                    for at in range(stages)],
@@ -58,7 +59,7 @@ def main():
 
     with open_tab() as tab:
         # The second is under 1 MB, and would take many minutes to lay out.
-        crowd = {"name": "x", "steps": [{"id": id, "action": {"remind": 1}} for id in range(24_000)]}
+        crowd = {"name": "x", "steps": [{"id": n, "action": {"remind": 1}} for n in range(24_000)]}
         for count, file in enumerate([(saved, 50_000_000), (json.dumps(crowd), 0)], start=1):
             start = time.monotonic()
             tab.run(OPEN, *file)

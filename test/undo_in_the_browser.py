@@ -55,7 +55,8 @@ def expect_no_change(tab, give, last, cursor):
         give(tab, command)
         case = f"{command} {give.__name__} at {cursor}, after typing in {last}"
         assert tab.run(LOOK) == before, f"{case}: {before} became {tab.run(LOOK)}"
-        assert give is from_a_script or tab.run("it => document.activeElement.matches(it)", cursor), case
+        if give is from_the_menu:
+            assert tab.run("it => document.activeElement.matches(it)", cursor), case
 
 
 def type_in_each(tab, last):

@@ -258,7 +258,10 @@ pub fn Variant.add_stage(edit self, seed: u32 = 0) {
   claim @stages.size == place + 1 and @stages[..place] == old @stages
   claim @steps_in(place).is_empty() and @stages[place].name == ""
 
-  @stages.push(Stage { id: unused_id(@stages.map(stage => stage.id), seed: seed), start: @steps.size })
+  @stages.push(Stage {
+    id: unused_id(@stages.map(stage => stage.id), seed: seed),
+    start: @steps.size,
+  })
 }
 
 pub fn Variant.rename_stage(edit self, stage: Size, name: StageName) {
