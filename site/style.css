@@ -43,6 +43,9 @@ html, body { background: light-dark(#f6f1e7, #1c1917) }
 .variant-bar [role="tablist"] { max-width: 100%; margin: 0 0.75rem 0 0; border: 0; box-shadow: none }
 [role="tabpanel"] { margin: 0; padding: 0 }
 
+/* A variant's name may be one long word. */
+dialog h2 { overflow-wrap: anywhere }
+
 /* Lower down, a toast would cover the field that it's about, or the selected step. */
 .toasts { --toasts-inset: 3.4rem 1rem auto auto }
 

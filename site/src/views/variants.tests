@@ -259,3 +259,11 @@ test "whatever another tab saves while she's asked, no variant goes but the one 
     expect left == meanwhile and tab.screen().contains("“C4” wasn’t deleted")
   }
 }
+
+test "the question shows the whole of a long name on a phone" {
+  set_time_limit(120s)
+  tab = open_with(Book { variants: [Variant("W".repeat(48)), Variant("Other")] })
+  tab.resize(320, 320)
+  for button in ["This variant", "Delete"] { tab.click(button) }
+  expect not tab.overflows_horizontally(css("dialog"))
+}
