@@ -3,7 +3,7 @@ import random
 import test_tabs { BrowserTab, css }
 import ./helpers {
   change_stage, enter_in, key_flags, key_numbers, mark, marked_keys, open_empty, play,
-  stage_heading, step_row,
+  press_for_step, stage_heading,
 }
 
 with test_tabs
@@ -154,11 +154,6 @@ type Edit =
   | join
   | toggle_mark
 
-fn press_for_step(tab: BrowserTab, at: Int, button: Str) {
-  if tab.attribute(step_row(at + 1), "aria-pressed") != "true" { tab.click(step_row(at + 1)) }
-  tab.click(button)
-}
-
 // Makes an edit on both the page and the model. If it doesn't apply, a step is added instead, and
 // its position is returned.
 fn make_edit(tab: BrowserTab, edit model: Model, edit dice: random.Rng, kinds: [Edit]) -> Int? {
@@ -171,15 +166,15 @@ fn make_edit(tab: BrowserTab, edit model: Model, edit dice: random.Rng, kinds: [
   if model.stages > 1 { tab.click(stage_heading(shown + 1)) }
   match kinds[dice.below(kinds.size)] {
     :move_earlier if is_step and is_first and own > 0 => {
-      press_for_step(tab, at, "Move earlier")
+      press_for_step(tab, at + 1, "Move earlier")
       model.lines[at].stage -= 1
     }
     :move_later if is_step and is_last and own + 1 < model.stages => {
-      press_for_step(tab, at, "Move later")
+      press_for_step(tab, at + 1, "Move later")
       model.lines[at].stage += 1
     }
     :divide if is_step and not is_first => {
-      press_for_step(tab, at, "Start a stage here")
+      press_for_step(tab, at + 1, "Start a stage here")
       for edit line in model.lines[at..] { line.stage += 1 }
       model.stages += 1
     }
@@ -208,20 +203,20 @@ fn make_edit(tab: BrowserTab, edit model: Model, edit dice: random.Rng, kinds: [
       model.stages -= 1
     }
     :move_earlier if is_step and at > 0 => {
-      press_for_step(tab, at, "Move earlier")
+      press_for_step(tab, at + 1, "Move earlier")
       model.lines.swap(at, at - 1)
     }
     :move_later if at + 1 < model.lines.size => {
-      press_for_step(tab, at, "Move later")
+      press_for_step(tab, at + 1, "Move later")
       model.lines.swap(at, at + 1)
     }
     :swap if is_step and not model.lines[at].is_check => {
-      press_for_step(tab, at, "Swap its notes")
+      press_for_step(tab, at + 1, "Swap its notes")
       line = model.lines[at]
       model.lines[at] = Line { ..line, from: line.to, to: line.from }
     }
     :delete if is_step => {
-      press_for_step(tab, at, "Delete step")
+      press_for_step(tab, at + 1, "Delete step")
       _ = model.lines.remove(at)
     }
     :toggle_mark => {

@@ -1,15 +1,22 @@
-// Steps that many page tests take.
+// What many tests share: ways to work the page, ways to read it, and lessons to begin from.
 import json
-import test_tabs { BoundingBox, BrowserTab, css, open_blank_tab, role }
+import test_tabs { BoundingBox, BrowserTab, TestFile, css, open_blank_tab, role }
 import ./rules/book { Book }
 import ./rules/notes
-import ./rules/sequence { Pair, Wording }
-import ./rules/variant { StageName, Variant }
+import ./rules/sequence { Action, Pair, Wording }
+import ./rules/variant { Name, StageName, Variant }
 
-pub fn open_with(book: Book) -> BrowserTab {
+// Working the page.
+
+// Where a test begins: on the Design screen, on the Print screen, or under the print styles.
+pub type Place = design | preview | paper
+
+pub fn open_with(book: Book, at: Place = :design) -> BrowserTab {
   tab = open_blank_tab()
   tab.store(:local, "tuning-strips", json.encode(book))
   tab.visit("/")
+  if at == :preview { tab.click(role(:tab, "Print")) }
+  if at == :paper { tab.set_printing(true) }
   tab
 }
 
@@ -17,21 +24,40 @@ pub fn open_empty() -> BrowserTab { open_with(Book { variants: [Variant("Lesson"
 
 pub fn piano_key(name: Str) -> Text { css("#key-{notes.named(name)}") }
 
+pub fn step_row(number: Int) -> Text { css(".step[data-step='{number}']") }
+
+pub fn stage_heading(number: Int) -> Text { css(".stage[data-stage='{number}'] .stage-heading") }
+
 // Clicks each of some keys, such as "A4 A3".
 pub fn play(tab: BrowserTab, names: Str) {
   for name in names.words() { tab.click(piano_key(name)) }
 }
 
-// One part of every label on the editor's strip, such as its "headline".
-pub fn on_strip(tab: BrowserTab, part: Str) -> List<Text> {
-  tab.texts(css(".standing .label .{part}"))
+// Clicks some keys with "Test note".
+pub fn mark(tab: BrowserTab, names: Str) {
+  tab.click("Test note")
+  play(tab, names)
 }
-
-pub fn step_row(number: Int) -> Text { css(".step[data-step='{number}']") }
 
 pub fn enter_in(tab: BrowserTab, field: Str, text: Str) {
   tab.type(field, text)
   tab.press("enter")
+}
+
+// Selects a step, unless it's selected already, and presses one of its buttons.
+pub fn press_for_step(tab: BrowserTab, number: Int, button: Str) {
+  if tab.attribute(step_row(number), "aria-pressed") != "true" { tab.click(step_row(number)) }
+  tab.click(button)
+}
+
+pub fn change_stage(tab: BrowserTab, choice: Str) {
+  tab.click("This stage")
+  tab.click(role(:menuitem, choice))
+}
+
+pub fn rename_stage(tab: BrowserTab, name: Str) {
+  change_stage(tab, "Rename stage…")
+  enter_in(tab, "Name", name)
 }
 
 pub fn add_variant(tab: BrowserTab, choice: Str) {
@@ -39,7 +65,45 @@ pub fn add_variant(tab: BrowserTab, choice: Str) {
   tab.click(role(:menuitem, choice))
 }
 
+pub fn change_variant(tab: BrowserTab, choice: Str) {
+  tab.click("This variant")
+  tab.click(role(:menuitem, choice))
+}
+
+pub fn save_as_file(tab: BrowserTab) -> TestFile {
+  change_variant(tab, "Save as a file")
+  tab.downloads().last() else panic("no file was saved")
+}
+
+pub fn open_a_file(tab: BrowserTab, file: TestFile) {
+  tab.add_file(file.name, "application/json", file.body)
+  tab.type("Open a file", file.name)
+}
+
+// Reading it.
+
+// One part of every label on the editor's strip, such as its "headline".
+pub fn on_strip(tab: BrowserTab, part: Str) -> List<Text> {
+  tab.texts(css(".standing .label .{part}"))
+}
+
+// What the editor's strip says of its stage, such as "Stage 2 of 3 · Sharps".
+pub fn shown_stage(tab: BrowserTab) -> Text { tab.texts(css(".standing .strip-stage")).join("") }
+
+// The numbers under each of the list's headings, such as "1 2 | 3".
+pub fn outline(tab: BrowserTab) -> Text {
+  List
+    .filled_by(
+      tab.count(css(".stage")),
+      at => tab.texts(css(".stage[data-stage='{at + 1}'] .ordinal")).join(" "),
+    )
+    .join(" | ")
+}
+
 pub fn variant_names(tab: BrowserTab) -> List<Text> { tab.texts(css(".variant-bar [role=tab]")) }
+
+// The keys that have a test note's badge, from the bass up.
+pub fn marked_keys(tab: BrowserTab) -> List<Text> { tab.texts(css(".key:has(.test-badge)")) }
 
 // The flags on the keys of some drawings of a strip, from the bass up, such as "C4 2+".
 pub fn key_flags(tab: BrowserTab, drawing: Str) -> List<Text> {
@@ -60,24 +124,39 @@ pub fn key_numbers(tab: BrowserTab, drawing: Str) -> List<Text> {
   })
 }
 
-// Each stage has a name and its steps, where "A4>A3" tunes and "G3-E4" checks.
-pub fn in_stages(stages: [(StageName, Text)]) -> Variant {
-  var made = Variant("Lesson")
-  for stage, (name, steps) in stages {
+// CSS defines a printed inch as 96 pixels.
+pub const pixels_per_mm = 96.0 / 25.4
+
+pub fn is_inside(box: BoundingBox, frame: BoundingBox) -> Bool {
+  frame.x <= box.x
+    and box.x + box.width <= frame.x + frame.width
+    and frame.y <= box.y
+    and box.y + box.height <= frame.y + frame.height
+}
+
+// Lessons.
+
+// "A4>A3" tunes, "G3-E4" checks, and "C4" is a reminder.
+fn action_of(step: Str) -> Action {
+  ends = step.replace("-", " ").replace(">", " ").words().list().map(it => notes.named(it))
+  [from, to] = ends else return :remind(ends[0])
+  if step.has('>') { :tune(Pair { from, to }) } else { :check(Pair { from, to }) }
+}
+
+// Each stage has a name and its steps, such as "A4>A3 G3-E4".
+pub fn in_stages(stages: [(StageName, Text)], name: Name = "Lesson") -> Variant {
+  var made = Variant(name)
+  for stage, (stage_name, steps) in stages {
     if stage > 0 { made.add_stage() }
-    made.rename_stage(stage, name)
-    for step in steps.words() {
-      ends = step.replace("-", " ").replace(">", " ").words().list().map(it => notes.named(it))
-      pair = Pair { from: ends[0], to: ends[1] }
-      made.insert(
-        made.steps.size,
-        if step.has('>') { :tune(pair) } else { :check(pair) },
-        stage: stage,
-      )
-    }
+    made.rename_stage(stage, stage_name)
+    for step in steps.words() { made.insert(made.steps.size, action_of(step), stage: stage) }
   }
 
   made
+}
+
+pub fn in_one_stage(steps: Str, name: Name = "Lesson") -> Variant {
+  in_stages([("", steps)], name: name)
 }
 
 // A real lesson of 27 steps.
@@ -89,6 +168,17 @@ pub fn real_lesson() -> Variant {
   ])
 }
 
+// Two stages need C4 before the third sets it.
+pub fn late_c4() -> Variant {
+  in_stages([("One", "A4>A3 C4>G4"), ("Two", "C4>F3 C4>E4"), ("Three", "A3>C4")])
+}
+
+// F3 proves an octave and a fourth before step 6 tunes it.
+pub fn lesson_on_f3() -> Variant { in_one_stage("A4>A3 F3-A3 F3-A4 A3>D4 F3-D4 A3>F3 F3-A3") }
+
+// C4 has both a flag and a number.
+pub fn muddle() -> Variant { in_one_stage("A4>A3 C4>G4 C4>F3 E4-A3 A3>C4") }
+
 // Fifths up and down the piano, each with the same wording, in stages of about the same length.
 pub fn long_lesson(steps: Size, stages: Size, wording: Wording) -> Variant {
   var made = Variant("Lesson")
@@ -98,55 +188,4 @@ pub fn long_lesson(steps: Size, stages: Size, wording: Wording) -> Variant {
 
   for stage in 1..stages { made.divide_at(stage * steps / stages) }
   made
-}
-
-// Two stages need C4 before the third sets it.
-pub fn late_c4() -> Variant {
-  in_stages([("One", "A4>A3 C4>G4"), ("Two", "C4>F3 C4>E4"), ("Three", "A3>C4")])
-}
-
-pub fn stage_heading(number: Int) -> Text { css(".stage[data-stage='{number}'] .stage-heading") }
-
-// What the editor's strip says of its stage, such as "Stage 2 of 3 · Sharps".
-pub fn shown_stage(tab: BrowserTab) -> Text { tab.texts(css(".standing .strip-stage")).join("") }
-
-// The numbers under each of the list's headings, such as "1 2 | 3".
-pub fn outline(tab: BrowserTab) -> Text {
-  List
-    .filled_by(
-      tab.count(css(".stage")),
-      at => tab.texts(css(".stage[data-stage='{at + 1}'] .ordinal")).join(" "),
-    )
-    .join(" | ")
-}
-
-pub fn change_stage(tab: BrowserTab, choice: Str) {
-  tab.click("This stage")
-  tab.click(role(:menuitem, choice))
-}
-
-pub fn rename_stage(tab: BrowserTab, name: Str) {
-  change_stage(tab, "Rename stage…")
-  enter_in(tab, "Name", name)
-}
-
-// F3 proves an octave and a fourth before step 6 tunes it.
-pub fn lesson_on_f3() -> Variant {
-  in_stages([("", "A4>A3 F3-A3 F3-A4 A3>D4 F3-D4 A3>F3 F3-A3")])
-}
-
-// Clicks some keys with "Test note".
-pub fn mark(tab: BrowserTab, names: Str) {
-  tab.click("Test note")
-  play(tab, names)
-}
-
-// The keys that have a test note's badge, from the bass up.
-pub fn marked_keys(tab: BrowserTab) -> List<Text> { tab.texts(css(".key:has(.test-badge)")) }
-
-pub fn is_inside(box: BoundingBox, frame: BoundingBox) -> Bool {
-  frame.x <= box.x
-    and box.x + box.width <= frame.x + frame.width
-    and frame.y <= box.y
-    and box.y + box.height <= frame.y + frame.height
 }

@@ -1,7 +1,8 @@
 import json
-import test_tabs { css, open_tab }
+import test_tabs { TestFile, css, open_tab }
 import ./helpers {
-  enter_in, key_numbers, long_lesson, on_strip, open_empty, open_with, play, variant_names,
+  enter_in, key_numbers, long_lesson, on_strip, open_a_file, open_empty, open_with, play,
+  save_as_file, variant_names,
 }
 import ./rules/book { Book }
 
@@ -12,13 +13,11 @@ test "a saved variant opens in another browser, beside what's there" {
   play(teacher, "A4 F4")
   teacher.type("Your wording", "Très vite")
   enter_in(teacher, "Pitch in hertz", "415")
-  teacher.click("This variant")
-  teacher.click("Save as a file")
-  saved = teacher.downloads()[0]
+  saved = save_as_file(teacher)
+  expect saved.name == "Lesson.strip.json"
 
   apprentice = open_tab("/", browser: "apprentice")
-  apprentice.add_file(saved.name, "application/json", saved.body)
-  apprentice.type("Open a file", "Lesson.strip.json")
+  open_a_file(apprentice, saved)
   expect variant_names(apprentice) == ["Fourths and fifths", "Lesson"]
   expect on_strip(apprentice, "headline") == ["13.1 wide"]
   expect on_strip(apprentice, "wording") == ["Très vite"]
@@ -26,12 +25,8 @@ test "a saved variant opens in another browser, beside what's there" {
 
 test "any other file is refused, and changes nothing" {
   tab = open_empty()
-  tab.add_file(
-    "odd.json",
-    "application/json",
-    `{"name":"x","steps":[{"id":1,"action":{"remind":89}}]}`,
-  )
-  tab.type("Open a file", "odd.json")
+  odd = `{"name":"x","steps":[{"id":1,"action":{"remind":89}}]}`
+  open_a_file(tab, TestFile { name: "odd.json", body: odd.bytes })
   expect tab.is_visible("“odd.json” isn’t a strip that this page saved.")
   expect variant_names(tab) == ["Lesson"]
 }
@@ -39,8 +34,7 @@ test "any other file is refused, and changes nothing" {
 test "a file from before stages opens as one, whose strip reaches the fork and names no stage" {
   tab = open_empty()
   older = `{"name":"Old","steps":[{"id":1,"action":{"tune":{"from":33,"to":37}}}]}`
-  tab.add_file("old.json", "application/json", older)
-  tab.type("Open a file", "old.json")
+  open_a_file(tab, TestFile { name: "old.json", body: older.bytes })
   expect tab.count(css(".stage")) == 1 and not tab.screen().contains("Stage 1")
   tab.set_printing(true)
   expect tab.texts(css(".sheet-heading, .strip-title")) == ["Sheet 1 of 1 · F3 to A4 · Old", "Old"]
@@ -52,12 +46,10 @@ test "a long lesson with a sentence on each step opens again" {
   sentence = "Listen to the beats and compare them with the last check: a little faster, and never with a jump."
   lesson = long_lesson(640, 40, sentence)
   teacher = open_with(Book { variants: [lesson] })
-  for button in ["This variant", "Save as a file"] { teacher.click(button) }
-  saved = teacher.downloads()[0]
+  saved = save_as_file(teacher)
 
   apprentice = open_tab("/", browser: "apprentice")
-  apprentice.add_file(saved.name, "application/json", saved.body)
-  apprentice.type("Open a file", saved.name)
+  open_a_file(apprentice, saved)
   expect variant_names(apprentice) == ["Fourths and fifths", "Lesson"]
   expect json.decode<Book>(apprentice.stored(:unsent, "tuning-strips") else "").variant() == lesson
 }

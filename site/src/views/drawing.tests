@@ -1,6 +1,7 @@
 // The flags on the keys, wherever the strip is drawn.
 import test_tabs { BrowserTab, css, role }
-import ../helpers { key_flags, open_empty, play }
+import ../helpers { key_flags, muddle, open_empty, open_with, play }
+import ../rules/book { Book }
 
 with test_tabs
 
@@ -31,19 +32,9 @@ test "a key is flagged in print, even if its step's label is hidden under anothe
   expect not cover.overlaps(tab.bounding_box(css(".leaf .key-flag")))
 }
 
-fn open_muddle() -> BrowserTab {
-  tab = open_empty()
-  play(tab, "A4 A3 C4 G4 C4 F3")
-  tab.click("Check")
-  play(tab, "E4 A3")
-  tab.click("Tune")
-  play(tab, "A3 C4")
-  tab
-}
-
 test "a key's flag gives the first step that needs it, on every screen, and its number stays" {
   set_time_limit(120s)
-  tab = open_muddle()
+  tab = open_with(Book { variants: [muddle()] })
   for (screen, drawing) in [
     ("Design", ".standing"), ("Compare", ".strip-card"), ("Print", ".leaf"),
   ] {
@@ -55,7 +46,7 @@ test "a key's flag gives the first step that needs it, on every screen, and its 
 
 test "the keys' flags follow a step that's dragged up the list, and its undo" {
   set_time_limit(120s)
-  tab = open_muddle()
+  tab = open_with(Book { variants: [muddle()] })
   tab.hover(css(".step-list li:nth-child(5) button:not(.step)"))
   tab.pointer_down()
   tab.point_at(css("#step-list"), 20.0, 120.0)

@@ -1,8 +1,8 @@
 // Marking test notes on the keys.
-import test_tabs { css, open_tab, role }
+import test_tabs { TestFile, css, open_tab, role }
 import ../helpers {
-  add_variant, key_flags, lesson_on_f3, mark, marked_keys, on_strip, open_empty, open_with,
-  piano_key, play, shown_stage, step_row,
+  add_variant, key_flags, lesson_on_f3, mark, marked_keys, on_strip, open_a_file, open_empty,
+  open_with, piano_key, play, press_for_step, save_as_file, shown_stage, step_row,
 }
 import ../rules/book { Book }
 import ../rules/notes
@@ -57,8 +57,7 @@ test "a badge is on its own key and under no other, at any zoom" {
 test "a test note serves every stage, and marking it or undoing that shows no other" {
   set_time_limit(120s)
   tab = open_with(Book { variants: [lesson_on_f3()] })
-  tab.click(step_row(4))
-  tab.click("Start a stage here")
+  press_for_step(tab, 4, "Start a stage here")
   mark(tab, "F3")
   expect tab.count(css(".flag")) == 0 and shown_stage(tab) == "Stage 2 of 2"
   tab.click("Undo")
@@ -72,11 +71,7 @@ test "marks outlast a reload, a copy and a file, and each variant has its own" {
   mark(tab, "F3")
   tab.reload()
   add_variant(tab, "Copy of this one")
-  tab.click("This variant")
-  tab.click("Save as a file")
-  saved = tab.downloads()[0]
-  tab.add_file(saved.name, "application/json", saved.body)
-  tab.type("Open a file", saved.name)
+  open_a_file(tab, save_as_file(tab))
   for name in ["Lesson", "Lesson 2 2", "Lesson 2"] {
     tab.click(role(:tab, name))
     expect marked_keys(tab) == ["F3"]
@@ -94,8 +89,7 @@ test "marks outlast a reload, a copy and a file, and each variant has its own" {
   expect marked_keys(tab) == ["F3"]
 
   older = `{"name":"Old","steps":[{"id":1,"action":{"check":{"from":33,"to":49}}}]}`
-  tab.add_file("old.json", "application/json", older)
-  tab.type("Open a file", "old.json")
+  open_a_file(tab, TestFile { name: "old.json", body: older.bytes })
   expect marked_keys(tab) == [] and on_strip(tab, "flag") == ["F3 isn’t set yet"]
 }
 

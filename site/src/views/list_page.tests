@@ -1,20 +1,18 @@
 import test_tabs { css, role }
-import ../helpers { enter_in, in_stages, is_inside, open_with, real_lesson }
+import ../helpers {
+  enter_in, in_one_stage, in_stages, is_inside, open_with, pixels_per_mm, real_lesson,
+}
 import ../rules/book { Book }
 import ../rules/sequence { Pair }
 import ../rules/variant { Variant }
 
 with test_tabs
 
-// CSS defines a printed inch as 96 pixels.
-const pixels_per_mm = 96.0 / 25.4
-
 fn numbers(from: Int, to: Int) -> List<Text> { List.filled_by(to - from + 1, at => "{from + at}") }
 
 test "the list comes after the strips, with the printed stages' steps under their headings" {
   set_time_limit(180s)
-  tab = open_with(Book { paper: :a3, variants: [real_lesson()] })
-  tab.click(role(:tab, "Print"))
+  tab = open_with(Book { paper: :a3, variants: [real_lesson()] }, at: :preview)
   expect tab.count(css(".list-page")) == 0
   tab.click("List the steps")
   tab.reload()
@@ -45,7 +43,7 @@ test "the list comes after the strips, with the printed stages' steps under thei
 }
 
 test "the list follows the pitch, and gives wording and flags, with no heading for an only stage" {
-  var made = in_stages([("", "F3-A3")])
+  var made = in_one_stage("F3-A3")
   made.insert(1, :remind(49), wording: "6.9 at A440")
   tab = open_with(Book { variants: [made], lists_steps: true })
   enter_in(tab, "Pitch in hertz", "415")
@@ -68,8 +66,8 @@ test "the list follows the pitch, and gives wording and flags, with no heading f
 
 test "an empty stage isn't listed, and a variant with no steps has no list" {
   (steps, pages) = each(("A4>A3", 1), ("", 0))
-  tab = open_with(Book { variants: [in_stages([("", ""), ("", steps)])], lists_steps: true })
-  tab.set_printing(true)
+  book = Book { variants: [in_stages([("", ""), ("", steps)])], lists_steps: true }
+  tab = open_with(book, at: :paper)
   expect tab.texts(css(".list-heading")) == List.filled(pages, "Stage 2 of 2")
   expect tab.count(css(".leaf")) == 1 + pages
 }
@@ -101,8 +99,7 @@ test "with the longest names and wording, every title and every listed step is w
   (paper, letters) =
     each((Paper.a4, sentence), (Paper.letter, sentence), (:letter, "W"), (:legal, "m"), (:a3, "音"))
   made = fullest(letters)
-  tab = open_with(Book { paper, variants: [made], lists_steps: true })
-  tab.set_printing(true)
+  tab = open_with(Book { paper, variants: [made], lists_steps: true }, at: :paper)
 
   // A title has to end before the first join, and any sheet's heading at its margin.
   for stage in 1..=12 {
@@ -146,8 +143,7 @@ test "under the longest wording, every remark has a line to itself, inside the m
     made.insert(at, :check(Pair { from: 34, to: 49 }), wording: filled(sentence, 100))
   }
 
-  tab = open_with(Book { variants: [made], lists_steps: true })
-  tab.set_printing(true)
+  tab = open_with(Book { variants: [made], lists_steps: true }, at: :paper)
   expect tab.texts(css(".listed .remark")) == List.filled(20, "test note F♯3")
   frames = tab.bounding_boxes(css(".list-page"))
   expect frames.size > 1

@@ -1,8 +1,8 @@
 import random
 import test_tabs { BrowserTab, css, open_tab, role }
 import ../helpers {
-  add_variant, change_stage, enter_in, in_stages, key_numbers, late_c4, open_empty, open_with, play,
-  real_lesson, stage_heading, step_row,
+  add_variant, change_stage, enter_in, in_one_stage, in_stages, key_numbers, late_c4, open_empty,
+  open_with, pixels_per_mm, play, press_for_step, real_lesson, stage_heading,
 }
 import ../rules/book { Book }
 import ../rules/keyboard { Compass, Keyboard }
@@ -10,9 +10,6 @@ import ../rules/sequence { Pair, Pin }
 import ../rules/variant { Variant }
 
 with test_tabs
-
-// CSS defines a printed inch as 96 pixels.
-const pixels_per_mm = 96.0 / 25.4
 
 // How far the middle of something is from its sheet's left cut, in printed millimeters.
 fn from_cut(tab: BrowserTab, sheet: Int, selector: Str) -> F64 {
@@ -164,8 +161,7 @@ test "labels that were dragged onto each other are warned of" {
     made.pin(made.insert(at, :remind(49)), Pin { across: 0, up: 40_000 })
   }
 
-  tab = open_with(Book { variants: [made] })
-  tab.click(role(:tab, "Print"))
+  tab = open_with(Book { variants: [made] }, at: :preview)
   expect tab.texts(css(".alert")) == ["Labels overlap in steps 2, 3. Drag them apart first."]
 }
 
@@ -199,8 +195,8 @@ test "the strip fits the piano, or else the preview names each step that runs pa
   made.insert(1, :tune(Pair { from: 49, to: note }))
   made.insert(2, :check(Pair { from: note, to: 49 }))
   made.insert(3, :remind(note))
-  tab = open_with(Book { keyboard: Keyboard { compass }, variants: [made], prints_every_key: true })
-  tab.click(role(:tab, "Print"))
+  book = Book { keyboard: Keyboard { compass }, variants: [made], prints_every_key: true }
+  tab = open_with(book, at: :preview)
   if compass == :to_c8 or note == 85 {
     expect tab.has_text(css("#print-summary"), "The strip is 1225 mm long")
     expect tab.texts(css(".alert")) == []
@@ -232,15 +228,10 @@ test "only the sheets are printed, whatever is open, and a dialog is still there
   expect tab.is_visible(css("dialog")) == is_dialog
 }
 
-fn open_print(book: Book) -> BrowserTab {
-  tab = open_with(book)
-  tab.click(role(:tab, "Print"))
-  tab
-}
-
 test "each stage that has steps is printed from a new sheet, or just the one that's chosen" {
   set_time_limit(120s)
-  tab = open_print(Book { variants: [in_stages([("", "A4>A5 A5>A6"), ("", "A6>A7"), ("", "")])] })
+  book = Book { variants: [in_stages([("", "A4>A5 A5>A6"), ("", "A6>A7"), ("", "")])] }
+  tab = open_with(book, at: :preview)
   expect printed(tab, ".sheet-heading") == [
     "Sheet 1 of 2 · A4 to D6 · Lesson · Stage 1 of 3",
     "Sheet 2 of 2 · D♯6 to A6 · Lesson · Stage 1 of 3",
@@ -286,7 +277,7 @@ test "the choice of a stage is forgotten when she leaves Print, opens another va
   set_time_limit(120s)
   var other = late_c4()
   other.rename("Other")
-  tab = open_print(Book { paper: :a3, variants: [late_c4(), other] })
+  tab = open_with(Book { paper: :a3, variants: [late_c4(), other] }, at: :preview)
   for way in ["Design", "Other", "Lesson", "reload"] {
     tab.type("Stages", "Stage 2 of 3 · Two")
     expect printed(tab, ".strip-stage") == ["Stage 2 of 3 · Two"] and tab.is_disabled("Undo")
@@ -298,7 +289,7 @@ test "the choice of a stage is forgotten when she leaves Print, opens another va
 }
 
 test "a variant with no steps prints one blank strip, however many stages it has" {
-  tab = open_print(Book { variants: [in_stages([("", ""), ("", "")])] })
+  tab = open_with(Book { variants: [in_stages([("", ""), ("", "")])] }, at: :preview)
   expect printed(tab, ".sheet-heading") == ["Sheet 1 of 1 · E4 to D5 · Lesson · Stage 1 of 2"]
   tab.type("Stages", "Stage 2 of 2")
   expect printed(tab, ".sheet-heading") == ["Sheet 1 of 1 · E4 to D5 · Lesson · Stage 2 of 2"]
@@ -310,7 +301,7 @@ test "the warnings cover every stage, and labels on different strips don't overl
     made.pin(made.insert(1, :remind(49), stage: stage), Pin { across: 0, up: 40_000 })
   }
 
-  tab = open_print(Book { keyboard: Keyboard { compass: :to_a7 }, variants: [made] })
+  tab = open_with(Book { keyboard: Keyboard { compass: :to_a7 }, variants: [made] }, at: :preview)
   for choice in ["Every stage", "Stage 1 of 3"] {
     tab.type("Stages", choice)
     expect tab.texts(css(".alert")) == [
@@ -332,11 +323,6 @@ test "the sheets are printed, and not a stage's menu or its dialog for a name" {
   }
 }
 
-fn start_stage_at(tab: BrowserTab, number: Int) {
-  if tab.attribute(step_row(number), "aria-pressed") != "true" { tab.click(step_row(number)) }
-  tab.click("Start a stage here")
-}
-
 // The first and last step on each strip in the preview, such as "1-11 12-17".
 fn previewed(tab: BrowserTab) -> Text {
   var runs = List<Text>()
@@ -352,9 +338,9 @@ fn previewed(tab: BrowserTab) -> Text {
 test "once Undo has taken the chosen stage away, every stage is printed, whatever comes back" {
   set_time_limit(120s)
   tab = open_tab("/")
-  start_stage_at(tab, 12)
+  press_for_step(tab, 12, "Start a stage here")
   change_stage(tab, "Join to the stage before")
-  start_stage_at(tab, 3)
+  press_for_step(tab, 3, "Start a stage here")
   tab.click(role(:tab, "Print"))
   tab.type("Stages", "Stage 2 of 2")
   expect previewed(tab) == "3-17"
@@ -374,7 +360,7 @@ fn restage(tab: BrowserTab, edit runs: List<Run>, birth: Int, edit dice: random.
   at = if runs.size == 1 { 0 } else { 1 + dice.below(runs.size - 1) }
   if at == 0 or (runs.size < 4 and runs[at].steps > 1 and dice.below(3) == 0) {
     kept = 1 + dice.below(runs[at].steps - 1)
-    start_stage_at(tab, runs[..at].sum(run => run.steps) + kept + 1)
+    press_for_step(tab, runs[..at].sum(run => run.steps) + kept + 1, "Start a stage here")
     runs.insert(at + 1, Run { birth, steps: runs[at].steps - kept })
     runs[at].steps = kept
     return
@@ -393,7 +379,7 @@ fn restage(tab: BrowserTab, edit runs: List<Run>, birth: Int, edit dice: random.
 
 test "through any Undos and Redos, Print has every stage, or one that she chose and that never went" {
   set_time_limit(240s)
-  tab = open_with(Book { variants: [in_stages([("", "A4>A3 A3>D4 D4>G3 G3>C4 C4>F3 A3>E4")])] })
+  tab = open_with(Book { variants: [in_one_stage("A4>A3 A3>D4 D4>G3 G3>C4 C4>F3 A3>E4")] })
   var dice = random.new(each(1..=3)), states: List<List<Run>> = [[Run { birth: 0, steps: 6 }]]
   for birth in 1..=6 {
     var runs = states[birth - 1]
@@ -430,7 +416,8 @@ test "through any Undos and Redos, Print has every stage, or one that she chose 
 
 test "a tab that misses the chosen stage's going doesn't take a new stage for it" {
   set_time_limit(120s)
-  tab = open_print(Book { variants: [in_stages([("", "A4>A3"), ("", "A3>D4 D4>G3")])] })
+  book = Book { variants: [in_stages([("", "A4>A3"), ("", "A3>D4 D4>G3")])] }
+  tab = open_with(book, at: :preview)
   tab.type("Stages", "Stage 2 of 2")
 
   // A tab that's frozen sees only the last of another's saves.
@@ -439,7 +426,7 @@ test "a tab that misses the chosen stage's going doesn't take a new stage for it
   other.click(stage_heading(2))
   change_stage(other, "Join to the stage before")
   is_empty = each(false, true)
-  if is_empty { other.click("New stage") } else { start_stage_at(other, 3) }
+  if is_empty { other.click("New stage") } else { press_for_step(other, 3, "Start a stage here") }
   tab.store(:unsent, "tuning-strips", other.stored(:unsent, "tuning-strips"))
   expect tab.value("Stages") == "all" and previewed(tab) == if is_empty { "1-3" } else { "1-2 3-3" }
 }

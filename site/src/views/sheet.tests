@@ -2,8 +2,8 @@
 // at the key that the foot names, and lay each cut edge on the dotted line before it. Then they
 // measure against a model of the piano, which shares no code with the page's own keyboard.
 import random
-import test_tabs { BoundingBox, BrowserTab, css, role }
-import ../helpers { in_stages, open_with }
+import test_tabs { BoundingBox, BrowserTab, css }
+import ../helpers { in_one_stage, in_stages, muddle, open_with, pixels_per_mm }
 import ../rules/book { Book }
 import ../rules/keyboard { Keyboard }
 import ../rules/notes { Note, named }
@@ -12,9 +12,6 @@ import ../rules/starters { Starter }
 import ../rules/variant { Variant }
 
 with test_tabs
-
-// CSS defines a printed inch as 96 pixels.
-const pixels_per_mm = 96.0 / 25.4
 
 // In millimeters, as is every length here.
 const tolerance = 0.05
@@ -83,20 +80,9 @@ fn glue(tab: BrowserTab, piano: Keyboard) -> List<Glued> {
   pieces
 }
 
-fn print(book: Book) -> BrowserTab {
-  tab = open_with(book)
-  tab.set_printing(true)
-  tab
-}
-
-fn pair(from: Str, to: Str) -> Pair { Pair { from: named(from), to: named(to) } }
-
 // This starts above the bottom of the keyboard, and has arcs that cross joins in both directions.
-fn long_lesson() -> Variant {
-  var made = Variant("Lesson")
-  made.insert(0, :tune(pair("A4", "D♯2")))
-  made.insert(1, :tune(pair("D♯2", "G6")))
-  made.insert(2, :check(pair("G6", "A4")))
+fn wide_lesson() -> Variant {
+  var made = in_one_stage("A4>D♯2 D♯2>G6 G6-A4")
   made.insert(3, :remind(named("G♯3")), wording: "Mute the outer strings")
   made
 }
@@ -111,7 +97,7 @@ fn printouts() -> List<Book> {
     (:a3, 1_231_900, 900 * mm),
   ] {
     for piano in [Keyboard { width: of_88 }, Keyboard { width: of_85, compass: :to_a7 }] {
-      books.push(Book { keyboard: piano, paper, variants: [long_lesson()] })
+      books.push(Book { keyboard: piano, paper, variants: [wide_lesson()] })
     }
   }
 
@@ -148,7 +134,7 @@ fn expect_true_keys(tab: BrowserTab, piano: Keyboard) -> Int {
 test "each key's dot, name, tick and outline are over that key, from wherever the strip starts" {
   set_time_limit(180s)
   book = printouts()[each(0..printouts().size)]
-  tab = print(book)
+  tab = open_with(book, at: :paper)
   expect (first_key(tab) == 1) == book.prints_every_key
   last = expect_true_keys(tab, book.keyboard)
   if book.prints_every_key { expect last == named("A7") }
@@ -158,8 +144,7 @@ test "each stage's keys and arcs line up across its joins, though it doesn't rea
   set_time_limit(180s)
   lesson = in_stages([("", "A4>A3"), ("", "A3>A♯0"), ("", "A7>C5")])
   book = Book { ..printouts()[each(0, 3, 4, 6, 9)], variants: [lesson] }
-  (tab, piano) = (open_with(book), book.keyboard)
-  tab.click(role(:tab, "Print"))
+  (tab, piano) = (open_with(book, at: :preview), book.keyboard)
   for (stage, low, high) in [(2, "A♯0", "A3"), (3, "C5", "A7")] {
     tab.type("Stages", "Stage {stage} of 3")
     tab.set_printing(true)
@@ -177,7 +162,7 @@ test "each stage's keys and arcs line up across its joins, though it doesn't rea
 test "the dotted line, the diamonds and the tab agree, and every sheet has a true ruler" {
   set_time_limit(180s)
   book = printouts()[each(0..printouts().size)]
-  tab = print(book)
+  tab = open_with(book, at: :paper)
   pieces = glue(tab, book.keyboard)
   expect pieces.size > 1
   for at, piece in pieces {
@@ -222,7 +207,7 @@ fn unbroken(tab: BrowserTab, pieces: [Glued], selector: Str) -> BoundingBox {
 test "arcs and labels carry on across joins, and each arc lands on its own two keys" {
   set_time_limit(180s)
   book = printouts()[each(0..printouts().size)]
-  (tab, piano) = (print(book), book.keyboard)
+  (tab, piano) = (open_with(book, at: :paper), book.keyboard)
   pieces = glue(tab, piano)
   dot = pieces[0].measure(tab, ".dot")[0]
   baseline = dot.y + dot.height / 2.0
@@ -253,9 +238,9 @@ test "arcs and labels carry on across joins, and each arc lands on its own two k
 
 test "a step's number, rate, wording and flag are printed inside its own label" {
   set_time_limit(120s)
-  var made = long_lesson()
+  var made = wide_lesson()
   made.remove(made.steps[0].id)
-  tab = print(Book { variants: [made] })
+  tab = open_with(Book { variants: [made] }, at: :paper)
   expect tab.is_visible(css(".leaf .flag")) and tab.is_visible(css(".leaf .wording"))
   for number in 1..=made.steps.size {
     label = ".leaf .label[data-step='{number}']"
@@ -265,9 +250,7 @@ test "a step's number, rate, wording and flag are printed inside its own label" 
 }
 
 test "a sharp's name and number are printed above the black key that stands in front of them" {
-  var made = Variant("Lesson")
-  made.insert(0, :tune(pair("A4", "C♯4")))
-  tab = print(Book { variants: [made] })
+  tab = open_with(Book { variants: [in_one_stage("A4>C♯4")] }, at: :paper)
   piece = glue(tab, Keyboard {})[0]
   fold_line = piece.measure(tab, ".fold")[0].y
   words = "[data-note='C♯4'] text"
@@ -312,13 +295,13 @@ fn expect_readable_keys(tab: BrowserTab, piano: Keyboard) {
 test "all that a key says is clear of the black keys, and its outline and tick reach the fold" {
   set_time_limit(180s)
   book = printouts()[each(0..printouts().size)]
-  expect_readable_keys(print(book), book.keyboard)
+  expect_readable_keys(open_with(book, at: :paper), book.keyboard)
 }
 
 test "a sheet has room for its piece, a foot of 25 mm with its words, and the ruler" {
   set_time_limit(120s)
   (paper, height) = each((Paper.a4, 210.0), (:letter, 215.9), (:legal, 215.9), (:a3, 297.0))
-  tab = print(Book { paper, variants: [long_lesson()] })
+  tab = open_with(Book { paper, variants: [wide_lesson()] }, at: :paper)
   piece = glue(tab, Keyboard {})[0]
   (fold_line, cut) = (piece.measure(tab, ".fold")[0].y, bottom(piece.measure(tab, ".cut")[0]))
   expect cut - fold_line >= 25.0
@@ -334,12 +317,8 @@ test "a sheet has room for its piece, a foot of 25 mm with its words, and the ru
 test "a later stage's numbers fit the narrowest keys, and its foot's words fit the shortest strip" {
   set_time_limit(120s)
   piano = Keyboard { width: 900 * mm }
-  tab = open_with(Book {
-    keyboard: piano,
-    variants: [in_stages([("", "A4>A♯0 A4>B0"), ("", "A0>C1")])],
-  })
-
-  tab.click(role(:tab, "Print"))
+  lesson = in_stages([("", "A4>A♯0 A4>B0"), ("", "A0>C1")])
+  tab = open_with(Book { keyboard: piano, variants: [lesson] }, at: :preview)
   tab.type("Stages", "Stage 2 of 2")
   tab.set_printing(true)
   expect tab.texts(css(".earlier")) == ["1", "2"]
@@ -420,30 +399,20 @@ test "just the keys that a flag names have one in full view, wherever the labels
   book = Book { ..printouts()[at], variants: [jumble(edit dice, steps)] }
   due = flags_due(book.variant().steps)
   expect not due.is_empty()
-  expect flags_in_view(print(book), book.keyboard) == due
-}
-
-// C4 has both a flag and a number.
-fn muddle() -> Variant {
-  var made = Variant("Lesson")
-  made.insert(0, :tune(pair("A4", "A3")))
-  made.insert(1, :tune(pair("C4", "G4")))
-  made.insert(2, :tune(pair("C4", "F3")))
-  made.insert(3, :check(pair("E4", "A3")))
-  made.insert(4, :tune(pair("A3", "C4")))
-  made
+  expect flags_in_view(open_with(book, at: :paper), book.keyboard) == due
 }
 
 test "on the narrowest keyboard, every key has room for its name, its number and its flag" {
   set_time_limit(240s)
   (piano, paper) = (Keyboard { width: 900 * mm }, Paper.all[each(0..4)])
-  tab = print(Book { keyboard: piano, paper, variants: [muddle()], prints_every_key: true })
+  book = Book { keyboard: piano, paper, variants: [muddle()], prints_every_key: true }
+  tab = open_with(book, at: :paper)
   expect flags_in_view(tab, piano) == ["C4 2+", "E4 4"]
   expect_readable_keys(tab, piano)
 }
 
 test "at 1225 mm, the printed marks of an octave are 164.9 mm apart" {
-  tab = print(Book { paper: :a3, variants: [muddle()] })
+  tab = open_with(Book { paper: :a3, variants: [muddle()] }, at: :paper)
   dots = glue(tab, Keyboard {})[0].measure(tab, ":is([data-note='A3'], [data-note='A4']) .dot")
   expect (middle(dots[1]) - middle(dots[0])).to_fixed(1) == "164.9"
 }
@@ -452,10 +421,8 @@ test "at 1225 mm, the printed marks of an octave are 164.9 mm apart" {
 test "the number of the step that sets a key fits its disc, however long it is" {
   set_time_limit(180s)
   number = each(8, 88, 200, 1000)
-  var made = Variant("Lesson")
-  for at in 0..number - 1 { made.insert(at, :remind(named("A4"))) }
-  made.insert(number, :tune(pair("A4", "D4")))
-  tab = print(Book { variants: [made] })
+  made = in_one_stage("A4 ".repeat(number - 1) + "A4>D4")
+  tab = open_with(Book { variants: [made] }, at: :paper)
   (disc, digits) = (css(".leaf .disc"), css(".leaf .on-disc"))
   expect tab.texts(digits)[0] == "{number}"
   spare = tab.bounding_boxes(disc)[0].width - tab.bounding_boxes(digits)[0].width

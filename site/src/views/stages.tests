@@ -1,7 +1,8 @@
 import test_tabs { BrowserTab, css, open_tab, role }
 import ../helpers {
-  add_variant, change_stage, enter_in, in_stages, key_flags, late_c4, on_strip, open_with, outline,
-  play, real_lesson, rename_stage, shown_stage, stage_heading, step_row,
+  add_variant, change_stage, enter_in, in_stages, key_flags, late_c4, on_strip, open_a_file,
+  open_with, outline, play, press_for_step, real_lesson, rename_stage, save_as_file, shown_stage,
+  stage_heading, step_row,
 }
 import ../rules/book { Book }
 
@@ -19,19 +20,17 @@ test "a lesson is divided and named, and its stages outlast a reload, a copy and
   rename_stage(tab, "White keys")
   expect shown_stage(tab) == "White keys"
   for (number, place, name) in [(13, "Stage 2 of 2", "Sharps"), (21, "Stage 3 of 3", "Closing")] {
-    for button in [step_row(number), "Start a stage here"] { tab.click(button) }
+    press_for_step(tab, number, "Start a stage here")
     expect shown_stage(tab) == place and tab.is_disabled("Start a stage here")
     rename_stage(tab, name)
   }
 
-  for button in ["This variant", "Save as a file"] { tab.click(button) }
-  saved = tab.downloads()[0]
-  tab.add_file(saved.name, "application/json", saved.body)
+  saved = save_as_file(tab)
   for title in ["Lesson", "Lesson 2", "Lesson 3"] {
     match title {
       "Lesson" => tab.reload()
       "Lesson 2" => add_variant(tab, "Copy of this one")
-      else => tab.type("Open a file", saved.name)
+      else => open_a_file(tab, saved)
     }
 
     expect tab.texts(css(".standing .strip-title")) == ["{title} · Stage 1 of 3 · White keys"]
@@ -209,7 +208,7 @@ test "Undo and Redo of a keyboard or print setting leave the same variant and st
 test "the stage that's chosen for printing stays so if Undo moves it, but not if it goes" {
   set_time_limit(120s)
   tab = open_with(Book { paper: :a3, variants: [late_c4()] })
-  for button in [step_row(4), "Start a stage here"] { tab.click(button) }
+  press_for_step(tab, 4, "Start a stage here")
   change_stage(tab, "Move stage later")
   tab.click(role(:tab, "Print"))
   tab.type("Stages", "Stage 4 of 4")

@@ -1,5 +1,5 @@
 import test_tabs { BrowserTab, css, wait }
-import ../helpers { open_empty, play }
+import ../helpers { change_variant, open_empty, play }
 
 with test_tabs
 
@@ -86,8 +86,7 @@ test "putting all labels back leaves their wording and their rates" {
   before = tab.attribute(label, "transform")
   tab.press_in(label, "up")
   expect tab.attribute(label, "transform") != before
-  tab.click("This variant")
-  tab.click("Put all labels back")
+  change_variant(tab, "Put all labels back")
   expect tab.attribute(label, "transform") == before
   expect helpers.on_strip(tab, "wording") == ["Slow roll"]
   expect helpers.on_strip(tab, "headline") == ["2.0 narrow"]

@@ -1,7 +1,7 @@
 import test_tabs { BrowserTab, css, open_tab, role }
 import ../helpers {
   add_variant, in_stages, key_numbers, late_c4, on_strip, open_empty, open_with, outline, play,
-  shown_stage, stage_heading, step_row,
+  press_for_step, shown_stage, stage_heading, step_row,
 }
 import ../rules/book { Book }
 
@@ -22,8 +22,7 @@ test "flags follow reordering, deleting, undo and redo" {
   expect flags(tab) == [] and tab.texts(css("#flag-count")) == ["In order"]
   tab.click("Move earlier")
   expect flags(tab) == ["2: D4 isn’t set yet"]
-  tab.click(step_row(1))
-  tab.click("Delete step")
+  press_for_step(tab, 1, "Delete step")
   expect flags(tab) == ["1: D4 isn’t set yet", "2: A3 isn’t set yet"]
   expect tab.texts(css("#flag-count")) == ["2 flagged"]
   tab.click("Undo")
@@ -137,7 +136,7 @@ test "a new step ends the stage that's shown, and is moved over a stage's edge b
     expect key_numbers(tab, ".standing").has(number)
   }
 
-  for button in [step_row(3), "Move later"] { tab.click(button) }
+  press_for_step(tab, 3, "Move later")
   expect outline(tab) == "1 2 | 3 4 5 | 6"
   expect on_strip(tab, "subject") == ["A3 → C4", "C4 → F3", "C4 → E4"]
   tab.click("Move later")
@@ -149,7 +148,7 @@ test "a new step ends the stage that's shown, and is moved over a stage's edge b
 
 test "the only step can be moved through empty stages, which stay" {
   tab = open_with(Book { variants: [in_stages([("", ""), ("", "A4>A3"), ("", "")])] })
-  for button in [step_row(1), "Move earlier"] { tab.click(button) }
+  press_for_step(tab, 1, "Move earlier")
   expect outline(tab) == "1 |  | " and tab.is_disabled("Move earlier")
   for _ in 0..2 { tab.click("Move later") }
   expect outline(tab) == " |  | 1" and tab.is_disabled("Move later")

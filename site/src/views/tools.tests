@@ -1,17 +1,12 @@
 // What "Test note" does to a lesson's flags, on the strip, in the sequence and in print.
 import test_tabs { BrowserTab, css, role }
 import ../helpers {
-  enter_in, in_stages, is_inside, key_flags, key_numbers, lesson_on_f3, mark, marked_keys, on_strip,
-  open_with, play, step_row,
+  enter_in, in_one_stage, is_inside, key_flags, key_numbers, lesson_on_f3, mark, marked_keys,
+  on_strip, open_with, play, press_for_step, step_row,
 }
 import ../rules/book { Book }
-import ../rules/variant { Variant }
 
 with test_tabs
-
-fn open_listed(variant: Variant) -> BrowserTab {
-  open_with(Book { variants: [variant], lists_steps: true })
-}
 
 // Each "flag" or "remark" after its step's number, such as "2 test note F3". The sequence, the
 // editor's strip, the sheets and the printed list have to agree.
@@ -31,7 +26,7 @@ const three_remarks = "2 test note F3, 3 test note F3, 5 test note F3"
 
 test "marking F3 turns its checks' flags into remarks, and changes no number or rate" {
   set_time_limit(120s)
-  tab = open_listed(lesson_on_f3())
+  tab = open_with(Book { variants: [lesson_on_f3()], lists_steps: true })
   expect said(tab, "flag") == three_flags and key_flags(tab, ".standing") == ["F3 2+"]
   mark(tab, "F3")
   expect said(tab, "flag") == "" and said(tab, "remark") == three_remarks
@@ -49,7 +44,7 @@ test "marking F3 turns its checks' flags into remarks, and changes no number or 
 
 test "Compare shows the remarks, counts no flags, and keeps its table" {
   set_time_limit(120s)
-  tab = open_listed(lesson_on_f3())
+  tab = open_with(Book { variants: [lesson_on_f3()], lists_steps: true })
   tab.click(role(:tab, "Compare"))
   rates = tab.texts(css("td"))
   expect rates.size > 0 and tab.has_text(css(".strip-card"), "3 flagged")
@@ -62,10 +57,9 @@ test "Compare shows the remarks, counts no flags, and keeps its table" {
 
 test "a remark goes once the note is tuned, and comes back if that step is deleted" {
   set_time_limit(120s)
-  tab = open_listed(lesson_on_f3())
+  tab = open_with(Book { variants: [lesson_on_f3()], lists_steps: true })
   mark(tab, "F3")
-  tab.click(step_row(6))
-  tab.click("Move earlier")
+  press_for_step(tab, 6, "Move earlier")
   expect on_strip(tab, "subject")[5] == "check F3 – D4"
   expect said(tab, "remark") == "2 test note F3, 3 test note F3"
   tab.click("Undo")
@@ -75,7 +69,7 @@ test "a remark goes once the note is tuned, and comes back if that step is delet
 
 test "a mark is for one octave, and a check on two test notes names the first that's untuned" {
   set_time_limit(120s)
-  tab = open_listed(lesson_on_f3())
+  tab = open_with(Book { variants: [lesson_on_f3()], lists_steps: true })
   mark(tab, "F2")
   expect said(tab, "flag") == three_flags
   play(tab, "F3")
@@ -89,7 +83,7 @@ test "a mark is for one octave, and a check on two test notes names the first th
 
 test "a check that lacks an ordinary note too is flagged for that one, with no remark" {
   set_time_limit(120s)
-  tab = open_listed(in_stages([("", "F3-C4 C4-F3")]))
+  tab = open_with(Book { variants: [in_one_stage("F3-C4 C4-F3")], lists_steps: true })
   mark(tab, "F3")
   expect said(tab, "flag") == "1 C4 isn’t set yet, 2 C4 isn’t set yet" and said(tab, "remark") == ""
   expect key_flags(tab, ".standing") == ["C4 1+"]
@@ -97,7 +91,7 @@ test "a check that lacks an ordinary note too is flagged for that one, with no r
 
 test "a step that tunes from an untuned test note is still flagged, and only it is counted" {
   set_time_limit(120s)
-  tab = open_listed(in_stages([("", "F3-A4 F3>C4")]))
+  tab = open_with(Book { variants: [in_one_stage("F3-A4 F3>C4")], lists_steps: true })
   mark(tab, "F3")
   expect said(tab, "flag") == "2 F3 isn’t set yet" and said(tab, "remark") == "1 test note F3"
   expect key_flags(tab, ".standing") == ["F3 2"] and tab.texts(css("#flag-count")) == ["1 flagged"]
@@ -107,14 +101,14 @@ test "a step that tunes from an untuned test note is still flagged, and only it 
 
 test "a check on that test note is still spared, after the step that's flagged for it" {
   set_time_limit(120s)
-  tab = open_listed(in_stages([("", "F3>C4 F3-A4")]))
+  tab = open_with(Book { variants: [in_one_stage("F3>C4 F3-A4")], lists_steps: true })
   mark(tab, "F3")
   expect said(tab, "flag") == "1 F3 isn’t set yet" and said(tab, "remark") == "2 test note F3"
 }
 
 test "the fork's note gets no remark, whichever fork is chosen" {
   set_time_limit(120s)
-  tab = open_listed(in_stages([("", "A4-C5")]))
+  tab = open_with(Book { variants: [in_one_stage("A4-C5")], lists_steps: true })
   mark(tab, "A4 C5")
   expect said(tab, "remark") == "1 test note C5"
   tab.type("Fork’s note", "C5")
@@ -123,13 +117,9 @@ test "the fork's note gets no remark, whichever fork is chosen" {
 
 test "remarks are printed in every stage, below the wording and clear of it" {
   set_time_limit(120s)
-  tab = open_listed(lesson_on_f3())
+  tab = open_with(Book { variants: [lesson_on_f3()], lists_steps: true })
   mark(tab, "F3")
-  for number in [4, 7] {
-    tab.click(step_row(number))
-    tab.click("Start a stage here")
-  }
-
+  for number in [4, 7] { press_for_step(tab, number, "Start a stage here") }
   tab.click(step_row(5))
   tab.paste("Your wording", "A little faster than the third")
   enter_in(tab, "Pitch in hertz", "415")

@@ -2,11 +2,10 @@ import json
 import random
 import test_tabs { BrowserTab, css, open_tab, role }
 import ../helpers {
-  add_variant, enter_in, on_strip, open_empty, open_with, play, step_row, variant_names,
+  add_variant, change_variant, enter_in, in_one_stage, on_strip, open_empty, open_with, play,
+  step_row, variant_names,
 }
 import ../rules/book { Book }
-import ../rules/notes
-import ../rules/sequence { Pair }
 import ../rules/variant { Variant }
 
 with test_tabs
@@ -16,8 +15,7 @@ test "a copy is changed without changing its original" {
   play(tab, "A4 F4")
   add_variant(tab, "Copy of this one")
   enter_in(tab, "Pitch in hertz", "415")
-  tab.click("This variant")
-  tab.click("Rename…")
+  change_variant(tab, "Rename…")
   enter_in(tab, "Name", "Baroque")
   tab.reload()
   expect variant_names(tab) == ["Lesson", "Baroque"]
@@ -41,7 +39,7 @@ test "what's half done in one variant doesn't land in another" {
 fn agree(tab: BrowserTab) { tab.click(css("dialog button", text: "Delete")) }
 
 fn delete_variant(tab: BrowserTab) {
-  for button in ["This variant", "Delete"] { tab.click(button) }
+  change_variant(tab, "Delete")
   agree(tab)
 }
 
@@ -70,8 +68,7 @@ test "a name that's meant for a variant that another tab deletes doesn't land on
   tab = open_empty()
   add_variant(tab, "Blank strip")
   tab.click(role(:tab, "Lesson"))
-  tab.click("This variant")
-  tab.click("Rename…")
+  change_variant(tab, "Rename…")
   tab.type("Name", "Monday")
   other = open_tab("/")
   delete_variant(other)
@@ -79,11 +76,7 @@ test "a name that's meant for a variant that another tab deletes doesn't land on
   expect variant_names(tab) == ["Blank strip"]
 }
 
-fn reminder_at(note: Name) -> Variant {
-  var made = Variant(note)
-  made.insert(0, :remind(notes.named(note)))
-  made
-}
+fn reminder_at(note: Name) -> Variant { in_one_stage(note, name: note) }
 
 test "whichever variant is deleted, the editor starts afresh on the one that's then open" {
   set_time_limit(180s)
@@ -98,16 +91,11 @@ test "whichever variant is deleted, the editor starts afresh on the one that's t
   expect tab.count(css(".inspector")) == 0
 }
 
-fn octave_lesson(name: Name) -> Variant {
-  var made = Variant(name)
-  made.insert(0, :tune(Pair { from: notes.named("A4"), to: notes.named("A3") }))
-  made
-}
-
 fn shown_name(tab: BrowserTab) -> Text { tab.texts(css(".standing .strip-title"))[0] }
 
 test "Undo and Redo of a new step both show its variant, though another was open" {
-  tab = open_with(Book { variants: [octave_lesson("First"), octave_lesson("Second")] })
+  variants = ["First", "Second"].map(name => in_one_stage("A4>A3", name: name))
+  tab = open_with(Book { variants })
   play(tab, "A3 D4")
   tab.click(role(:tab, "Second"))
   tab.click("Undo")
@@ -142,7 +130,7 @@ fn make_edit(tab: BrowserTab, kind: Edit) -> Change {
     :add_step => play(tab, "A3 D4")
     :retune => enter_in(tab, "Pitch in hertz", "415")
     :rename => {
-      for button in ["This variant", "Rename…"] { tab.click(button) }
+      change_variant(tab, "Rename…")
       enter_in(tab, "Name", "Monday")
     }
     :add => add_variant(tab, "Copy of this one")
@@ -185,9 +173,9 @@ const starter = "Fourths and fifths"
 fn ask_to_delete_monday() -> BrowserTab {
   tab = open_tab("/")
   add_variant(tab, "Copy of this one")
-  for button in ["This variant", "Rename…"] { tab.click(button) }
+  change_variant(tab, "Rename…")
   enter_in(tab, "Name", "Monday")
-  for button in ["This variant", "Delete"] { tab.click(button) }
+  change_variant(tab, "Delete")
   tab
 }
 
@@ -248,7 +236,7 @@ test "whatever another tab saves while she's asked, no variant goes but the one 
   // A tab that's frozen doesn't hear of the save.
   (meanwhile, is_heard) = (books[each(0..7)], each(true, false))
   tab = open_with(Book { variants: [a, named, c], open: 1 })
-  for button in ["This variant", "Delete"] { tab.click(button) }
+  change_variant(tab, "Delete")
   tab.store(:unsent, "tuning-strips", json.encode(meanwhile), is_heard: is_heard)
   agree(tab)
   left = json.decode<Book>(tab.stored(:unsent, "tuning-strips") else "")
@@ -264,6 +252,6 @@ test "the question shows the whole of a long name on a phone" {
   set_time_limit(120s)
   tab = open_with(Book { variants: [Variant("W".repeat(48)), Variant("Other")] })
   tab.resize(320, 320)
-  for button in ["This variant", "Delete"] { tab.click(button) }
+  change_variant(tab, "Delete")
   expect not tab.overflows_horizontally(css("dialog"))
 }
