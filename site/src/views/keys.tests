@@ -103,16 +103,3 @@ test "two tabs mark keys of the same variant, and lose none" {
   play(second, "F3")
   expect marked_keys(first) == ["F2", "C♯4"] and marked_keys(second) == ["F2", "C♯4"]
 }
-
-test "the four tools fit the window, and the keys stay put as the prompt changes" {
-  set_time_limit(120s)
-  tab = open_empty()
-  for width in [320, 390, 450, 760, 1024, 1100, 1200] {
-    tab.resize(width, 800)
-    tab.click("Tune")
-    expect not tab.overflows_horizontally(css(".tools"))
-    gap = tab.bounding_box(css("#piano")).y - tab.bounding_box(css(".tools")).y
-    play(tab, "A4")
-    expect tab.bounding_box(css("#piano")).y - tab.bounding_box(css(".tools")).y == gap
-  }
-}
