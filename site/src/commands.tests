@@ -1,6 +1,8 @@
 import random
 import test_tabs { BrowserTab, css, open_tab, role }
-import ./helpers { enter_in, on_strip, open_empty, piano_key, play, step_row }
+import ./helpers {
+  enter_in, on_strip, open_empty, piano_key, play, press_for_step, shown_stage, step_row,
+}
 
 with test_tabs
 
@@ -27,6 +29,25 @@ test "Delete spares the step while its wording is typed, or while it's out of si
   tab.press("delete")
   tab.click(role(:tab, "Design"))
   expect on_strip(tab, "subject") == ["A4 → A3"]
+}
+
+test "P and N go round the sequence and show each step's stage, which is nothing to undo" {
+  set_time_limit(120s)
+  tab = open_tab("/")
+  press_for_step(tab, 12, "Start a stage here")
+  tab.press("escape")
+  for (key, selected, stage) in [
+    ("p", "17. Check A♯3 with F4", 2),
+    ("n", "1. Reminder at A4", 1),
+    ("p", "17. Check A♯3 with F4", 2),
+  ] {
+    tab.press(key)
+    expect tab.texts(css(".inspector h3")) == [selected]
+    expect shown_stage(tab) == "Stage {stage} of 2"
+  }
+
+  tab.click("Undo")
+  expect tab.count(css(".stage")) == 1 and tab.is_disabled("Undo")
 }
 
 test "the help lists the shortcuts" {

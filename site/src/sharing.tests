@@ -1,5 +1,5 @@
 import json
-import test_tabs { TestFile, css, open_tab }
+import test_tabs { TestFile, css, open_tab, role }
 import ./helpers {
   enter_in, key_numbers, long_lesson, on_strip, open_a_file, open_empty, open_with, play,
   save_as_file, variant_names,
@@ -21,6 +21,26 @@ test "a saved variant opens in another browser, beside what's there" {
   expect variant_names(apprentice) == ["Fourths and fifths", "Lesson"]
   expect on_strip(apprentice, "headline") == ["13.1 wide"]
   expect on_strip(apprentice, "wording") == ["Très vite"]
+}
+
+test "a file brings its pitch, and is fitted to the keyboard of whoever opens it" {
+  set_time_limit(120s)
+  teacher = open_tab("/")
+  enter_in(teacher, "Measured width", "1232")
+  enter_in(teacher, "Pitch in hertz", "415")
+  saved = save_as_file(teacher)
+
+  apprentice = open_tab("/", browser: "apprentice")
+  enter_in(apprentice, "Measured width", "1180")
+  apprentice.type("Measured across", "A0 to A7 (85 keys)")
+  open_a_file(apprentice, saved)
+  expect apprentice.texts(css(".standing .strip-title")) == ["Fourths and fifths 2"]
+  expect on_strip(apprentice, "headline")[8] == "6.5 wide"
+  apprentice.click(role(:tab, "Print"))
+  expect apprentice.texts(css("#print-summary"))
+    == ["The strip is 260 mm long, for a keyboard that measures 1180 mm."]
+  expect apprentice.texts(css(".measured"))
+    == ["A4 = 415 Hz · Equal temperament · 1180 mm from A0 to A7 (85 keys)"]
 }
 
 test "any other file is refused, and changes nothing" {

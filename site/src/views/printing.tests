@@ -206,6 +206,19 @@ test "the strip fits the piano, or else the preview names each step that runs pa
   }
 }
 
+test "the preview stays gray until a reload, and that's nothing to undo" {
+  set_time_limit(120s)
+  (tab, gray) = (open_with(Book(), at: :preview), css(".sheets.gray"))
+  expect not tab.is_visible(gray)
+  tab.click("Preview in gray")
+  expect tab.is_visible(gray) and tab.is_disabled("Undo")
+  for screen in ["Design", "Print"] { tab.click(role(:tab, screen)) }
+  expect tab.is_visible(gray)
+  tab.reload()
+  tab.click(role(:tab, "Print"))
+  expect not tab.is_visible(gray)
+}
+
 test "the dialog for a name isn't printed" {
   tab = open_empty()
   for button in [role(:tab, "Print"), "This variant", "Rename…"] { tab.click(button) }

@@ -1,10 +1,11 @@
 // What "Test note" does to a lesson's flags, on the strip, in the sequence and in print.
 import test_tabs { BrowserTab, css, role }
 import ../helpers {
-  enter_in, in_one_stage, is_inside, key_flags, key_numbers, lesson_on_f3, mark, marked_keys,
-  on_strip, open_with, play, press_for_step, step_row,
+  enter_in, in_one_stage, in_stages, is_inside, key_flags, key_numbers, lesson_on_f3, mark,
+  marked_keys, on_strip, open_with, play, press_for_step, shown_stage, step_row,
 }
 import ../rules/book { Book }
+import ../rules/notes
 
 with test_tabs
 
@@ -104,6 +105,21 @@ test "a check on that test note is still spared, after the step that's flagged f
   tab = open_with(Book { variants: [in_one_stage("F3>C4 F3-A4")], lists_steps: true })
   mark(tab, "F3")
   expect said(tab, "flag") == "1 F3 isn’t set yet" and said(tab, "remark") == "2 test note F3"
+}
+
+test "every screen counts a later stage's flags and not a remark, and the count leads to the first" {
+  set_time_limit(120s)
+  var lesson = in_stages([("", "A4>A3 F3-A3"), ("", "A3>D4 C4>G4 F3>C4")])
+  lesson.toggle_test_note(notes.named("F3"))
+  tab = open_with(Book { variants: [lesson] })
+  expect tab.texts(css(".step:has(.remark) :is(.ordinal, .remark)")) == ["2", "test note F3"]
+  tab.click("2 flagged")
+  expect tab.texts(css(".inspector h3")) == ["4. Tune G4 from C4"]
+  expect shown_stage(tab) == "Stage 2 of 2"
+  tab.click(role(:tab, "Compare"))
+  expect tab.texts(css(".tally")) == ["5 steps", "2 flagged"]
+  tab.click(role(:tab, "Print"))
+  expect tab.texts(css(".alert")) == ["A note isn’t set yet in steps 4, 5. Flags are printed too."]
 }
 
 test "the fork's note gets no remark, whichever fork is chosen" {

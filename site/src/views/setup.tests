@@ -103,6 +103,15 @@ fn open_own_offsets() -> BrowserTab {
   tab
 }
 
+test "a blank offset is 0, but a blank pitch is refused" {
+  tab = open_own_offsets()
+  for typed in ["6", ""] { enter_in(tab, "Offset of C", typed) }
+  expect tab.value("Offset of C") == "0" and not tab.screen().contains("That was blank")
+  enter_in(tab, "Pitch in hertz", "")
+  expect tab.value("Pitch in hertz") == "440"
+  expect tab.is_visible("That was blank. Enter a pitch from 380 to 480 Hz.")
+}
+
 test "a number is kept, however she leaves its field" {
   set_time_limit(120s)
   tab = open_own_offsets()

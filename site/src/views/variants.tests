@@ -1,9 +1,9 @@
 import json
 import random
-import test_tabs { BrowserTab, css, open_tab, role }
+import test_tabs { BrowserTab, TestFile, css, open_tab, role }
 import ../helpers {
-  add_variant, change_variant, enter_in, in_one_stage, on_strip, open_empty, open_with, play,
-  step_row, variant_names,
+  add_variant, change_variant, enter_in, in_one_stage, on_strip, open_a_file, open_empty, open_with,
+  play, step_row, variant_names,
 }
 import ../rules/book { Book }
 import ../rules/variant { Variant }
@@ -169,6 +169,26 @@ test "Undo and Redo show any variant that they change or bring back, whichever s
 }
 
 const starter = "Fourths and fifths"
+
+test "a blank name is refused and a padded one trimmed, and a file with none is untitled" {
+  set_time_limit(120s)
+  tab = open_tab("/")
+  change_variant(tab, "Rename…")
+  enter_in(tab, "Name", "   ")
+  expect tab.is_disabled("Rename") and tab.is_visible(css("dialog"))
+  expect variant_names(tab) == [starter]
+  enter_in(tab, "Name", "   Monday  ")
+  nameless = json.encode(in_one_stage("C4", name: ""))
+  for _ in 0..2 {
+    open_a_file(tab, TestFile { name: "nameless.json", body: nameless.bytes })
+  }
+
+  expect variant_names(tab) == ["Monday", "Untitled", "Untitled 2"]
+  change_variant(tab, "Delete")
+  for words in ["Delete “Untitled 2”?", "It has 1 step."] {
+    expect tab.has_text(css("dialog"), words)
+  }
+}
 
 fn ask_to_delete_monday() -> BrowserTab {
   tab = open_tab("/")
