@@ -13,10 +13,17 @@ import subprocess
 import sys
 import tempfile
 import threading
+import time
 from pathlib import Path
 
 # A script fails if its browser is still open after this many seconds.
 TIME_LIMIT = 240
+
+# Any JavaScript that's run may use these. If the page is shown in a frame, `all` looks there.
+HELPERS = """
+    const all = selector => [...(frames[0] ?? window).document.querySelectorAll(selector)]
+    const pause = milliseconds => new Promise(go => setTimeout(go, milliseconds))
+"""
 
 
 class Site(http.server.SimpleHTTPRequestHandler):
@@ -64,15 +71,40 @@ class Tab:
 
     def run(self, function, *args):
         """Calls a JavaScript function in the page, and waits for its result."""
-        reply = self.call("Runtime.evaluate", expression=f"({function})(...{json.dumps(args)})",
+        call = f"{{ {HELPERS}; ({function})(...{json.dumps(args)}) }}"
+        reply = self.call("Runtime.evaluate", expression=call,
                           awaitPromise=True, returnByValue=True, userGesture=True)
         assert "exceptionDetails" not in reply, reply
         return reply["result"].get("value")
 
-    def wait_for(self, selector):
-        self.run("""async selector => {
-            while (!document.querySelector(selector)) await new Promise(go => setTimeout(go, 10))
-        }""", selector)
+    def texts(self, selector):
+        return self.run("selector => all(selector).map(it => it.textContent)", selector)
+
+    def count(self, selector):
+        return len(self.texts(selector))
+
+    def wait_for(self, selector, saying="", count=1, seconds=TIME_LIMIT):
+        """Waits until so many of a selector's matches have these words in them."""
+        deadline = time.monotonic() + seconds
+        while sum(saying in text for text in self.texts(selector)) < count:
+            assert time.monotonic() < deadline, f"the page never showed {selector} {saying}"
+            time.sleep(0.01)
+
+    def click(self, selector, name=None):
+        """Clicks the first match, or the one with this name, and gives the page time to draw."""
+        self.run("""async (selector, name) => {
+            const isNamed = it => (it.ariaLabel ?? it.textContent.trim()) == name
+            all(selector).find(it => !name || isNamed(it)).click()
+            await pause(100)
+        }""", selector, name)
+
+    def click_buttons(self, *names):
+        for name in names:
+            self.click("button, [role=menuitem]", name)
+
+    def focus(self, selector):
+        """Any text in the field is selected, so that typing replaces it."""
+        self.run("selector => { const [it] = all(selector); it.focus(); it.select?.() }", selector)
 
     def press(self, key, **more):
         """Presses a real key, of which `more` has what Input.dispatchKeyEvent is to say."""
@@ -88,9 +120,13 @@ class Tab:
         self.visit(self.address)
         self.wait_for(".leaf")
 
-    def open(self, book):
-        """Loads the page afresh, with this as the saved work, if nothing has been edited yet."""
+    def store(self, variant, **settings):
+        """Makes this variant the saved work, if nothing has been edited yet."""
+        book = {"variants": [variant], **settings}
         self.run("book => localStorage['tuning-strips'] = JSON.stringify(book)", book)
+
+    def open(self, variant, **settings):
+        self.store(variant, **settings)
         self.load()
 
     def crash(self):

@@ -8,6 +8,7 @@ import math
 import re
 
 from chromium import open_tab
+from lessons import lesson, tune
 
 SAMPLE_RATE = 44100
 RECORDED_SECONDS = 6
@@ -30,8 +31,8 @@ RECORD = """async (rate, seconds, stopAt) => {
     const context = new OfflineAudioContext(1, rate * seconds, rate)
     window.AudioContext = function () { return context }
     const press = async () => {
-        document.querySelector('.listen').click()
-        await new Promise(go => setTimeout(go))
+        all('.listen')[0].click()
+        await pause(0)
     }
     if (stopAt) context.suspend(stopAt).then(press).then(() => context.resume())
     await press()
@@ -40,14 +41,9 @@ RECORD = """async (rate, seconds, stopAt) => {
 
 
 def select_interval(tab, first, second, tuning):
-    step = {"id": 1, "action": {"tune": {"from": first, "to": second}}}
-    tab.open({"variants": [{"name": "Lesson", "tuning": tuning, "steps": [step]}]})
-    tab.run("() => document.querySelector('.step').click()")
+    tab.open(lesson([tune(first, second)], tuning=tuning))
+    tab.click(".step")
     tab.wait_for(".listen")
-
-
-def text_of(tab, selector):
-    return tab.run("selector => document.querySelector(selector).textContent", selector)
 
 
 def record(tab, stop_at=None):
@@ -77,13 +73,13 @@ def beats_a_second(loudness):
 
 
 def check_pulse(tab, label):
-    shown = text_of(tab, ".step .headline")
+    [shown] = tab.texts(".step .headline")
     assert shown == label, f"{label} is shown as {shown}"
     sound = record(tab)
     assert peak(sound, 0, RECORDED_SECONDS) < 1, f"{label} clips"
     assert peak(sound, 5.1, RECORDED_SECONDS) < 0.001, f"{label} goes on after its five seconds"
 
-    hertz = int(re.search(r"listen at (\d+) Hz", text_of(tab, ".partials"))[1])
+    hertz = int(re.search(r"listen at (\d+) Hz", tab.texts(".partials")[0])[1])
     loudness = loudness_near(sound, hertz)
     assert max(loudness) > 0.1, f"{label} can't be heard at {hertz} Hz, where she's told to listen"
     if label == "pure":

@@ -8,6 +8,7 @@ import re
 import zlib
 
 from chromium import open_tab
+from lessons import lesson, remind
 
 MM_PER_POINT = 25.4 / 72
 KEYBOARD_WIDTH = 1274
@@ -23,13 +24,9 @@ PAPERS = {
 }
 
 
-def open_strip(tab, paper, width=KEYBOARD_WIDTH):
-    tab.open({
-        "keyboard": {"width": width * 1000},
-        "variants": [{"name": "Lesson", "steps": []}],
-        "paper": paper,
-        "prints_every_key": True,
-    })
+def open_strip(tab, paper, variant=lesson([]), width=KEYBOARD_WIDTH, **settings):
+    tab.open(variant, keyboard={"width": width * 1000}, paper=paper, prints_every_key=True,
+             **settings)
 
 
 def print_to_pdf(tab):
@@ -65,24 +62,17 @@ def check(paper, pdf):
 
 
 # The size on paper of the list's smallest type, in points.
-SMALLEST_TYPE = """() => Math.min(...[...document.querySelectorAll('.list-page text')].map(
+SMALLEST_TYPE = """() => Math.min(...all('.list-page text').map(
     words => parseFloat(getComputedStyle(words).fontSize) * words.getScreenCTM().a * 72 / 96))"""
 
 
 def check_stages(tab, paper):
     """Two whole strips and a long list take a page to each leaf, and nothing is shrunk to fit."""
-    steps = [{"id": at, "action": {"remind": 1 + at}, "wording": "Listen " * (at % 15)}
-             for at in range(80)]
-    stages = [{"id": 1, "start": 0}, {"id": 2, "start": 30}, {"id": 3, "start": 30}]
-    tab.open({
-        "keyboard": {"width": KEYBOARD_WIDTH * 1000},
-        "variants": [{"name": "音" * 48, "steps": steps, "stages": stages}],
-        "paper": paper,
-        "prints_every_key": True,
-        "lists_steps": True,
-    })
+    steps = [remind(1 + at, wording="Listen " * (at % 15)) for at in range(80)]
+    staged = lesson(steps, stages=[("", 0), ("", 30), ("", 30)], name="音" * 48)
+    open_strip(tab, paper, staged, lists_steps=True)
     sheets = PAPERS[paper][2]
-    listed = tab.run("() => document.querySelectorAll('.list-page').length")
+    listed = tab.count(".list-page")
     pdf = print_to_pdf(tab)
     pages = pdf.count(b"/MediaBox")
     assert listed > 1 and pages == 2 * sheets + listed, f"{paper}: {pages} pages, {listed} listed"
@@ -105,7 +95,7 @@ def main():
 
         # The browser's Print command can come before she has left the field.
         open_strip(tab, "a4", width=1225)
-        tab.run("""() => document.querySelector('[aria-label="Measured width"]').select()""")
+        tab.focus('[aria-label="Measured width"]')
         tab.call("Input.insertText", text=str(KEYBOARD_WIDTH))
         check("a4", print_to_pdf(tab))
 

@@ -6,16 +6,15 @@ A page test's click scrolls whatever it must, even a panel that no finger or whe
 import itertools
 
 from chromium import open_tab
+from lessons import lesson, remind, tune
 
 # These are the least that's allowed, and each side of every size at which the styles change.
 WIDTHS = [320, 447, 448, 639, 640, 959, 960, 1280]
 HEIGHTS = [320, 400, 480, 575, 576, 703, 704, 1100]
 
 # The page is shown in a frame, since Chromium can hang if its own window is resized so often.
-SHOW = """async (address, book) => {
-    if (book) localStorage['tuning-strips'] = JSON.stringify(book)
+SHOW = """address => {
     document.body.innerHTML = `<iframe src="${address}" style="border: 0"></iframe>`
-    while (!frames[0].document.querySelector('.step')) await new Promise(go => setTimeout(go, 10))
 }"""
 
 RESIZE = "(width, height) => { Object.assign(frames[0].frameElement, { width, height }) }"
@@ -43,7 +42,7 @@ OUT_OF_REACH = """selector => {
         return points.every(point => shows(element, point))
     })
     const [top, bottom, left, right] = [[0.5, 0], [0.5, 1], [0, 0.5], [1, 0.5]]
-    const found = [...document.querySelectorAll(selector)]
+    const found = all(selector)
     if (!found.length) return [selector]
     return found
         .filter(it => it.matches('.step')
@@ -52,20 +51,12 @@ OUT_OF_REACH = """selector => {
         .map(it => it.ariaLabel ?? it.textContent)
 }"""
 
-CLICK = """async selector => {
-    frames[0].document.querySelector(selector).click()
-    await new Promise(go => setTimeout(go, 50))
-}"""
 
-SUBJECTS = """() => {
-    return [...frames[0].document.querySelectorAll('.step .subject')].map(it => it.textContent)
-}"""
-
-
-def show(tab, is_touch, book=None):
+def show(tab, is_touch):
     tab.call("Emulation.setTouchEmulationEnabled", enabled=is_touch)
     tab.visit(tab.address + "no-page")
-    tab.run(SHOW, tab.address, book)
+    tab.run(SHOW, tab.address)
+    tab.wait_for(".step")
     assert tab.run("() => frames[0].matchMedia('(pointer: coarse)').matches") == is_touch
 
 
@@ -82,26 +73,24 @@ def change_the_starter(tab):
         show(tab, window[2])
         tab.run(RESIZE, *window[:2])
         for number in [1, 17, 3]:
-            tab.run(CLICK, f".step[data-step='{number}']")
+            tab.click(f".step[data-step='{number}']")
             expect_in_reach(tab, window)
-        tab.run(CLICK, "[aria-label='Swap its notes']")
-        assert tab.run(SUBJECTS)[2] == "D4 → A3"
-        tab.run(CLICK, "[aria-label='Delete step']")
-        assert len(tab.run(SUBJECTS)) == 16
-        for _ in range(2):
-            tab.run(CLICK, "[aria-label=Undo]")
+        tab.click_buttons("Swap its notes")
+        assert tab.texts(".step .subject")[2] == "D4 → A3"
+        tab.click_buttons("Delete step")
+        assert tab.count(".step .subject") == 16
+        tab.click_buttons("Undo", "Undo")
 
 
 def try_every_layout(tab):
     """The last step has all six buttons, and the longest words about its interval."""
-    steps = [{"id": id, "action": {"remind": 40}, "wording": "Listen. " * 12} for id in range(20)]
-    steps.append({"id": 20, "action": {"tune": {"from": 2, "to": 84}},
-                  "pin": {"across": 0, "up": 40000}})
-    stages = [{"id": 1, "start": 0}, {"id": 2, "start": 10, "name": "W" * 32}]
+    steps = [remind(40, wording="Listen. " * 12)] * 20
+    steps.append(tune(2, 84, pin={"across": 0, "up": 40000}))
+    tab.store(lesson(steps, stages=[("", 0), ("W" * 32, 10)]))
     for is_touch, is_chosen in itertools.product([True, False], repeat=2):
-        show(tab, is_touch, {"variants": [{"name": "Lesson", "steps": steps, "stages": stages}]})
+        show(tab, is_touch)
         if is_chosen:
-            tab.run(CLICK, ".step[data-step='21']")
+            tab.click(".step[data-step='21']")
         for width, height in itertools.product(WIDTHS, HEIGHTS):
             tab.run(RESIZE, width, height)
             expect_in_reach(tab, (width, height, is_touch), is_chosen)

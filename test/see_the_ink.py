@@ -5,6 +5,7 @@ A page test finds a part that's white, transparent, covered or clipped just wher
 this takes a picture with each part and one without, and looks for the difference.
 """
 from chromium import open_tab
+from lessons import check, lesson, remind, tune
 
 # How much darker or lighter a part has to make the sheet, where black on white is 255.
 LEAST_CONTRAST = 80
@@ -20,34 +21,29 @@ PARTS = [
 ]
 
 # This takes two sheets, with rates, wording and a flag on each. One flag is on a black key.
-STEPS = [
-    {"id": 1, "action": {"tune": {"from": 49, "to": 37}}, "wording": "Dead still"},
-    {"id": 2, "action": {"tune": {"from": 30, "to": 25}}, "wording": "A slow roll"},
-    {"id": 3, "action": {"check": {"from": 49, "to": 56}}, "wording": "Compare"},
-    {"id": 4, "action": {"remind": 58}, "wording": "Mute the outer strings"},
-    {"id": 5, "action": {"tune": {"from": 29, "to": 30}}},
-]
+PLAIN = lesson([
+    tune(49, 37, wording="Dead still"),
+    tune(30, 25, wording="A slow roll"),
+    check(49, 56, wording="Compare"),
+    remind(58, wording="Mute the outer strings"),
+    tune(29, 30),
+])
 
 # The second stage has earlier numbers on a white key and on a black one. A list follows its sheet.
 # Step 3 has a flag, and step 4 a remark.
-STAGED = {
-    "name": "Lesson",
-    "steps": [
-        {"id": 1, "action": {"tune": {"from": 49, "to": 42}}},
-        {"id": 2, "action": {"tune": {"from": 42, "to": 46}}},
-        {"id": 3, "action": {"check": {"from": 42, "to": 47}}, "wording": "Compare"},
-        {"id": 4, "action": {"check": {"from": 44, "to": 49}}, "wording": "Compare"},
-    ],
-    "test_notes": [44],
-    "stages": [{"id": 1, "start": 0}, {"id": 2, "name": "Checks", "start": 2}],
-}
+STAGED = lesson(
+    [tune(49, 42), tune(42, 46),
+     check(42, 47, wording="Compare"), check(44, 49, wording="Compare")],
+    stages=[("", 0), ("Checks", 2)],
+    test_notes=[44],
+)
 STAGED_PARTS = [
     ".strip-stage", ".earlier", ".label .remark", ".foot text", ".list-page text", ".listed polygon",
 ]
 
 # The box around each match, in the picture's pixels. A part of the strip is cut down to its own
 # piece, and left out if it belongs to another. One that isn't laid out at all has no box.
-FIND = """selector => [...document.querySelectorAll(`.leaf ${selector}`)].flatMap(part => {
+FIND = """selector => all(`.leaf ${selector}`).flatMap(part => {
     let { left, right, top, bottom, width, height } = part.getBoundingClientRect()
     if (width == 0 && height == 0) return [null]
     const leaf = part.closest('.leaf')
@@ -62,9 +58,7 @@ FIND = """selector => [...document.querySelectorAll(`.leaf ${selector}`)].flatMa
 })"""
 
 SET_VISIBILITY = """(selector, visibility) => {
-    for (const part of document.querySelectorAll(`.leaf ${selector}`)) {
-        part.style.visibility = visibility
-    }
+    for (const part of all(`.leaf ${selector}`)) part.style.visibility = visibility
 }"""
 
 # The greatest difference in gray between two pictures, inside each box.
@@ -89,7 +83,7 @@ def take_picture(tab):
     return tab.call("Page.captureScreenshot")["data"]
 
 
-def check(tab, whole, part):
+def check_part(tab, whole, part):
     boxes = tab.run(FIND, part)
     assert boxes, f"no sheet has {part}"
     tab.run(SET_VISIBILITY, part, "hidden")
@@ -98,23 +92,34 @@ def check(tab, whole, part):
     assert min(contrasts) >= LEAST_CONTRAST, f"{part} doesn't show: its contrasts are {contrasts}"
 
 
-def check_sheets(tab, book, sheets, parts):
-    tab.open(book)
+def check_sheets(tab, variant, sheets, parts, **settings):
+    tab.open(variant, **settings)
     tab.call("Emulation.setEmulatedMedia", media="print")
 
     # This is as wide as A4 is inside its margins, and tall enough for all the sheets.
     tab.call("Emulation.setDeviceMetricsOverride",
              width=1062, height=720 * sheets, deviceScaleFactor=2, mobile=False)
-    assert tab.run("() => document.querySelectorAll('.leaf').length") == sheets
+    assert tab.count(".leaf") == sheets
     whole = take_picture(tab)
     for part in parts:
-        check(tab, whole, part)
+        check_part(tab, whole, part)
+
+
+def check_gray_preview(tab):
+    """The sheets keep their colors on paper, though their preview is gray."""
+    tab.click("[role=tab]", "Print")
+    tab.click("label", "Preview in gray")
+    for media, wanted in [("screen", "grayscale(1)"), ("print", "none")]:
+        tab.call("Emulation.setEmulatedMedia", media=media)
+        found = tab.run("() => getComputedStyle(all('.sheets')[0]).filter")
+        assert found == wanted, f"under the {media} styles, the sheets' filter is {found}"
 
 
 def main():
     with open_tab() as tab:
-        check_sheets(tab, {"variants": [{"name": "Lesson", "steps": STEPS}]}, 2, PARTS)
-        check_sheets(tab, {"variants": [STAGED], "lists_steps": True}, 3, STAGED_PARTS)
+        check_gray_preview(tab)
+        check_sheets(tab, PLAIN, 2, PARTS)
+        check_sheets(tab, STAGED, 3, STAGED_PARTS, lists_steps=True)
 
 
 main()

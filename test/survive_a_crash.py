@@ -12,26 +12,19 @@ from chromium import open_tab
 SECONDS_TO_CRASH = 3
 
 # What a crash took comes back a moment after the page opens.
-SHOWS_STEP = """async subject => {
-    for (let tries = 0; tries < 200; tries++) {
-        if (document.querySelector('#step-list').textContent.includes(subject)) return true
-        await new Promise(go => setTimeout(go, 100))
-    }
-    return false
-}"""
+SECONDS_TO_SHOW = 20
 
 
 def main():
     with tempfile.TemporaryDirectory(ignore_cleanup_errors=True) as profile:
         with open_tab(profile) as tab:
-            for key in ["A4", "A5"]:
-                tab.run("key => document.querySelector(`.key[aria-label=${key}]`).click()", key)
-            assert tab.run(SHOWS_STEP, "A4 → A5"), "the step wasn't added"
+            tab.click_buttons("A4", "A5")
+            tab.wait_for("#step-list", "A4 → A5", seconds=SECONDS_TO_SHOW)
             time.sleep(SECONDS_TO_CRASH)
             tab.crash()
 
         with open_tab(profile) as tab:
-            assert tab.run(SHOWS_STEP, "A4 → A5"), "the crash lost the step"
+            tab.wait_for("#step-list", "A4 → A5", seconds=SECONDS_TO_SHOW)
 
 
 main()

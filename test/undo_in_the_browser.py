@@ -4,33 +4,20 @@
 A page test can't give those commands, which are in the browser's menus.
 """
 from chromium import open_tab
+from lessons import lesson, remind
 
 WIDTH, PITCH = '[aria-label="Measured width"]', '[aria-label="Pitch in hertz"]'
 TYPED = {WIDTH: "1232", PITCH: "415", '[aria-label="Offset of C"]': "6", "#wording": "slow"}
-LESSON = {"name": "Lesson", "tuning": {"temperament": "own"},
-          "steps": [{"id": 1, "action": {"remind": 40}}]}
-
-CLICK = """async name => {
-    [...document.querySelectorAll('button, [role=menuitem]')]
-        .find(it => (it.ariaLabel ?? it.textContent.trim()) == name).click()
-    await new Promise(go => setTimeout(go, 50))
-}"""
 
 LOOK = """async () => {
-    await new Promise(go => setTimeout(go, 20))
-    return [...document.querySelectorAll('.design input')].map(field => field.value)
-        .concat(document.querySelector('.measured').textContent,
-                document.querySelector('.step').textContent)
+    await pause(20)
+    return all('.design input').map(field => field.value)
+        .concat(all('.measured')[0].textContent, all('.step')[0].textContent)
 }"""
-
-
-def focus(tab, selector):
-    tab.run("it => { const found = document.querySelector(it); found.focus(); found.select?.() }",
-            selector)
 
 
 def type_in(tab, field, text):
-    focus(tab, field)
+    tab.focus(field)
     for letter in text:
         tab.press(letter, text=letter)
 
@@ -51,7 +38,7 @@ def expect_no_change(tab, give, last, cursor):
     """Only a menu's command has to leave the cursor, since a script's can't be stopped."""
     before = tab.run(LOOK)
     for command in ["undo"] * len(TYPED) + ["redo"] * len(TYPED):
-        focus(tab, cursor)
+        tab.focus(cursor)
         give(tab, command)
         case = f"{command} {give.__name__} at {cursor}, after typing in {last}"
         assert tab.run(LOOK) == before, f"{case}: {before} became {tab.run(LOOK)}"
@@ -62,13 +49,13 @@ def expect_no_change(tab, give, last, cursor):
 def type_in_each(tab, last):
     for field in sorted(TYPED, key=lambda field: field == last):
         type_in(tab, field, TYPED[field])
-        focus(tab, ".step")
+        tab.focus(".step")
 
 
 def main():
     with open_tab() as tab:
-        tab.open({"variants": [LESSON]})
-        tab.run("() => document.querySelector('.step').click()")
+        tab.open(lesson([remind(40)], tuning={"temperament": "own"}))
+        tab.click(".step")
         tab.wait_for("#wording")
         for give in [from_the_menu, from_a_script]:
             for last in TYPED:
@@ -80,13 +67,12 @@ def main():
         type_in_each(tab, WIDTH)
         before = tab.run(LOOK)
         assert before[:3] == ["1232", "415", "6"] and "slow" in before, before
-        for name in ["This variant", "Rename…"]:
-            tab.run(CLICK, name)
+        tab.click_buttons("This variant", "Rename…")
         type_in(tab, "dialog input", "Monday")
         for shift, name in [(False, "Lesson"), (True, "Monday")]:
             for _ in range(10):
                 press_z(tab, shift)
-            assert tab.run("() => document.querySelector('dialog input').value") == name
+            assert tab.run("() => all('dialog input')[0].value") == name
             assert tab.run(LOOK) == before
 
 
