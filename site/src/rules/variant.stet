@@ -1,5 +1,6 @@
 // One design of a strip: its name, its tuning, its steps, the stages that they're taught in, and
-// its test notes.
+// its test notes. Each edit's first claim names the fields that it may change, so the rest are
+// kept, even one that's added later.
 import json { Json }
 import ./notes { Note }
 import ./sequence { Action, Pin, Step, Wording }
@@ -42,8 +43,7 @@ pub Variant is Json
 pub fn Variant.new(name: Name) -> Variant { Variant { name, steps: [] } }
 
 pub fn Variant.rename(edit self, name: Name) {
-  claim @name == name and @tuning == old @tuning and @steps == old @steps and @stages == old @stages
-  claim @test_notes == old @test_notes
+  claim identical(self, Variant { ..old self, name })
 
   @name = name
 }
@@ -98,9 +98,7 @@ pub fn Variant.stage_of(self, at: Size) -> Size {
 
 // Steps hold no rates, so every rate follows the new tuning with nothing rewritten.
 pub fn Variant.retune(edit self, tuning: Tuning) {
-  claim @tuning == tuning
-  claim @steps == old @steps and @name == old @name and @stages == old @stages
-  claim @test_notes == old @test_notes
+  claim identical(self, Variant { ..old self, tuning })
 
   @tuning = tuning
 }
@@ -151,7 +149,7 @@ pub fn Variant.insert(
 ) -> ignorable Int {
   require stage < @stages.size
   spec place = min(old @stages[stage].start + at, old @end_of(stage))
-  claim @tuning == old @tuning and @name == old @name and @test_notes == old @test_notes
+  claim identical(self, Variant { ..old self, steps: @steps, stages: @stages })
   claim @steps == old @steps[..place] + [Step { id: result, action, wording }] + old @steps[place..]
   claim @has_stages_of(old self, stage, none)
 
@@ -162,7 +160,7 @@ pub fn Variant.insert(
 }
 
 pub fn Variant.remove(edit self, id: Int) {
-  claim @tuning == old @tuning and @name == old @name and @test_notes == old @test_notes
+  claim identical(self, Variant { ..old self, steps: @steps, stages: @stages })
   claim every at, step in old @steps {
     if step.id == id {
       @steps == old @steps[..at] + old @steps[at + 1..]
@@ -180,7 +178,7 @@ pub fn Variant.remove(edit self, id: Int) {
 // Sends a step to a position in a stage, or to its end if that's past it.
 pub fn Variant.move(edit self, id: Int, to: Size, stage: Size = 0) {
   require stage < @stages.size
-  claim @tuning == old @tuning and @name == old @name and @test_notes == old @test_notes
+  claim identical(self, Variant { ..old self, steps: @steps, stages: @stages })
   claim is_permutation(@steps, old @steps)
 
   // The step lands where it was sent, and the others keep their order and their stages.
@@ -200,8 +198,7 @@ pub fn Variant.move(edit self, id: Int, to: Size, stage: Size = 0) {
 }
 
 pub fn Variant.reword(edit self, id: Int, wording: Wording) {
-  claim @tuning == old @tuning and @name == old @name and @stages == old @stages
-  claim @test_notes == old @test_notes
+  claim identical(self, Variant { ..old self, steps: @steps })
   claim @steps
     == (old @steps).map(step => if step.id == id { Step { ..step, wording } } else { step })
 
@@ -210,8 +207,7 @@ pub fn Variant.reword(edit self, id: Int, wording: Wording) {
 }
 
 pub fn Variant.set_action(edit self, id: Int, action: Action) {
-  claim @tuning == old @tuning and @name == old @name and @stages == old @stages
-  claim @test_notes == old @test_notes
+  claim identical(self, Variant { ..old self, steps: @steps })
   claim @steps
     == (old @steps).map(step => if step.id == id { Step { ..step, action } } else { step })
 
@@ -220,8 +216,7 @@ pub fn Variant.set_action(edit self, id: Int, action: Action) {
 }
 
 pub fn Variant.pin(edit self, id: Int, pin: Pin?) {
-  claim @tuning == old @tuning and @name == old @name and @stages == old @stages
-  claim @test_notes == old @test_notes
+  claim identical(self, Variant { ..old self, steps: @steps })
   claim @steps == (old @steps).map(step => if step.id == id { Step { ..step, pin } } else { step })
 
   at = @position(id) else return
@@ -229,8 +224,7 @@ pub fn Variant.pin(edit self, id: Int, pin: Pin?) {
 }
 
 pub fn Variant.unpin_all(edit self) {
-  claim @tuning == old @tuning and @name == old @name and @stages == old @stages
-  claim @test_notes == old @test_notes
+  claim identical(self, Variant { ..old self, steps: @steps })
   claim @steps.size == old @steps.size
   claim every at, was in old @steps {
     @steps[at].pin is none and @steps[at].action == was.action and @steps[at].wording == was.wording
@@ -285,8 +279,8 @@ pub fn Variant.join_to_previous(edit self, stage: Size) {
 // A stage changes places with the one before, and each takes its name and its steps along.
 pub fn Variant.swap_with_previous(edit self, stage: Size) {
   require 0 < stage < @stages.size
-  claim @tuning == old @tuning and @name == old @name and @stages.size == old @stages.size
-  claim @test_notes == old @test_notes
+  claim identical(self, Variant { ..old self, steps: @steps, stages: @stages })
+  claim @stages.size == old @stages.size
   claim every at in 0..@stages.size {
     was = if at == stage { at - 1 } else if at == stage - 1 { stage } else { at }
     @steps_in(at) == (old self).steps_in(was)
