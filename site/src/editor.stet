@@ -58,7 +58,7 @@ pub fn press_key(note: Note) {
     desk.change_variant(it => it.toggle_test_note(note))
   } else if action_for(note) is some(wanted) {
     stage = desk.stage
-    desk.change_variant(it => it.insert(it.steps_in(stage).size, wanted, stage: stage))
+    desk.change_variant(it => it.insert(stage, it.steps_in(stage).size, wanted))
     select(desk.variant.steps_in(stage).last()?.id)
     if @tool == :remind { Window.focus("wording") }
   } else {
@@ -88,7 +88,7 @@ pub fn select_next(by: Int) {
 }
 
 pub fn move(id: Int, stage: Size, to: Size) {
-  desk.change_variant(it => it.move(id, to, stage: stage))
+  desk.change_variant(it => it.move(id, stage, to))
   desk.show_stage(stage)
 }
 

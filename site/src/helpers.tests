@@ -149,7 +149,7 @@ pub fn in_stages(stages: [(StageName, Text)], name: Name = "Lesson") -> Variant 
   for stage, (stage_name, steps) in stages {
     if stage > 0 { made.add_stage() }
     made.rename_stage(stage, stage_name)
-    for step in steps.words() { made.insert(made.steps.size, action_of(step), stage: stage) }
+    for step in steps.words() { made.append(action_of(step)) }
   }
 
   made
@@ -183,7 +183,7 @@ pub fn muddle() -> Variant { in_one_stage("A4>A3 C4>G4 C4>F3 E4-A3 A3>C4") }
 pub fn long_lesson(steps: Size, stages: Size, wording: Wording) -> Variant {
   var made = Variant("Lesson")
   for at in 0..steps {
-    made.insert(at, :tune(Pair { from: 10 + at % 70, to: 17 + at % 70 }), wording: wording)
+    made.append(:tune(Pair { from: 10 + at % 70, to: 17 + at % 70 }), wording: wording)
   }
 
   for stage in 1..stages { made.divide_at(stage * steps / stages) }

@@ -90,7 +90,7 @@ fn ideal_figure(caption: Caption, keyboard: Keyboard) -> Figure {
 pub fn sketch(action: Action, tuning: Tuning, keyboard: Keyboard) -> Figure {
   var alone = Variant("")
   alone.retune(tuning)
-  alone.insert(0, action)
+  alone.append(action)
   lay_out(alone, keyboard)[0].figures[0]
 }
 

@@ -8,9 +8,7 @@ test "no starter has labels that overlap, on any keyboard" (keyboard: Keyboard, 
 
 test "nothing is drawn off the strip" (keyboard: Keyboard, steps: [(Action, Pin?); 6]) {
   var made = Variant("Test")
-  for at, (action, pin) in steps {
-    made.pin(made.insert(at, action, wording: "Listen well"), pin)
-  }
+  for (action, pin) in steps { made.pin(made.append(action, wording: "Listen well"), pin) }
 
   strip = lay_out(made, keyboard)[0]
   (left, right) =
@@ -41,10 +39,10 @@ test "a label stays where it's dropped, and only those that it covers make way" 
 test "forty steps in any one octave can all be read" (start: u8, steps: [(u8, u8, u8); 40]) {
   var made = Variant("Test")
   lowest = 1 + Int(start) % 76
-  for at, (first, apart, words) in steps {
+  for (first, apart, words) in steps {
     from = Int(first) % 13
     pair = Pair { from: lowest + from, to: lowest + (from + 1 + Int(apart) % 12) % 13 }
-    made.insert(at, :tune(pair), wording: "listen ".repeat(words % 8))
+    made.append(:tune(pair), wording: "listen ".repeat(words % 8))
   }
 
   expect lay_out(made, Keyboard {})[0].crowded() == []
@@ -52,7 +50,7 @@ test "forty steps in any one octave can all be read" (start: u8, steps: [(u8, u8
 
 test "labels that can't all fit are reported" {
   var made = Variant("Test")
-  for at in 0..250 { made.insert(at, :tune(Pair { from: 49, to: 42 })) }
+  for _ in 0..250 { made.append(:tune(Pair { from: 49, to: 42 })) }
 
   expect lay_out(made, Keyboard {})[0].crowded().has(250)
 }
@@ -72,7 +70,7 @@ test "on 85 keys, no label makes the strip run past the end of the piano" (
   pin: Pin?,
 ) {
   var made = Variant("Test")
-  made.pin(made.insert(0, :remind(85), wording: "Go gently"), pin)
+  made.pin(made.append(:remind(85), wording: "Go gently"), pin)
   strip = lay_out(made, Keyboard { width, compass: :to_a7 })[0]
   expect strip.used_keys().last == 85 and strip.every_key().last == 85
   expect strip.figures[0].label.right() < strip.keyboard.tail_right(85)
@@ -80,9 +78,9 @@ test "on 85 keys, no label makes the strip run past the end of the piano" (
 
 test "on 85 keys, the strip passes A7 only for a step that names a higher key" {
   var made = Variant("Test")
-  made.insert(0, :remind(85))
+  made.append(:remind(85))
   expect lay_out(made, Keyboard { width: 900 * mm, compass: :to_a7 })[0].used_keys().last == 85
-  made.insert(1, :tune(Pair { from: 75, to: 87 }))
+  made.append(:tune(Pair { from: 75, to: 87 }))
   expect lay_out(made, Keyboard { compass: :to_a7 })[0].used_keys().last == 87
 }
 
@@ -90,7 +88,7 @@ test "the first starter has room for a check on each of its thirds, with a sente
   var made = Starter.circle.variant()
   for note in notes.named("F3")..=notes.named("C♯4") {
     third = Pair { from: note, to: note + 4 }
-    made.insert(made.steps.size, :check(third), wording: "A little faster than the third below it")
+    made.append(:check(third), wording: "A little faster than the third below it")
   }
 
   expect lay_out(made, Keyboard {})[0].crowded() == []
@@ -100,7 +98,7 @@ test "the first starter has room for a check on each of its thirds, with a sente
 fn staged(steps: [(Action, Pin?, Bool)]) -> Variant {
   var made = Variant("Test")
   for at, (action, pin, starts_stage) in steps {
-    made.pin(made.insert(at, action, wording: "Listen well", stage: made.stages.size - 1), pin)
+    made.pin(made.append(action, wording: "Listen well"), pin)
     if at > 0 and starts_stage { made.divide_at(at) }
   }
 

@@ -20,7 +20,7 @@ pub fn Starter.variant(self) -> Variant {
     })
   }
 
-  for at, line in @lines() { made.insert(at, line.action, wording: line.wording) }
+  for line in @lines() { made.append(line.action, wording: line.wording) }
 
   made
 }

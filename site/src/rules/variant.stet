@@ -142,10 +142,10 @@ spec fn Variant.has_stages_of(self, other: Variant, gains: Size?, loses: Size?) 
 // Adds a step at a position in a stage, or at its end if that's past it, and returns the step's id.
 pub fn Variant.insert(
   edit self,
+  stage: Size,
   at: Size,
   action: Action,
   wording: Wording = "",
-  stage: Size = 0,
 ) -> ignorable Int {
   require stage < @stages.size
   spec place = min(old @stages[stage].start + at, old @end_of(stage))
@@ -157,6 +157,11 @@ pub fn Variant.insert(
   @steps.insert(min(@stages[stage].start + at, @end_of(stage)), Step { id, action, wording })
   @stages = resized(@stages, stage, 1)
   id
+}
+
+// Adds a step at the end of the last stage, and returns its id.
+pub fn Variant.append(edit self, action: Action, wording: Wording = "") -> ignorable Int {
+  @insert(@stages.size - 1, @steps.size, action, wording: wording)
 }
 
 pub fn Variant.remove(edit self, id: Int) {
@@ -176,7 +181,7 @@ pub fn Variant.remove(edit self, id: Int) {
 }
 
 // Sends a step to a position in a stage, or to its end if that's past it.
-pub fn Variant.move(edit self, id: Int, to: Size, stage: Size = 0) {
+pub fn Variant.move(edit self, id: Int, stage: Size, to: Size) {
   require stage < @stages.size
   claim identical(self, Variant { ..old self, steps: @steps, stages: @stages })
   claim is_permutation(@steps, old @steps)

@@ -2,11 +2,11 @@ import ./sequence { Pair }
 
 test "moving a step ahead of its source flags it" {
   var made = Variant("Test")
-  octave = made.insert(0, :tune(Pair { from: 49, to: 37 }))
-  fourth = made.insert(1, :tune(Pair { from: 37, to: 42 }))
-  made.move(fourth, 0)
+  octave = made.append(:tune(Pair { from: 49, to: 37 }))
+  fourth = made.append(:tune(Pair { from: 37, to: 42 }))
+  made.move(fourth, stage: 0, to: 0)
   expect made.flags() == [some(37), none]
-  made.move(octave, 0)
+  made.move(octave, stage: 0, to: 0)
   expect made.flags() == [none, none]
   made.remove(octave)
   expect made.flags() == [some(37)]
@@ -67,7 +67,7 @@ data Run { name: Text = "", ids: List<Int> = [] }
 
 test "stages agree with a list of lists, through any edits" (edits: [(Edit, u8, u8, u8); 40]) {
   var made = Variant("Test"), runs: List<Run> = [Run {}]
-  for at in 0..6 { runs[0].ids.push(made.insert(at, :remind(49))) }
+  for _ in 0..6 { runs[0].ids.push(made.append(:remind(49))) }
   for (kind, first, second, third) in edits {
     stage = Int(first) % runs.size
     ids = copy runs[stage].ids
@@ -77,7 +77,7 @@ test "stages agree with a list of lists, through any edits" (edits: [(Edit, u8, 
       :move if at < ids.size => {
         (id, to) = (runs[stage].ids.remove(at), Int(third) % runs.size)
         place = Int(third) / 8 % (runs[to].ids.size + 1)
-        made.move(id, place, stage: to)
+        made.move(id, to, place)
         runs[to].ids.insert(place, id)
       }
       :divide if 0 < at < ids.size => {
@@ -102,7 +102,7 @@ test "stages agree with a list of lists, through any edits" (edits: [(Edit, u8, 
         made.swap_with_previous(stage)
         runs.swap(stage, stage - 1)
       }
-      else => runs[stage].ids.insert(at, made.insert(at, :remind(49), stage: stage))
+      else => runs[stage].ids.insert(at, made.insert(stage, at, :remind(49)))
     }
 
     expect runs == List.filled_by(made.stages.size, place => Run {

@@ -44,7 +44,7 @@ test "the list comes after the strips, with the printed stages' steps under thei
 
 test "the list follows the pitch, and gives wording and flags, with no heading for an only stage" {
   var made = in_one_stage("F3-A3")
-  made.insert(1, :remind(49), wording: "6.9 at A440")
+  made.append(:remind(49), wording: "6.9 at A440")
   tab = open_with(Book { variants: [made], lists_steps: true })
   enter_in(tab, "Pitch in hertz", "415")
   tab.set_printing(true)
@@ -79,14 +79,10 @@ fn fullest(letters: Str) -> Variant {
   var made = Variant(filled(letters, 48))
   for at in 0..119 {
     pair = Pair { from: 37 + at * 5 % 12, to: 37 + (at * 5 + 7) % 12 }
-    made.insert(
-      at,
-      if at % 3 == 0 { :check(pair) } else { :tune(pair) },
-      wording: filled(letters, 100),
-    )
+    made.append(if at % 3 == 0 { :check(pair) } else { :tune(pair) }, wording: filled(letters, 100))
   }
 
-  made.insert(119, :remind(88), wording: filled(letters, 100))
+  made.append(:remind(88), wording: filled(letters, 100))
   for at in 9..=119 by 11 { made.divide_at(at) }
   for stage in 0..12 { made.rename_stage(stage, filled(letters, 32)) }
   made
@@ -139,8 +135,8 @@ test "under the longest wording, every remark has a line to itself, inside the m
   set_time_limit(120s)
   var made = Variant("Lesson")
   made.toggle_test_note(34)
-  for at in 0..20 {
-    made.insert(at, :check(Pair { from: 34, to: 49 }), wording: filled(sentence, 100))
+  for _ in 0..20 {
+    made.append(:check(Pair { from: 34, to: 49 }), wording: filled(sentence, 100))
   }
 
   tab = open_with(Book { variants: [made], lists_steps: true }, at: :paper)

@@ -156,9 +156,9 @@ test "an arc is drawn on every sheet that it passes over" {
 
 test "labels that were dragged onto each other are warned of" {
   var made = Variant("Lesson")
-  made.insert(0, :remind(30))
-  for at in 1..3 {
-    made.pin(made.insert(at, :remind(49)), Pin { across: 0, up: 40_000 })
+  made.append(:remind(30))
+  for _ in 0..2 {
+    made.pin(made.append(:remind(49)), Pin { across: 0, up: 40_000 })
   }
 
   tab = open_with(Book { variants: [made] }, at: :preview)
@@ -191,10 +191,10 @@ test "the strip fits the piano, or else the preview names each step that runs pa
   set_time_limit(120s)
   (compass, note) = (each(Compass.to_c8, Compass.to_a7), each(85, 86, 88))
   var made = Variant("Lesson")
-  made.insert(0, :remind(49))
-  made.insert(1, :tune(Pair { from: 49, to: note }))
-  made.insert(2, :check(Pair { from: note, to: 49 }))
-  made.insert(3, :remind(note))
+  made.append(:remind(49))
+  made.append(:tune(Pair { from: 49, to: note }))
+  made.append(:check(Pair { from: note, to: 49 }))
+  made.append(:remind(note))
   book = Book { keyboard: Keyboard { compass }, variants: [made], prints_every_key: true }
   tab = open_with(book, at: :preview)
   if compass == :to_c8 or note == 85 {
@@ -311,7 +311,7 @@ test "a variant with no steps prints one blank strip, however many stages it has
 test "the warnings cover every stage, and labels on different strips don't overlap" {
   var made = in_stages([("", "C4>G4"), ("", "A4>C8"), ("", "D4>G3")])
   for stage in [0, 1, 2, 2] {
-    made.pin(made.insert(1, :remind(49), stage: stage), Pin { across: 0, up: 40_000 })
+    made.pin(made.insert(stage, 1, :remind(49)), Pin { across: 0, up: 40_000 })
   }
 
   tab = open_with(Book { keyboard: Keyboard { compass: :to_a7 }, variants: [made] }, at: :preview)

@@ -83,7 +83,7 @@ fn glue(tab: BrowserTab, piano: Keyboard) -> List<Glued> {
 // This starts above the bottom of the keyboard, and has arcs that cross joins in both directions.
 fn wide_lesson() -> Variant {
   var made = in_one_stage("A4>D♯2 D♯2>G6 G6-A4")
-  made.insert(3, :remind(named("G♯3")), wording: "Mute the outer strings")
+  made.append(:remind(named("G♯3")), wording: "Mute the outer strings")
   made
 }
 
@@ -337,15 +337,11 @@ test "a later stage's numbers fit the narrowest keys, and its foot's words fit t
 fn jumble(edit dice: random.Rng, steps: Int) -> Variant {
   var made = Variant("Jumble")
   lowest = 1 + dice.below(46)
-  for at in 0..steps {
+  for _ in 0..steps {
     from = dice.below(15)
     two = Pair { from: lowest + 3 * from, to: lowest + 3 * ((from + 1 + dice.below(14)) % 15) }
     wording: Text = "{"音".repeat(11)} ".repeat(dice.below(9))
-    id = made.insert(
-      at,
-      if dice.below(3) == 0 { :check(two) } else { :tune(two) },
-      wording: wording,
-    )
+    id = made.append(if dice.below(3) == 0 { :check(two) } else { :tune(two) }, wording: wording)
     up = i32([-200 * mm, 0, 40 * mm][dice.below(3)])
     if dice.below(4) > 0 { made.pin(id, Pin { across: 0, up }) }
   }
