@@ -11,6 +11,7 @@ import ./rules/book
 import ./rules/printout
 import ./rules/variant
 import ./speaker { Speaker, WebAudio }
+import ./viewing { Screen }
 import ./views/compare { Compare }
 import ./views/help { Help }
 import ./views/icon_button { IconButton }
@@ -30,17 +31,10 @@ claim never uses variant.Variant.reword except [inspector.WordingField]
 // Undo may be gone by the time that she misses a variant, so none is deleted until she has agreed.
 claim before book.Book.without(_, _, _) { dialog.confirm returned true }
 
-table Screen | label: Str {
-  design     | "Design"
-  compare    | "Compare"
-  print      | "Print"
-}
-
-var screen = Screen.design
 var listener = shortcuts.Listener()
 
 fn press(event: KeyEvent) {
-  offered = if @screen == :design { commands.in_design } else { commands.anywhere }
+  offered = if viewing.screen == :design { commands.in_design } else { commands.anywhere }
 
   if @listener.press(event, offered) is some(shortcut) { commands.run(shortcut) }
 }
@@ -53,17 +47,17 @@ view Page() {
         "Your saved strips couldn’t be read, so this is a fresh start."
       </p>
     }
-    <main class.screen-only={@screen != :print}>
+    <main class.screen-only={viewing.screen != :print}>
       <tabs.Panel id="screens">
-        match @screen {
+        match viewing.screen {
           :design => <Variants><Design/></Variants>
-          :compare => <Compare on.open={@screen = :design}/>
-          :print => <Variants><Printing key={desk.variant_key}/></Variants>
+          :compare => <Compare on.open={viewing.show_screen(:design)}/>
+          :print => <Variants><Printing key={viewing.variant_key}/></Variants>
         }
       </tabs.Panel>
     </main>
     // The browser's own Print command gives the sheets from any screen.
-    if @screen != :print {
+    if viewing.screen != :print {
       <div class="print-only"><Sheets strips={printout.strips(desk.strips, none)}/></div>
     }
     <dialog.ConfirmDialog/>
@@ -81,8 +75,8 @@ view Masthead() {
       id="screens"
       aria-label="Screens"
       items={Screen.all}
-      selected={@screen}
-      on.select={@screen = value}
+      selected={viewing.screen}
+      on.select={viewing.show_screen(value)}
     >
       view label(choice) { {choice.label} }
     </tabs.Tabs>

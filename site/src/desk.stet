@@ -18,31 +18,13 @@ var history = undo.History<Book>.new()
 // The field that the last change was typed in, if it was.
 var typing_in: Text? = none
 
-// The chosen stage's id, and the `variant_key` at the time. Any other variant shows its first.
-var chosen_stage: (Int, Text)? = none
-
 pub live work = @saved.value
 pub live variant = @work.variant()
 pub live keyboard = @work.keyboard
 pub live strips = layout.lay_out(@variant, @keyboard)
-
-pub live stage = if @chosen_stage is some((id, key)) and key == @variant_key {
-  @variant.stage_position(id) else 0
-} else {
-  0
-}
-
-pub live strip = @strips[@stage]
 pub live can_undo = @history.can_undo()
 pub live can_redo = @history.can_redo()
 pub live is_unreadable = @saved.is_unreadable or (@saved.found is none and @older.is_unreadable)
-
-// This changes whenever another variant is shown. The position alone wouldn't, since a deleted
-// variant's neighbor can take it.
-pub live variant_key = "{@work.open} of {@work.variants.size}"
-
-// This changes whenever another stage is shown, but not when the one that's shown is moved.
-pub live stage_key = "{@variant.stages[@stage].id} in {@variant_key}"
 
 // Saves a change as a step that can be undone. A run of changes from one `field` is a single step.
 // Returns false if it changed nothing.
@@ -73,39 +55,27 @@ pub fn open_variant(at: Size) {
   @saved.change(it => if at < it.variants.size { it.open = at })
 }
 
-// Nor is looking at another stage, which isn't saved either.
-pub fn show_stage(at: Size) { @chosen_stage = (@variant.stages[at].id, @variant_key) }
-
-// Ids and keys are used again, so a choice that no longer applies mustn't linger.
-task forget_old_choice {
-  restart on @stage_key
-
-  show_stage(@stage)
-}
-
 pub fn stop_typing() { @typing_in = none }
 
-// The history has whichever variant was open at the time, which may not be the one that changes.
-// Of the stages that change, she'd rather see the one with her selected step, or stay where she is.
-fn restore(version: Book, selected_id: Int?) {
+// Opens the variant that changes, and returns those of its stages that do. The history has
+// whichever variant was open at the time, which may be another.
+fn restore(version: Book) -> List<Size> {
   opened = version.open_at_change_from(@work)
   changed = opened.stages_changed_from(@work)
   @saved.set(opened)
-  show_stage(
-    changed.min_by(at => (@strips[at].figure(selected_id) is none, at != @stage)) else return
-  )
+  changed
 }
 
-pub fn go_back(selected_id: Int?) {
+pub fn go_back() -> List<Size> {
+  stop_typing()
   var earlier = copy @work
-  if @history.undo(edit earlier) { restore(earlier, selected_id) }
-  stop_typing()
+  if @history.undo(edit earlier) { restore(earlier) } else { [] }
 }
 
-pub fn go_forward(selected_id: Int?) {
-  var later = copy @work
-  if @history.redo(edit later) { restore(later, selected_id) }
+pub fn go_forward() -> List<Size> {
   stop_typing()
+  var later = copy @work
+  if @history.redo(edit later) { restore(later) } else { [] }
 }
 
 fn forget_history() {

@@ -3,6 +3,7 @@
 import ./desk
 import ./rules/notes { Note }
 import ./rules/sequence { Action, Pair }
+import ./viewing
 
 pub table Tool | label: Str {
   tune         | "Tune"
@@ -15,11 +16,11 @@ pub var tool = Tool.tune
 pub var first_key: Note? = none
 pub var selected_id: Int? = none
 
-pub live selected = desk.strip.figure(@selected_id)?.caption
+pub live selected = viewing.strip.figure(@selected_id)?.caption
 
 // An undo or another tab can open a different variant, where the same id is some other step.
 task start_afresh {
-  restart on desk.variant_key
+  restart on viewing.variant_key
 
   select(none)
 }
@@ -57,7 +58,7 @@ pub fn press_key(note: Note) {
   if @tool == :test_note {
     desk.change_variant(it => it.toggle_test_note(note))
   } else if action_for(note) is some(wanted) {
-    stage = desk.stage
+    stage = viewing.stage
     desk.change_variant(it => it.insert(stage, it.steps_in(stage).size, wanted))
     select(desk.variant.steps_in(stage).last()?.id)
     if @tool == :remind { Window.focus("wording") }
@@ -71,12 +72,12 @@ pub fn select(id: Int?) {
   @first_key = none
   @selected_id = id
   at = desk.variant.position(id else return) else return
-  desk.show_stage(desk.variant.stage_of(at))
+  viewing.show_stage(desk.variant.stage_of(at))
 }
 
 pub fn choose_stage(stage: Size) {
   select(none)
-  desk.show_stage(stage)
+  viewing.show_stage(stage)
 }
 
 // Goes forward or back through the sequence, and round from either end.
@@ -89,12 +90,12 @@ pub fn select_next(by: Int) {
 
 pub fn move(id: Int, stage: Size, to: Size) {
   desk.change_variant(it => it.move(id, stage, to))
-  desk.show_stage(stage)
+  viewing.show_stage(stage)
 }
 
 // Moves a step of the stage that's shown one place. From an end, that's into the stage beside it.
 pub fn move_by(id: Int, by: Int) {
-  (stage, steps) = (desk.stage, desk.variant.steps_in(desk.stage))
+  (stage, steps) = (viewing.stage, desk.variant.steps_in(viewing.stage))
   at = steps.find_where(step => step.id == id) else return
   if at + by < 0 {
     move(id, stage - 1, desk.variant.steps_in(stage - 1).size)
@@ -114,7 +115,7 @@ pub fn start_stage_at(id: Int) {
 
 pub fn move_label(id: Int, across: Int, down: Int) {
   if across == 0 and down == 0 { return }
-  pin = desk.strip.nudged(id, across, down).figure(id)?.pin()
+  pin = viewing.strip.nudged(id, across, down).figure(id)?.pin()
   desk.change_variant(it => it.pin(id, pin))
 }
 
@@ -126,10 +127,10 @@ pub fn delete_selected() {
 
 pub fn undo() {
   @first_key = none
-  desk.go_back(@selected_id)
+  viewing.show_changed_stage(desk.go_back(), @selected_id)
 }
 
 pub fn redo() {
   @first_key = none
-  desk.go_forward(@selected_id)
+  viewing.show_changed_stage(desk.go_forward(), @selected_id)
 }

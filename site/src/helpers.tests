@@ -87,8 +87,18 @@ pub fn on_strip(tab: BrowserTab, part: Str) -> List<Text> {
   tab.texts(css(".standing .label .{part}"))
 }
 
+// What some part of the sheets says, under the print styles.
+pub fn printed(tab: BrowserTab, selector: Str) -> List<Text> {
+  tab.set_printing(true)
+  words = tab.texts(css(".leaf {selector}"))
+  tab.set_printing(false)
+  words
+}
+
 // What the editor's strip says of its stage, such as "Stage 2 of 3 · Sharps".
 pub fn shown_stage(tab: BrowserTab) -> Text { tab.texts(css(".standing .strip-stage")).join("") }
+
+pub fn headings(tab: BrowserTab) -> List<Text> { tab.texts(css(".stage-heading")) }
 
 // The numbers under each of the list's headings, such as "1 2 | 3".
 pub fn outline(tab: BrowserTab) -> Text {

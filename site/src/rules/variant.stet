@@ -72,7 +72,7 @@ pub fn Variant.remarks(self) -> List<Note?> {
 
 pub fn Variant.position(self, id: Int) -> Size? { @steps.find_where(step => step.id == id) }
 
-pub fn Variant.stage_position(self, id: Int?) -> Size? {
+pub fn Variant.stage_position(self, id: Int) -> Size? {
   @stages.find_where(stage => stage.id == id)
 }
 

@@ -8,6 +8,7 @@ import ../rules/beats { Beat }
 import ../rules/captions { Caption }
 import ../rules/sequence { Pair, Step, Wording }
 import ../rules/tones
+import ../viewing
 import ./drawing { ink }
 import ./field { Field }
 import ./icon_button { IconButton }
@@ -93,19 +94,19 @@ view StepButtons(caption: Caption) {
     <IconButton
       icon={icons.arrow_up}
       label="Move earlier"
-      disabled={at == 0 and desk.stage == 0}
+      disabled={at == 0 and viewing.stage == 0}
       on.click={editor.move_by(id, -1)}
     />
     <IconButton
       icon={icons.arrow_down}
       label="Move later"
-      disabled={caption.number == desk.variant.steps.size and desk.stage == desk.strips.size - 1}
+      disabled={caption.number == desk.variant.steps.size and viewing.stage == desk.strips.size - 1}
       on.click={editor.move_by(id, 1)}
     />
     <IconButton
       icon={icons.scissors}
       label="Start a stage here"
-      disabled={at == desk.variant.stages[desk.stage].start}
+      disabled={at == desk.variant.stages[viewing.stage].start}
       on.click={editor.start_stage_at(id)}
     />
     if caption.step.action is :tune(pair) {

@@ -3,12 +3,13 @@ import icons { Icon }
 import ../desk
 import ../editor
 import ../rules/notes { Note }
+import ../viewing
 
 fn percent(length: Int) -> F64 { F64(length) * 100.0 / F64(desk.keyboard.length()) }
 
 // `on.aim` hears which key the pointer or the focus is on.
 pub view Keys(on.aim: Note?) {
-  var last_focused = desk.strip.fork
+  var last_focused = viewing.strip.fork
 
   live top = desk.keyboard.compass.top
 

@@ -5,6 +5,7 @@ import ../desk
 import ../editor
 import ../rules/curves { in_mm }
 import ../rules/notes { Note }
+import ../viewing
 import ./keys { Keys }
 import ./standing { StandingStrip }
 
@@ -25,18 +26,18 @@ fn center_on(frame: Element, place: Int) {
 // A blank strip opens on the octave where a temperament is usually set.
 fn center_the_strip() {
   frame = document.query_selector("#piano") else return
-  if desk.strip.figures.is_empty() {
+  if viewing.strip.figures.is_empty() {
     return center_on(frame, desk.keyboard.mark(notes.named("E4")))
   }
 
-  used = desk.strip.used_keys()
+  used = viewing.strip.used_keys()
   center_on(frame, (desk.keyboard.mark(used.first) + desk.keyboard.mark(used.last)) / 2)
 }
 
 // This does nothing if any of the step is in sight, so keys never move from under a click.
 fn show_selected_step() {
   frame = document.query_selector("#piano") else return
-  figure = desk.strip.figure(editor.selected_id) else return
+  figure = viewing.strip.figure(editor.selected_id) else return
   (left, right) = (pixels_to(frame, figure.left()), pixels_to(frame, figure.right()))
   if right < frame.scroll_left or left > frame.scroll_left + F64(frame.client_width) {
     center_on(frame, figure.label.x)
@@ -48,7 +49,7 @@ pub view Piano() {
   var zoom = if Window.size().0 < phone_width { 1 } else { 2 }
 
   task show_the_strip {
-    restart on @zoom, desk.stage_key
+    restart on @zoom, viewing.stage_key
 
     await next_draw()
     center_the_strip()

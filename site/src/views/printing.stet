@@ -9,6 +9,7 @@ import ../rules/listing { Row }
 import ../rules/notes { Span }
 import ../rules/printout
 import ../rules/sheets { Paper, Piece }
+import ../viewing
 import ./list_page { ListPage }
 import ./sheet { Sheet }
 
@@ -27,18 +28,7 @@ fn list_of(strips: [Strip]) -> List<List<Row>> {
 }
 
 pub view Printing() {
-  // This is an id, so that the choice follows a stage that Undo moves.
-  var chosen_id: Int? = none
-
-  live chosen = desk.variant.stage_position(@chosen_id)
-  live strips = printout.strips(desk.strips, @chosen)
-
-  // Undo or Redo may bring the stage back, but by then she has seen that every stage is printed.
-  task forget_missing_stage {
-    run while @chosen_id is not none and @chosen is none
-
-    @chosen_id = none
-  }
+  live strips = printout.strips(desk.strips, viewing.stage_to_print)
 
   <div class="printing">
     <Choices strips={@strips}>
@@ -46,8 +36,8 @@ pub view Printing() {
         <label>
           "Stages"
           <select
-            value="{@chosen.map(at => "{at}") else "all"}"
-            on.change={@chosen_id = value.to_int().map(at => desk.variant.stages[at].id)}
+            value="{viewing.stage_to_print.map(at => "{at}") else "all"}"
+            on.change={viewing.choose_stage_to_print(value.to_int().map(at => Size(at)))}
           >
             <option value="all">"Every stage"</option>
             for strip in desk.strips key strip.stage {

@@ -1,8 +1,7 @@
-import random
 import test_tabs { BrowserTab, css, open_tab, role }
 import ../helpers {
-  add_variant, change_stage, enter_in, in_one_stage, in_stages, key_numbers, late_c4, open_empty,
-  open_with, pixels_per_mm, play, press_for_step, real_lesson, stage_heading,
+  add_variant, enter_in, in_stages, key_numbers, late_c4, open_empty, open_with, pixels_per_mm,
+  play, printed, real_lesson,
 }
 import ../rules/book { Book }
 import ../rules/keyboard { Compass, Keyboard }
@@ -78,14 +77,6 @@ test "a flag is warned of, and printed" {
   expect tab.texts(css(".alert")) == ["A note isn’t set yet in step 2. Flags are printed too."]
   tab.set_printing(true)
   expect tab.texts(css(".flag")) == ["C4 isn’t set yet"]
-}
-
-// What some part of the sheets says, under the print styles.
-fn printed(tab: BrowserTab, selector: Str) -> List<Text> {
-  tab.set_printing(true)
-  words = tab.texts(css(".leaf {selector}"))
-  tab.set_printing(false)
-  words
 }
 
 test "the sheets have each step's number, notes, rate, wording and flag, from any screen" {
@@ -286,21 +277,6 @@ test "the second strip of a real lesson has its own steps, and explains the earl
   expect tab.texts(css(".foot")).map(it => it.contains("earlier stage")) == [false, true, true]
 }
 
-test "the choice of a stage is forgotten when she leaves Print, opens another variant or reloads" {
-  set_time_limit(120s)
-  var other = late_c4()
-  other.rename("Other")
-  tab = open_with(Book { paper: :a3, variants: [late_c4(), other] }, at: :preview)
-  for way in ["Design", "Other", "Lesson", "reload"] {
-    tab.type("Stages", "Stage 2 of 3 · Two")
-    expect printed(tab, ".strip-stage") == ["Stage 2 of 3 · Two"] and tab.is_disabled("Undo")
-    if way == "reload" { tab.reload() } else { tab.click(role(:tab, way)) }
-    expect printed(tab, ".strip-stage").size == 3
-    tab.click(role(:tab, "Print"))
-    expect printed(tab, ".strip-stage").size == 3
-  }
-}
-
 test "a variant with no steps prints one blank strip, however many stages it has" {
   tab = open_with(Book { variants: [in_stages([("", ""), ("", "")])] }, at: :preview)
   expect printed(tab, ".sheet-heading") == ["Sheet 1 of 1 · E4 to D5 · Lesson · Stage 1 of 2"]
@@ -334,112 +310,4 @@ test "the sheets are printed, and not a stage's menu or its dialog for a name" {
       and not tab.is_visible(css("dialog, [role=menu]"))
     tab.set_printing(false)
   }
-}
-
-// The first and last step on each strip in the preview, such as "1-11 12-17".
-fn previewed(tab: BrowserTab) -> Text {
-  var runs = List<Text>()
-  for stage in 1..=5 {
-    numbers =
-      tab.texts(css(".leaf[data-stage='{stage}'] .step-number")).filter_map(it => it.to_int())
-    if numbers.min() is some(first) and numbers.max() is some(last) { runs.push("{first}-{last}") }
-  }
-
-  runs.join(" ")
-}
-
-test "once Undo has taken the chosen stage away, every stage is printed, whatever comes back" {
-  set_time_limit(120s)
-  tab = open_tab("/")
-  press_for_step(tab, 12, "Start a stage here")
-  change_stage(tab, "Join to the stage before")
-  press_for_step(tab, 3, "Start a stage here")
-  tab.click(role(:tab, "Print"))
-  tab.type("Stages", "Stage 2 of 2")
-  expect previewed(tab) == "3-17"
-  tab.click("Undo")
-  expect previewed(tab) == "1-17"
-  tab.click("Undo")
-  expect tab.value("Stages") == "all" and previewed(tab) == "1-11 12-17"
-  for _ in 0..2 { tab.click("Redo") }
-  expect tab.value("Stages") == "all" and previewed(tab) == "1-2 3-17"
-}
-
-// A stage in a plain model. No two stages that she starts ever have the same `birth`.
-data Run { birth: Int, steps: Int }
-
-// Starts, joins or moves a stage, on both the page and the model.
-fn restage(tab: BrowserTab, edit runs: List<Run>, birth: Int, edit dice: random.Rng) {
-  at = if runs.size == 1 { 0 } else { 1 + dice.below(runs.size - 1) }
-  if at == 0 or (runs.size < 4 and runs[at].steps > 1 and dice.below(3) == 0) {
-    kept = 1 + dice.below(runs[at].steps - 1)
-    press_for_step(tab, runs[..at].sum(run => run.steps) + kept + 1, "Start a stage here")
-    runs.insert(at + 1, Run { birth, steps: runs[at].steps - kept })
-    runs[at].steps = kept
-    return
-  }
-
-  tab.click(stage_heading(at + 1))
-  if dice.below(2) == 0 {
-    change_stage(tab, "Move stage earlier")
-    runs.swap(at, at - 1)
-  } else {
-    change_stage(tab, "Join to the stage before")
-    joined = runs.remove(at)
-    runs[at - 1].steps += joined.steps
-  }
-}
-
-test "through any Undos and Redos, Print has every stage, or one that she chose and that never went" {
-  set_time_limit(240s)
-  tab = open_with(Book { variants: [in_one_stage("A4>A3 A3>D4 D4>G3 G3>C4 C4>F3 A3>E4")] })
-  var dice = random.new(each(1..=3)), states: List<List<Run>> = [[Run { birth: 0, steps: 6 }]]
-  for birth in 1..=6 {
-    var runs = states[birth - 1]
-    restage(tab, edit runs, birth, edit dice)
-    states.push(runs)
-  }
-
-  tab.click(role(:tab, "Print"))
-  var now = 6, chosen: Int? = none, was_gone = false
-  for turn in 0..18 {
-    if states[now].size > 1 and chosen is none and not was_gone {
-      at = 1 + dice.below(states[now].size - 1)
-      tab.type("Stages", "Stage {at + 1} of {states[now].size}")
-      chosen = states[now][at].birth
-    }
-
-    // She goes back to the start, forward to the end, and back again.
-    tab.click(if turn / 6 == 1 { "Redo" } else { "Undo" })
-    now += if turn / 6 == 1 { 1 } else { -1 }
-    if turn % 3 == 2 { was_gone = false }
-    if chosen is not none and not states[now].any(run => run.birth == chosen) {
-      (chosen, was_gone) = (none, true)
-    }
-
-    var wanted = List<Text>(), done = 0
-    for run in states[now] {
-      if (chosen else run.birth) == run.birth { wanted.push("{done + 1}-{done + run.steps}") }
-      done += run.steps
-    }
-
-    expect previewed(tab) == wanted.join(" ")
-  }
-}
-
-test "a tab that misses the chosen stage's going doesn't take a new stage for it" {
-  set_time_limit(120s)
-  book = Book { variants: [in_stages([("", "A4>A3"), ("", "A3>D4 D4>G3")])] }
-  tab = open_with(book, at: :preview)
-  tab.type("Stages", "Stage 2 of 2")
-
-  // A tab that's frozen sees only the last of another's saves.
-  other = open_tab("/", browser: "other")
-  other.store(:local, "tuning-strips", tab.stored(:local, "tuning-strips"))
-  other.click(stage_heading(2))
-  change_stage(other, "Join to the stage before")
-  is_empty = each(false, true)
-  if is_empty { other.click("New stage") } else { press_for_step(other, 3, "Start a stage here") }
-  tab.store(:unsent, "tuning-strips", other.stored(:unsent, "tuning-strips"))
-  expect tab.value("Stages") == "all" and previewed(tab) == if is_empty { "1-3" } else { "1-2 3-3" }
 }

@@ -4,6 +4,7 @@ import widgets/menus { Menu, MenuItem }
 import ../desk
 import ../editor
 import ../rules/variant { StageName }
+import ../viewing
 import ./name_dialog { NameDialog }
 
 fn add() {
@@ -21,7 +22,7 @@ fn swap_with_previous(stage: Size) { desk.change_variant(it => it.swap_with_prev
 
 fn join_to_previous(stage: Size) {
   desk.change_variant(it => it.join_to_previous(stage))
-  desk.show_stage(stage - 1)
+  viewing.show_stage(stage - 1)
 }
 
 pub view StageBar() {
@@ -32,28 +33,28 @@ pub view StageBar() {
     <Menu class="ghost small">
       view label() { <Icon name={icons.pencil}/>"This stage" }
       <MenuItem on.click={@is_renaming = true}>"Rename stage…"</MenuItem>
-      <MenuItem disabled={desk.stage == 0} on.click={swap_with_previous(desk.stage)}>
+      <MenuItem disabled={viewing.stage == 0} on.click={swap_with_previous(viewing.stage)}>
         "Move stage earlier"
       </MenuItem>
       <MenuItem
-        disabled={desk.stage == desk.strips.size - 1}
-        on.click={swap_with_previous(desk.stage + 1)}
+        disabled={viewing.stage == desk.strips.size - 1}
+        on.click={swap_with_previous(viewing.stage + 1)}
       >
         "Move stage later"
       </MenuItem>
-      <MenuItem disabled={desk.stage == 0} on.click={join_to_previous(desk.stage)}>
+      <MenuItem disabled={viewing.stage == 0} on.click={join_to_previous(viewing.stage)}>
         "Join to the stage before"
       </MenuItem>
     </Menu>
   </div>
   if @is_renaming {
     <NameDialog
-      key={desk.stage_key}
+      key={viewing.stage_key}
       label="Rename this stage"
-      name={desk.variant.stages[desk.stage].name}
+      name={desk.variant.stages[viewing.stage].name}
       max_length={variant.max_stage_name}
       is_required={false}
-      on.rename={rename(desk.stage, value)}
+      on.rename={rename(viewing.stage, value)}
       on.close={@is_renaming = false}
     />
   }

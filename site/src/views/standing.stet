@@ -9,6 +9,7 @@ import ../rules/keyboard { mm }
 import ../rules/layout { Figure, face_height }
 import ../rules/lettering
 import ../rules/notes { Note }
+import ../viewing
 import ./drawing { Arc, Face, Label }
 
 // A drag changes only what's drawn until it's dropped, so one that's interrupted leaves no trace.
@@ -28,9 +29,9 @@ pub view StandingStrip(aimed_at: Note?) {
   var grabbed_at = (0, 0)
 
   live shown = if @held is some(hold) {
-    desk.strip.nudged(hold.id, hold.across, hold.down)
+    viewing.strip.nudged(hold.id, hold.across, hold.down)
   } else {
-    desk.strip
+    viewing.strip
   }
 
   live drag = dragging.drag<Int>(

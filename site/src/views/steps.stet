@@ -6,6 +6,7 @@ import ../desk
 import ../editor
 import ../rules/captions { Caption }
 import ../rules/notes
+import ../viewing
 import ./drawing { ink, kind }
 import ./inspector { Inspector }
 import ./stages { StageBar }
@@ -28,14 +29,14 @@ pub view Steps() {
   )
 
   task follow_selection {
-    restart on editor.selected, desk.stage
+    restart on editor.selected, viewing.stage
 
     await next_draw()
     show_row("[aria-pressed=true].step")
   }
 
   task follow_stage {
-    restart on desk.stage, desk.stage_key
+    restart on viewing.stage, viewing.stage_key
 
     await next_draw()
     if editor.selected is none { show_row("[aria-pressed=true].stage-heading") }
@@ -55,7 +56,7 @@ pub view Steps() {
             <h3>
               <button
                 class="plain stage-heading"
-                aria-pressed={at == desk.stage}
+                aria-pressed={at == viewing.stage}
                 on.click={editor.choose_stage(at)}
               >
                 {title}
@@ -75,7 +76,7 @@ pub view Steps() {
       }
       if desk.variant.steps.is_empty() {
         <p class="empty">
-          "No steps yet. {notes.name(desk.strip.fork)} is set from the fork, so click that key first."
+          "No steps yet. {notes.name(viewing.strip.fork)} is set from the fork, so click that key first."
         </p>
       }
     </div>

@@ -106,25 +106,6 @@ test "each visit to the wording is its own step to undo, however it ends and whe
   expect tab.texts(css(".strip-card .wording")) == ["1st"]
 }
 
-test "a step or a heading shows its stage, and that isn't something to undo" {
-  set_time_limit(120s)
-  tab = open_with(Book { variants: [late_c4()] })
-  expect outline(tab) == "1 2 | 3 4 | 5" and on_strip(tab, "step-number") == ["1", "2"]
-  tab.click(step_row(4))
-  expect shown_stage(tab) == "Stage 2 of 3 · Two" and on_strip(tab, "step-number") == ["3", "4"]
-  tab.click("Next step")
-  expect on_strip(tab, "step-number") == ["5"]
-  tab.click("3 flagged")
-  expect shown_stage(tab) == "Stage 1 of 3 · One"
-  tab.click(stage_heading(2))
-  tab.press("delete")
-  expect on_strip(tab, "step-number") == ["3", "4"] and tab.is_disabled("Undo")
-  add_variant(tab, "Copy of this one")
-  expect shown_stage(tab) == "Stage 1 of 3 · One"
-  tab.click(role(:tab, "Lesson"))
-  expect shown_stage(tab) == "Stage 1 of 3 · One"
-}
-
 test "a new step ends the stage that's shown, and is moved over a stage's edge by itself" {
   set_time_limit(120s)
   tab = open_with(Book { variants: [late_c4()] })

@@ -3,6 +3,7 @@ import icons { Icon }
 import ../desk
 import ../editor { Tool }
 import ../rules/notes { Note }
+import ../viewing
 
 fn prompt(tool: Tool, first_key: Note?) -> Text {
   match (tool, first_key) {
@@ -32,7 +33,7 @@ pub view Tools() {
     </div>
     <p id="prompt" role="status">
       if editor.tool != :test_note {
-        <strong>"Step {desk.variant.end_of(desk.stage) + 1}. "</strong>
+        <strong>"Step {desk.variant.end_of(viewing.stage) + 1}. "</strong>
       }
       {prompt(editor.tool, editor.first_key)}
     </p>

@@ -9,6 +9,7 @@ import ../desk
 import ../rules/starters { Starter }
 import ../rules/variant { Name }
 import ../sharing
+import ../viewing
 import ./name_dialog { NameDialog }
 
 // `children` shows the open variant.
@@ -38,7 +39,7 @@ pub view Variants(children: view()) {
   <tabs.Panel id="variants">children()</tabs.Panel>
   if @is_renaming {
     <NameDialog
-      key={desk.variant_key}
+      key={viewing.variant_key}
       label="Rename this variant"
       name={desk.variant.title()}
       max_length={variant.max_name}
