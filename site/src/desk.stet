@@ -47,9 +47,6 @@ pub fn change_variant(make_change: pure fn(edit Variant), field: Text? = none) {
 
 pub fn add_variant(added: Variant) { change(it => it = it.with_added(added)) }
 
-// A new stage mustn't have the id of one that has gone, which a frozen tab may still have chosen.
-pub fn stage_seed() -> u32 { u32(Random.below(1_000_000_000)) }
-
 // Looking at another variant isn't a step to undo.
 pub fn open_variant(at: Size) {
   @saved.change(it => if at < it.variants.size { it.open = at })

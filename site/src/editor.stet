@@ -106,13 +106,6 @@ pub fn move_by(id: Int, by: Int) {
   }
 }
 
-pub fn start_stage_at(id: Int) {
-  at = desk.variant.position(id) else return
-  seed = desk.stage_seed()
-  desk.change_variant(it => it.divide_at(at, seed: seed))
-  select(id)
-}
-
 pub fn move_label(id: Int, across: Int, down: Int) {
   if across == 0 and down == 0 { return }
   pin = viewing.strip.nudged(id, across, down).figure(id)?.pin()

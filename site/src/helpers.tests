@@ -157,7 +157,7 @@ fn action_of(step: Str) -> Action {
 pub fn in_stages(stages: [(StageName, Text)], name: Name = "Lesson") -> Variant {
   var made = Variant(name)
   for stage, (stage_name, steps) in stages {
-    if stage > 0 { made.add_stage() }
+    if stage > 0 { made.add_stage(id: stage + 1) }
     made.rename_stage(stage, stage_name)
     for step in steps.words() { made.append(action_of(step)) }
   }
@@ -196,6 +196,6 @@ pub fn long_lesson(steps: Size, stages: Size, wording: Wording) -> Variant {
     made.append(:tune(Pair { from: 10 + at % 70, to: 17 + at % 70 }), wording: wording)
   }
 
-  for stage in 1..stages { made.divide_at(stage * steps / stages) }
+  for stage in 1..stages { made.divide_at(stage * steps / stages, id: stage + 1) }
   made
 }

@@ -99,7 +99,7 @@ fn staged(steps: [(Action, Pin?, Bool)]) -> Variant {
   var made = Variant("Test")
   for at, (action, pin, starts_stage) in steps {
     made.pin(made.append(action, wording: "Listen well"), pin)
-    if at > 0 and starts_stage { made.divide_at(at) }
+    if at > 0 and starts_stage { made.divide_at(at, id: at + 1) }
   }
 
   made

@@ -113,11 +113,11 @@ pub fn Variant.toggle_test_note(edit self, note: Note) {
   if @test_notes.has(note) { _ = @test_notes.swap_remove(note) } else { @test_notes.add(note) }
 }
 
-fn unused_id(used: [Int], seed: u32 = 0) -> Int {
-  claim every id in used { id != result }
+fn unused_id(steps: [Step]) -> Int {
+  claim every step in steps { step.id != result }
 
-  var id = used.size + 1 + Int(seed)
-  while used.has(id) { id += 1 }
+  var id = steps.size + 1
+  while steps.any(step => step.id == id) { id += 1 }
   id
 }
 
@@ -153,7 +153,7 @@ pub fn Variant.insert(
   claim @steps == old @steps[..place] + [Step { id: result, action, wording }] + old @steps[place..]
   claim @has_stages_of(old self, stage, none)
 
-  id = unused_id(@steps.map(step => step.id))
+  id = unused_id(@steps)
   @steps.insert(min(@stages[stage].start + at, @end_of(stage)), Step { id, action, wording })
   @stages = resized(@stages, stage, 1)
   id
@@ -238,29 +238,26 @@ pub fn Variant.unpin_all(edit self) {
   @steps = @steps.map(step => Step { ..step, pin: none })
 }
 
-// Starts an unnamed stage at a step, which can't be the first of its own. Its id is made from
-// `seed`.
-pub fn Variant.divide_at(edit self, at: Size, seed: u32 = 0) {
+// Starts an unnamed stage at a step, which can't be the first of its own.
+pub fn Variant.divide_at(edit self, at: Size, id: Int) {
   require at < @steps.size and @stages[@stage_of(at)].start < at
+  require @stage_position(id) is none
   spec place = old @stage_of(at) + 1
   claim identical(self, Variant { ..old self, stages: @stages })
   claim @stages[..place] + @stages[place + 1..] == old @stages
-  claim @stages[place].start == at and @stages[place].name == ""
+  claim @stages[place] == Stage { id, name: "", start: at }
 
-  id = unused_id(@stages.map(stage => stage.id), seed: seed)
   @stages.insert(@stage_of(at) + 1, Stage { id, start: at })
 }
 
-pub fn Variant.add_stage(edit self, seed: u32 = 0) {
+pub fn Variant.add_stage(edit self, id: Int) {
+  require @stage_position(id) is none
   spec place = old @stages.size
   claim identical(self, Variant { ..old self, stages: @stages })
   claim @stages.size == place + 1 and @stages[..place] == old @stages
-  claim @steps_in(place).is_empty() and @stages[place].name == ""
+  claim @steps_in(place).is_empty() and @stages[place].name == "" and @stages[place].id == id
 
-  @stages.push(Stage {
-    id: unused_id(@stages.map(stage => stage.id), seed: seed),
-    start: @steps.size,
-  })
+  @stages.push(Stage { id, start: @steps.size })
 }
 
 pub fn Variant.rename_stage(edit self, stage: Size, name: StageName) {

@@ -68,7 +68,7 @@ data Run { name: Text = "", ids: List<Int> = [] }
 test "stages agree with a list of lists, through any edits" (edits: [(Edit, u8, u8, u8); 40]) {
   var made = Variant("Test"), runs: List<Run> = [Run {}]
   for _ in 0..6 { runs[0].ids.push(made.append(:remind(49))) }
-  for (kind, first, second, third) in edits {
+  for turn, (kind, first, second, third) in edits {
     stage = Int(first) % runs.size
     ids = copy runs[stage].ids
     at = Int(second) % (ids.size + 1)
@@ -81,12 +81,12 @@ test "stages agree with a list of lists, through any edits" (edits: [(Edit, u8, 
         runs[to].ids.insert(place, id)
       }
       :divide if 0 < at < ids.size => {
-        made.divide_at(runs[..stage].sum(run => run.ids.size) + at)
+        made.divide_at(runs[..stage].sum(run => run.ids.size) + at, id: turn + 2)
         runs[stage].ids.truncate(at)
         runs.insert(stage + 1, Run { ids: ids[at..] })
       }
       :add => {
-        made.add_stage()
+        made.add_stage(id: turn + 2)
         runs.push(Run {})
       }
       :rename => {

@@ -8,6 +8,7 @@ import ../rules/beats { Beat }
 import ../rules/captions { Caption }
 import ../rules/sequence { Pair, Step, Wording }
 import ../rules/tones
+import ../staging
 import ../viewing
 import ./drawing { ink }
 import ./field { Field }
@@ -107,7 +108,7 @@ view StepButtons(caption: Caption) {
       icon={icons.scissors}
       label="Start a stage here"
       disabled={at == desk.variant.stages[viewing.stage].start}
-      on.click={editor.start_stage_at(id)}
+      on.click={staging.start_at(id)}
     />
     if caption.step.action is :tune(pair) {
       <IconButton

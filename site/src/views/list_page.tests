@@ -83,7 +83,7 @@ fn fullest(letters: Str) -> Variant {
   }
 
   made.append(:remind(88), wording: filled(letters, 100))
-  for at in 9..=119 by 11 { made.divide_at(at) }
+  for at in 9..=119 by 11 { made.divide_at(at, id: at) }
   for stage in 0..12 { made.rename_stage(stage, filled(letters, 32)) }
   made
 }

@@ -2,47 +2,28 @@
 import icons { Icon }
 import widgets/menus { Menu, MenuItem }
 import ../desk
-import ../editor
-import ../rules/variant { StageName }
+import ../rules/variant
+import ../staging
 import ../viewing
 import ./name_dialog { NameDialog }
-
-fn add() {
-  seed = desk.stage_seed()
-  desk.change_variant(it => it.add_stage(seed: seed))
-  editor.choose_stage(desk.variant.stages.size - 1)
-}
-
-fn rename(stage: Size, typed: Str) {
-  name = StageName.of(typed) else return
-  desk.change_variant(it => it.rename_stage(stage, name))
-}
-
-fn swap_with_previous(stage: Size) { desk.change_variant(it => it.swap_with_previous(stage)) }
-
-fn join_to_previous(stage: Size) {
-  desk.change_variant(it => it.join_to_previous(stage))
-  viewing.show_stage(stage - 1)
-}
 
 pub view StageBar() {
   var is_renaming = false
 
   <div class="row stage-bar">
-    <button class="ghost small" on.click={add()}><Icon name={icons.plus}/>"New stage"</button>
+    <button class="ghost small" on.click={staging.add()}>
+      <Icon name={icons.plus}/>"New stage"
+    </button>
     <Menu class="ghost small">
       view label() { <Icon name={icons.pencil}/>"This stage" }
       <MenuItem on.click={@is_renaming = true}>"Rename stage…"</MenuItem>
-      <MenuItem disabled={viewing.stage == 0} on.click={swap_with_previous(viewing.stage)}>
+      <MenuItem disabled={viewing.stage == 0} on.click={staging.move_earlier()}>
         "Move stage earlier"
       </MenuItem>
-      <MenuItem
-        disabled={viewing.stage == desk.strips.size - 1}
-        on.click={swap_with_previous(viewing.stage + 1)}
-      >
+      <MenuItem disabled={viewing.stage == desk.strips.size - 1} on.click={staging.move_later()}>
         "Move stage later"
       </MenuItem>
-      <MenuItem disabled={viewing.stage == 0} on.click={join_to_previous(viewing.stage)}>
+      <MenuItem disabled={viewing.stage == 0} on.click={staging.join_to_previous()}>
         "Join to the stage before"
       </MenuItem>
     </Menu>
@@ -54,7 +35,7 @@ pub view StageBar() {
       name={desk.variant.stages[viewing.stage].name}
       max_length={variant.max_stage_name}
       is_required={false}
-      on.rename={rename(viewing.stage, value)}
+      on.rename={staging.rename(value)}
       on.close={@is_renaming = false}
     />
   }

@@ -1,10 +1,10 @@
 import test_tabs { BrowserTab, css, open_tab }
-import ../helpers {
+import ./helpers {
   add_variant, change_stage, headings, key_flags, late_c4, on_strip, open_a_file, open_with,
   outline, play, press_for_step, real_lesson, rename_stage, save_as_file, shown_stage,
   stage_heading,
 }
-import ../rules/book { Book }
+import ./rules/book { Book }
 
 with test_tabs
 
