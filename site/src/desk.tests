@@ -80,9 +80,9 @@ fn Model.remarks(self, stage: Int) -> List<Text> {
 fn Model.key_flags(self, stage: Int) -> List<Text> {
   flags = @flags(stage)
   Key.all.filter_map(note => {
-    warning: Text = "{note.label} isn’t set yet"
-    plus = if flags.count(words => words == warning) > 1 { "+" } else { "" }
-    first = try flags.find(warning)
+    flag: Text = "{note.label} isn’t set yet"
+    plus = if flags.count(words => words == flag) > 1 { "+" } else { "" }
+    first = try flags.find(flag)
     some("{note.label} {flags[first - 1]}{plus}")
   })
 }

@@ -1,11 +1,15 @@
 // What is said about each step. The list and the strip both read from here, so they can't disagree.
 import ./beats { Beat }
 import ./notes { Note }
-import ./sequence { Step }
+import ./sequence { Notice, Step }
 import ./variant { Variant }
 
-// `unset` is the note that a step is flagged for, and `test_note` the one that it's spared for.
-pub data Caption { number: Int, step: Step, beat: Beat?, unset: Note?, test_note: Note? }
+pub data Caption { number: Int, step: Step, beat: Beat?, notice: Notice? }
+
+// The note that the step's flag names, if it has one.
+pub fn Caption.flag(self) -> Note? { sequence.flag_in(@notice) }
+
+pub fn Caption.remark(self) -> Note? { sequence.remark_in(@notice) }
 
 pub fn of(variant: Variant) -> List<Caption> {
   claim result.size == variant.steps.size
@@ -14,14 +18,14 @@ pub fn of(variant: Variant) -> List<Caption> {
   }
 
   // A tuning step or a check is flagged just when it needs a note that's neither the fork's nor
-  // tuned earlier, and the flag names that note. A check is spared for a test note, and says so.
+  // tuned earlier, and the flag names that note. A check has a remark for a test note instead.
   spec fork = variant.tuning.reference.fork.note
   claim every at in 0..result.size {
-    sequence.is_right_flag(variant.steps, fork, variant.test_notes, at, result[at].unset)
+    sequence.is_right_flag(variant.steps, fork, variant.test_notes, at, result[at].flag())
   }
 
   claim every at in 0..result.size {
-    sequence.is_right_remark(variant.steps, fork, variant.test_notes, at, result[at].test_note)
+    sequence.is_right_remark(variant.steps, fork, variant.test_notes, at, result[at].remark())
   }
 
   // Each beat is that of the step's own two notes, in the tuning that the variant has now.
@@ -33,11 +37,11 @@ pub fn of(variant: Variant) -> List<Caption> {
     }
   }
 
-  (flags, remarks) = (variant.flags(), variant.remarks())
+  notices = variant.notices()
   List.filled_by(variant.steps.size, at => {
     step = variant.steps[at]
     beat = step.action.pair().map(pair => beats.between(variant.tuning, pair.from, pair.to))
-    Caption { number: at + 1, step, beat, unset: flags[at], test_note: remarks[at] }
+    Caption { number: at + 1, step, beat, notice: notices[at] }
   })
 }
 
@@ -68,9 +72,9 @@ pub proof fn test_notes_hide_nothing(unmarked: Variant, marked: Variant, at: Siz
 
   spec (was, now) = (of(unmarked)[at], of(marked)[at])
 
-  claim was.test_note is none
-  claim (was.unset is none) == (now.unset is none and now.test_note is none)
-  claim if now.test_note is some(note) { now.unset is none and marked.test_notes.has(note) }
+  claim was.remark() is none
+  claim (was.flag() is none) == (now.flag() is none and now.remark() is none)
+  claim if now.remark() is some(note) { now.flag() is none and marked.test_notes.has(note) }
 }
 
 // Such as "A3 → D4", "check F3 – A3" or "at A4".
@@ -105,17 +109,16 @@ pub fn Caption.headline(self) -> Text {
   @beat?.label() else "Reminder"
 }
 
-pub fn Caption.warning(self) -> Text? {
-  claim (result is none) == (@unset is none)
-  claim if @unset is some(note) and result is some(words) { words.starts_with(notes.name(note)) }
+// The words of a flag or a remark. They have a line to themselves, below any wording.
+pub fn Caption.notice_line(self) -> Text? {
+  claim (result is none) == (@notice is none)
+  claim if @flag() is some(note) and result is some(words) { words.starts_with(notes.name(note)) }
+  claim if @remark() is some(note) { result == "test note {notes.name(note)}" }
 
-  "{notes.name(try @unset)} isn’t set yet"
-}
-
-pub fn Caption.remark(self) -> Text? {
-  claim result == @test_note.map(note => "test note {notes.name(note)}")
-
-  "test note {notes.name(try @test_note)}"
+  match try @notice {
+    :flag(note) => "{notes.name(note)} isn’t set yet"
+    :remark(note) => "test note {notes.name(note)}"
+  }
 }
 
 // Such as "step 3" or "steps 3, 7".

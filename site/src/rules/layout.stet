@@ -62,9 +62,8 @@ fn label_size(caption: Caption, lines: [Text]) -> (Int, Int) {
     width = max(width, label_padding + lettering.width(line, small_size))
   }
 
-  // A step has a flag or a remark, but never both.
-  if (caption.warning() else caption.remark()) is some(last_line) {
-    width = max(width, badge_width + lettering.width(last_line, small_size))
+  if caption.notice_line() is some(line) {
+    width = max(width, badge_width + lettering.width(line, small_size))
     height += line_height + mm
   }
 
@@ -234,12 +233,12 @@ pub fn Strip.crowded(self) -> List<Int> {
 
 // The numbers of the steps that lean on a note that isn't set.
 pub fn Strip.flagged(self) -> List<Int> {
-  claim result.size == @figures.count(figure => figure.caption.unset is not none)
+  claim result.size == @figures.count(figure => figure.caption.flag() is not none)
   claim every figure in @figures {
-    if figure.caption.unset is not none { result.has(figure.caption.number) }
+    if figure.caption.flag() is not none { result.has(figure.caption.number) }
   }
 
-  @figures.filter(figure => figure.caption.unset is not none).map(figure => figure.caption.number)
+  @figures.filter(figure => figure.caption.flag() is not none).map(figure => figure.caption.number)
 }
 
 // The numbers of the steps that name a key above the piano's top one.
@@ -294,19 +293,19 @@ pub fn KeyFlag.label(self) -> Text {
 }
 
 pub fn Strip.key_flag(self, note: notes.Note) -> KeyFlag? {
-  spec naming = @figures.count(figure => figure.caption.unset == note)
+  spec naming = @figures.count(figure => figure.caption.flag() == note)
   claim (result is none) == (naming == 0)
   claim if result is some(flag) {
     flag.has_more == (naming > 1)
       and any first in @figures {
-        first.caption.unset == note and first.caption.number == flag.number
+        first.caption.flag() == note and first.caption.number == flag.number
       }
       and every other in @figures {
-        other.caption.unset != note or other.caption.number >= flag.number
+        other.caption.flag() != note or other.caption.number >= flag.number
       }
   }
 
-  numbers = @figures.filter(it => it.caption.unset == note).map(it => it.caption.number)
+  numbers = @figures.filter(it => it.caption.flag() == note).map(it => it.caption.number)
   KeyFlag { number: try numbers.min(), has_more: numbers.size > 1 }
 }
 
@@ -450,7 +449,7 @@ pub proof fn flags_reach_their_keys(
 
   // The step's own label has the flag, and the note is one of its arc's ends.
   steps_are_on_one_strip(variant, keyboard, at)
-  prove strip.figures[at - variant.stages[stage].start].caption.unset == note
+  prove strip.figures[at - variant.stages[stage].start].caption.flag() == note
   steps_stand_on_the_strip(variant, keyboard, at)
 }
 

@@ -18,10 +18,9 @@ const row_padding = 1500
 // A step, with its wording in `lines`. Any heading goes just above `top`.
 pub data Row { heading: Text, caption: Caption, lines: List<Text>, top: Int }
 
-// A flag or a remark has a line to itself, below the wording.
 pub fn Row.bottom(self) -> Int {
-  below = if @caption.unset is none and @caption.test_note is none { 0 } else { 1 }
-  @top + max(1, @lines.size + below) * line_height + row_padding
+  notice_lines = if @caption.notice is none { 0 } else { 1 }
+  @top + max(1, @lines.size + notice_lines) * line_height + row_padding
 }
 
 pub fn page_height(paper: Paper) -> Int { paper.height - 2 * sheets.margin }

@@ -19,6 +19,19 @@ pub type Wording = Text where it.char_count() <= max_wording
 
 pub data Step is Json { key id: Int, action: Action, wording: Wording = "", pin: Pin? = none }
 
+// What's said of a step that needs a note that isn't set. A check that lacks only test notes has a
+// remark, and any other such step has a flag.
+pub type Notice = flag(Note) | remark(Note)
+
+// The note that a flag names, if this is one.
+pub fn flag_in(notice: Notice?) -> Note? {
+  if notice is some(:flag(note)) { note } else { none }
+}
+
+pub fn remark_in(notice: Notice?) -> Note? {
+  if notice is some(:remark(note)) { note } else { none }
+}
+
 pub fn Action.pair(self) -> Pair? {
   match self {
     :tune(pair) | :check(pair) => pair
@@ -41,23 +54,18 @@ fn is_set(note: Note, reference: Note, done: [Step]) -> Bool {
 }
 
 // Only a check can use a test note as it is. A note that was tuned from one would be as far out.
-fn unset_note(action: Action, reference: Note, test_notes: Set<Note>, done: [Step]) -> Note? {
+fn notice_for(action: Action, reference: Note, test_notes: Set<Note>, done: [Step]) -> Notice? {
   pair = try action.pair()
+  lacks_from = not is_set(pair.from, reference, done)
   if action is :tune(_) {
-    return if is_set(pair.from, reference, done) { none } else { pair.from }
+    return if lacks_from { :flag(pair.from) } else { none }
   }
 
-  if not test_notes.has(pair.from) and not is_set(pair.from, reference, done) { return pair.from }
-  if not test_notes.has(pair.to) and not is_set(pair.to, reference, done) { return pair.to }
-  none
-}
-
-fn spared_note(action: Action, reference: Note, test_notes: Set<Note>, done: [Step]) -> Note? {
-  :check(pair) = action else return none
-  note = try [pair.from, pair.to].first_where(
-    it => test_notes.has(it) and not is_set(it, reference, done)
-  )
-  if unset_note(action, reference, test_notes, done) is none { note } else { none }
+  lacks_to = not is_set(pair.to, reference, done)
+  if lacks_from and not test_notes.has(pair.from) { return :flag(pair.from) }
+  if lacks_to and not test_notes.has(pair.to) { return :flag(pair.to) }
+  if lacks_from { return :remark(pair.from) }
+  if lacks_to { :remark(pair.to) } else { none }
 }
 
 spec fn was_set_before(steps: [Step], reference: Note, at: Int, note: Note) -> Bool {
@@ -106,25 +114,18 @@ pub spec fn is_right_remark(
   }
 }
 
-// For each step, a note that it needs and that nobody has set by then.
-pub fn flags(steps: [Step], reference: Note, test_notes: Set<Note>) -> List<Note?> {
-  claim result.size == steps.size
-  claim every at in 0..steps.size { is_right_flag(steps, reference, test_notes, at, result[at]) }
-
-  List.filled_by(steps.size, at => unset_note(steps[at].action, reference, test_notes, steps[..at]))
-}
-
-// For each step, the test note that it's spared a flag for.
-pub fn remarks(steps: [Step], reference: Note, test_notes: Set<Note>) -> List<Note?> {
+// Each step's flag or remark, if it has one.
+pub fn notices(steps: [Step], reference: Note, test_notes: Set<Note>) -> List<Notice?> {
   claim result.size == steps.size
   claim every at in 0..steps.size {
-    is_right_remark(steps, reference, test_notes, at, result[at])
+    is_right_flag(steps, reference, test_notes, at, flag_in(result[at]))
   }
 
-  List.filled_by(
-    steps.size,
-    at => spared_note(steps[at].action, reference, test_notes, steps[..at]),
-  )
+  claim every at in 0..steps.size {
+    is_right_remark(steps, reference, test_notes, at, remark_in(result[at]))
+  }
+
+  List.filled_by(steps.size, at => notice_for(steps[at].action, reference, test_notes, steps[..at]))
 }
 
 // Whether a note is in tune once an apprentice has followed these steps to the letter, on a piano
@@ -145,7 +146,8 @@ pub proof fn no_flags_means_in_tune(
   done: Size,
   note: Note,
 ) {
-  require done <= steps.size and flags(steps, reference, test_notes).all(flag => flag is none)
+  require done <= steps.size
+  require notices(steps, reference, test_notes).all(notice => flag_in(notice) is none)
   require was_set_before(steps, reference, done, note)
   claim ends_in_tune(steps[..done], reference, note)
 

@@ -15,11 +15,11 @@ fn spelled(found: [Note?]) -> Text {
 }
 
 fn flagged(steps: [Step], test_notes: Str = "") -> Text {
-  spelled(flags(steps, named("A4"), marked(test_notes)))
+  spelled(notices(steps, named("A4"), marked(test_notes)).map(flag_in))
 }
 
 fn remarked(steps: [Step], test_notes: Str) -> Text {
-  spelled(remarks(steps, named("A4"), marked(test_notes)))
+  spelled(notices(steps, named("A4"), marked(test_notes)).map(remark_in))
 }
 
 expect flagged([]) == ""

@@ -3,7 +3,7 @@
 // kept, even one that's added later.
 import json { Json }
 import ./notes { Note }
-import ./sequence { Action, Pin, Step, Wording }
+import ./sequence { Action, Notice, Pin, Step, Wording }
 import ./tuning { Tuning }
 
 // Any more than this couldn't be read on the shortest strip.
@@ -62,12 +62,8 @@ pub fn Variant.stage_title(self, stage: Size) -> Text {
   if name.is_empty() { place } else { "{place} · {name}" }
 }
 
-pub fn Variant.flags(self) -> List<Note?> {
-  sequence.flags(@steps, @tuning.reference.fork.note, @test_notes)
-}
-
-pub fn Variant.remarks(self) -> List<Note?> {
-  sequence.remarks(@steps, @tuning.reference.fork.note, @test_notes)
+pub fn Variant.notices(self) -> List<Notice?> {
+  sequence.notices(@steps, @tuning.reference.fork.note, @test_notes)
 }
 
 pub fn Variant.position(self, id: Int) -> Size? { @steps.find_where(step => step.id == id) }

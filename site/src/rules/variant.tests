@@ -5,11 +5,11 @@ test "moving a step ahead of its source flags it" {
   octave = made.append(:tune(Pair { from: 49, to: 37 }))
   fourth = made.append(:tune(Pair { from: 37, to: 42 }))
   made.move(fourth, stage: 0, to: 0)
-  expect made.flags() == [some(37), none]
+  expect made.notices() == [some(:flag(37)), none]
   made.move(octave, stage: 0, to: 0)
-  expect made.flags() == [none, none]
+  expect made.notices() == [none, none]
   made.remove(octave)
-  expect made.flags() == [some(37)]
+  expect made.notices() == [some(:flag(37))]
 }
 
 test "a variant reads back as it was saved" (made: Variant) {

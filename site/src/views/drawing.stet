@@ -139,15 +139,16 @@ pub view Label(figure: Figure, ...g) {
       y = layout.heading_height + (at + 1) * layout.line_height - layout.label_padding
       <text class="wording" x={in_mm(layout.label_padding)} y={in_mm(y)}>{line}</text>
     }
-    if caption.warning() is some(warning) {
-      <g class="flag" transform="translate(0 {in_mm(frame.height)})">
-        <rect x="0.7" y="-4.4" width={in_mm(frame.width) - 1.4} height="3.7" rx="1.7"/>
-        <path d="M 3 -1.1 v -2.8 l 2.6 0.9 l -2.6 0.9"/>
-        <text x={beside_badge} y="-1.6">{warning}</text>
-      </g>
-    }
-    if caption.remark() is some(remark) {
-      <text class="remark" x={beside_badge} y={in_mm(frame.height) - 1.6}>{remark}</text>
+    if caption.notice_line() is some(line) {
+      if caption.flag() is none {
+        <text class="remark" x={beside_badge} y={in_mm(frame.height) - 1.6}>{line}</text>
+      } else {
+        <g class="flag" transform="translate(0 {in_mm(frame.height)})">
+          <rect x="0.7" y="-4.4" width={in_mm(frame.width) - 1.4} height="3.7" rx="1.7"/>
+          <path d="M 3 -1.1 v -2.8 l 2.6 0.9 l -2.6 0.9"/>
+          <text x={beside_badge} y="-1.6">{line}</text>
+        </g>
+      }
     }
   </g>
 }

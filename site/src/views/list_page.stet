@@ -68,14 +68,16 @@ view ListedStep(row: Row) {
     for at, line in row.lines key at {
       <text class="wording" x={wording_x} y={in_mm(at * line_height)}>{line}</text>
     }
-    if caption.warning() is some(warning) {
-      <g class="flag" transform="translate({wording_x} {in_mm(row.lines.size * line_height)})">
-        <polygon points="0,0.2 0,-3.2 3.4,-2.1 0.5,-1.1 0.5,0.2"/>
-        <text class="strong" x="4.5">{warning}</text>
-      </g>
-    }
-    if caption.remark() is some(remark) {
-      <text class="remark" x={wording_x} y={in_mm(row.lines.size * line_height)}>{remark}</text>
+    if caption.notice_line() is some(line) {
+      y = in_mm(row.lines.size * line_height)
+      if caption.flag() is none {
+        <text class="remark" x={wording_x} y={y}>{line}</text>
+      } else {
+        <g class="flag" transform="translate({wording_x} {y})">
+          <polygon points="0,0.2 0,-3.2 3.4,-2.1 0.5,-1.1 0.5,0.2"/>
+          <text class="strong" x="4.5">{line}</text>
+        </g>
+      }
     }
   </g>
 }

@@ -114,7 +114,7 @@ test "with the longest names and wording, every title and every listed step is w
   expect tab.texts(css(".listed .ordinal")) == numbers(1, 120)
   expect tab.texts(css(".listed .wording")).join("").replace(" ", "")
     == filled(letters, 100).replace(" ", "").repeat(120)
-  flags = made.flags()
+  flags = made.notices().map(sequence.flag_in)
   flagged = List.filled_by(120, at => flags[at].map(_ => "{at + 1}")).filter_map(it => it)
   expect flagged.size > 5 and tab.texts(css(".listed:has(.flag) .ordinal")) == flagged
 

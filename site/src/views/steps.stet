@@ -91,12 +91,11 @@ pub view Steps() {
 }
 
 view FlagCount() {
-  live flagged =
-    desk.strips.flat_map(strip => strip.figures.filter(figure => figure.caption.unset is not none))
+  live flagged = desk.strips.flat_map(strip => strip.flagged())
 
   <div id="flag-count" role="status">
-    if @flagged.first() is some(first) {
-      <button class="small danger" on.click={editor.select(first.caption.step.id)}>
+    if @flagged.first() is some(number) {
+      <button class="small danger" on.click={editor.select(desk.variant.steps[number - 1].id)}>
         <Icon name={icons.flag}/>"{@flagged.size} flagged"
       </button>
     } else if not desk.variant.steps.is_empty() {
@@ -119,9 +118,12 @@ view StepRow(caption: Caption) {
     <span class="subject">{caption.subject()}</span>
     <span class="headline">{caption.headline()}</span>
     if not caption.step.wording.is_blank() { <span class="wording">{caption.step.wording}</span> }
-    if caption.warning() is some(warning) {
-      <span class="flag"><Icon name={icons.flag}/>{warning}</span>
+    if caption.notice_line() is some(line) {
+      if caption.flag() is none {
+        <span class="remark">{line}</span>
+      } else {
+        <span class="flag"><Icon name={icons.flag}/>{line}</span>
+      }
     }
-    if caption.remark() is some(remark) { <span class="remark">{remark}</span> }
   </button>
 }

@@ -10,10 +10,10 @@ with test_tabs
 // Each flag with its step's number, once the list and the strip have been seen to agree.
 fn flags(tab: BrowserTab) -> List<Text> {
   numbers = tab.texts(css(".step:has(.flag) .ordinal"))
-  warnings = tab.texts(css(".step .flag"))
+  words = tab.texts(css(".step .flag"))
   expect tab.texts(css(".standing .label:has(.flag) .step-number")) == numbers
-  expect on_strip(tab, "flag") == warnings
-  List.filled_by(numbers.size, at => "{numbers[at]}: {warnings[at]}")
+  expect on_strip(tab, "flag") == words
+  List.filled_by(numbers.size, at => "{numbers[at]}: {words[at]}")
 }
 
 test "flags follow reordering, deleting, undo and redo" {
