@@ -1,7 +1,8 @@
 // What is said about each step. The list and the strip both read from here, so they can't disagree.
 import ./beats { Beat }
 import ./notes { Note }
-import ./sequence { Notice, Step }
+import ./sequence { Action, Notice, Step }
+import ./tuning { Tuning }
 import ./variant { Variant }
 
 pub data Caption { number: Int, step: Step, beat: Beat?, notice: Notice? }
@@ -40,9 +41,19 @@ pub fn of(variant: Variant) -> List<Caption> {
   notices = variant.notices()
   List.filled_by(variant.steps.size, at => {
     step = variant.steps[at]
-    beat = step.action.pair().map(pair => beats.between(variant.tuning, pair.from, pair.to))
-    Caption { number: at + 1, step, beat, notice: notices[at] }
+    Caption { number: at + 1, step, beat: beat_of(step, variant.tuning), notice: notices[at] }
   })
+}
+
+// The caption that a step would have if it were the only one, with no test notes.
+pub fn alone(action: Action, tuning: Tuning) -> Caption {
+  step = Step { id: 1, action }
+  notices = sequence.notices([step], tuning.reference.fork.note, Set())
+  Caption { number: 1, step, beat: beat_of(step, tuning), notice: notices[0] }
+}
+
+fn beat_of(step: Step, tuning: Tuning) -> Beat? {
+  step.action.pair().map(pair => beats.between(tuning, pair.from, pair.to))
 }
 
 // Dividing or joining stages never changes any step's number, rate, wording, flag or remark.

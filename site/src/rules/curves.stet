@@ -1,6 +1,6 @@
 // The shapes of arcs, as SVG paths in millimeters.
 import ./keyboard { mm }
-import ./layout { Figure, baseline }
+import ./labels { Figure, baseline }
 
 pub fn in_mm(length: Int) -> F64 { F64(length) / F64(mm) }
 

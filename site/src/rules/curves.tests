@@ -1,4 +1,5 @@
 import ./keyboard { Keyboard }
+import ./layout
 import ./sequence { Pair, Pin }
 import ./variant { Variant }
 

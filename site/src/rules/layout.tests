@@ -1,6 +1,7 @@
 import ./keyboard { Width }
-import ./sequence { Action, Pair }
+import ./sequence { Action, Pair, Pin }
 import ./starters { Starter }
+import ./tuning { Tuning }
 
 test "no starter has labels that overlap, on any keyboard" (keyboard: Keyboard, starter: Starter) {
   expect lay_out(starter.variant(), keyboard)[0].crowded() == []
@@ -16,7 +17,7 @@ test "nothing is drawn off the strip" (keyboard: Keyboard, steps: [(Action, Pin?
   expect right - left >= min_title_width
   for figure in strip.figures {
     expect left <= figure.label.left() and figure.label.right() <= right
-    expect title_height <= figure.label.top() and figure.label.bottom() < baseline
+    expect 14 * mm <= figure.label.top() and figure.label.bottom() < labels.baseline
     expect left < figure.from_x < right and left < figure.to_x < right
   }
 }

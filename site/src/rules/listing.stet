@@ -2,7 +2,8 @@
 // top left corner of a page's margins.
 import ./captions { Caption }
 import ./keyboard { mm }
-import ./layout { Figure, Strip }
+import ./labels { Figure }
+import ./layout { Strip }
 import ./lettering
 import ./sheets { Paper }
 

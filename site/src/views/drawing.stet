@@ -2,7 +2,8 @@
 // printed sheets use these same views.
 import ../rules/captions { Caption }
 import ../rules/curves { in_mm }
-import ../rules/layout { Figure, KeyFlag, Strip, baseline, face_height }
+import ../rules/labels { Figure, baseline }
+import ../rules/layout { KeyFlag, Strip, face_height }
 import ../rules/lettering
 import ../rules/notes { Note, Span }
 import ../rules/sequence { Action }
@@ -114,14 +115,14 @@ pub view Arc(figure: Figure, ...g) {
 
 pub view Label(figure: Figure, ...g) {
   (caption, frame) = (figure.caption, figure.label)
-  beside_badge = in_mm(layout.badge_width)
+  beside_badge = in_mm(labels.badge_width)
   headline_size =
-    lettering.bold_size_to_fit(caption.headline(), layout.headline_size, layout.headline_width)
+    lettering.bold_size_to_fit(caption.headline(), labels.headline_size, labels.headline_width)
   <g
     class="label {kind(caption.step.action)} ink-{ink(caption)}"
     data-step={caption.number}
     transform="translate({in_mm(frame.left())} {in_mm(frame.top())})"
-    font-size={in_mm(layout.small_size)}
+    font-size={in_mm(labels.small_size)}
     ...
   >
     <rect
@@ -136,8 +137,8 @@ pub view Label(figure: Figure, ...g) {
     </text>
     <text class="subject" x={beside_badge} y="7.3">{caption.subject()}</text>
     for at, line in figure.lines key at {
-      y = layout.heading_height + (at + 1) * layout.line_height - layout.label_padding
-      <text class="wording" x={in_mm(layout.label_padding)} y={in_mm(y)}>{line}</text>
+      y = labels.heading_height + (at + 1) * labels.line_height - labels.label_padding
+      <text class="wording" x={in_mm(labels.label_padding)} y={in_mm(y)}>{line}</text>
     }
     if caption.notice_line() is some(line) {
       if caption.flag() is none {

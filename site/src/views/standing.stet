@@ -6,7 +6,8 @@ import ../editor
 import ../rules/beats
 import ../rules/curves { in_mm }
 import ../rules/keyboard { mm }
-import ../rules/layout { Figure, face_height }
+import ../rules/labels { Figure }
+import ../rules/layout { face_height }
 import ../rules/lettering
 import ../rules/notes { Note }
 import ../viewing
@@ -123,7 +124,7 @@ fn press_on_label(id: Int, event: KeyEvent) {
 view Sketch(note: Note) {
   wanted = editor.action_for(note) else return
   pair = wanted.pair() else return
-  figure = layout.sketch(wanted, desk.variant.tuning, desk.keyboard)
+  figure = labels.sketch(wanted, desk.variant.tuning, desk.keyboard)
 
   words = "{beats.interval_name(pair.from, pair.to)}, {figure.caption.headline()}"
   width = in_mm(lettering.width(words, 4400) + 6 * mm)
