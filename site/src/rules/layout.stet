@@ -1,12 +1,13 @@
 // Lays each stage of a variant out as a strip. Lengths are in micrometers. x runs along the
 // keyboard from the left edge of A0, and y runs down from the top of the strip.
-import ./captions { Caption }
+import ./captions
+import ./key_marks { KeyNumber }
 import ./keyboard { Keyboard, keys_are_in_order, mm }
 import ./labels { Figure, draws }
 import ./lettering
 import ./notes { Span }
 import ./placing
-import ./sequence { Step }
+import ./sequence
 import ./variant { Variant }
 
 pub const face_height = 128 * mm
@@ -26,8 +27,8 @@ pub data Strip {
   tuning: Text,
   fork: notes.Note,
   figures: List<Figure>,
-  // The `earlier_to_set` of each note, from A0 up.
-  set_earlier: List<Int?>,
+  // These go from A0 up.
+  key_numbers: List<KeyNumber?>,
 }
 
 // The same strip with one step's label moved.
@@ -42,28 +43,6 @@ pub fn Strip.nudged(self, id: Int, across: Int, down: Int) -> Strip {
 
 pub fn Strip.figure(self, id: Int?) -> Figure? {
   @figures.first_where(it => it.caption.step.id == id)
-}
-
-// For each note, the number of the first step that sets it, once `done` steps have been taken.
-fn first_setters(steps: [Step], done: Size) -> List<Int?> {
-  require done <= steps.size
-  claim result.size == 88
-  claim every note: notes.Note { is_first_to_set(steps, done, note, result[note - 1]) }
-
-  var numbers: List<Int?> = List.filled(notes.highest, none)
-  for at in 0..done {
-    if steps[at].action is :tune(pair) and numbers[pair.to - 1] is none {
-      numbers[pair.to - 1] = at + 1
-    }
-  }
-
-  numbers
-}
-
-spec fn is_first_to_set(steps: [Step], done: Int, note: notes.Note, number: Int?) -> Bool {
-  before = (number else (done + 1)) - 1
-  (number is none or (0 <= before < min(done, steps.size) and steps[before].sets(note)))
-    and every at in 0..min(before, steps.size) { not steps[at].sets(note) }
 }
 
 // One strip for each stage, in order.
@@ -86,16 +65,22 @@ pub fn lay_out(variant: Variant, keyboard: Keyboard) -> List<Strip> {
     }
   }
 
-  // It knows the first step of the earlier stages to set each note, and nothing of the later ones.
+  // Each key has the number of the step that sets it, in this stage or else in an earlier one.
   claim every stage, strip in result {
     every note: notes.Note {
-      is_first_to_set(variant.steps, variant.stages[stage].start, note, strip.earlier_to_set(note))
+      key_marks.is_right_number(
+        variant.steps,
+        variant.stages[stage].start,
+        variant.end_of(stage),
+        note,
+        strip.key_number(note),
+      )
     }
   }
 
   said = captions.of(variant)
   List.filled_by(variant.stages.size, stage => {
-    start = variant.stages[stage].start
+    (start, end) = (variant.stages[stage].start, variant.end_of(stage))
     Strip {
       keyboard,
       title: variant.title(),
@@ -103,8 +88,8 @@ pub fn lay_out(variant: Variant, keyboard: Keyboard) -> List<Strip> {
       stage_title: variant.stage_title(stage),
       tuning: variant.tuning.summary(),
       fork: variant.tuning.reference.fork.note,
-      figures: labels.place_figures(said[start..variant.end_of(stage)], keyboard),
-      set_earlier: first_setters(variant.steps, start),
+      figures: labels.place_figures(said[start..end], keyboard),
+      key_numbers: key_marks.numbers(variant.steps, start, end),
     }
   })
 }
@@ -174,38 +159,7 @@ pub fn Strip.figures_above(self, keys: Span) -> List<Figure> {
   @figures.filter(figure => figure.left() < right and left < figure.right())
 }
 
-// The first of this stage's steps that tunes a note.
-pub fn Strip.first_to_set(self, note: notes.Note) -> Caption? {
-  @figures.first_where(figure => figure.caption.step.sets(note))?.caption
-}
-
-// The number of the first step that tunes a note, if that's in an earlier stage.
-pub fn Strip.earlier_to_set(self, note: notes.Note) -> Int? { @set_earlier[note - 1] }
-
-// A key's flag gives the lowest number among this stage's steps whose flags name its note.
-pub data KeyFlag { number: Int, has_more: Bool }
-
-// Such as "4", or "2+" if later steps' flags name the note too.
-pub fn KeyFlag.label(self) -> Text {
-  if @has_more { "{@number}+" } else { "{@number}" }
-}
-
-pub fn Strip.key_flag(self, note: notes.Note) -> KeyFlag? {
-  spec naming = @figures.count(figure => figure.caption.flag() == note)
-  claim (result is none) == (naming == 0)
-  claim if result is some(flag) {
-    flag.has_more == (naming > 1)
-      and any first in @figures {
-        first.caption.flag() == note and first.caption.number == flag.number
-      }
-      and every other in @figures {
-        other.caption.flag() != note or other.caption.number >= flag.number
-      }
-  }
-
-  numbers = @figures.filter(it => it.caption.flag() == note).map(it => it.caption.number)
-  KeyFlag { number: try numbers.min(), has_more: numbers.size > 1 }
-}
+pub fn Strip.key_number(self, note: notes.Note) -> KeyNumber? { @key_numbers[note - 1] }
 
 // Such as "Lesson · Stage 2 of 3 · Sharps".
 pub fn Strip.whole_title(self) -> Text {
@@ -342,7 +296,7 @@ pub proof fn flags_reach_their_keys(
 
   require strip.used_keys() returns _
 
-  claim strip.key_flag(note) is some(flag) and flag.number <= at + 1
+  claim key_marks.flag(strip.figures, note) is some(flag) and flag.number <= at + 1
   claim strip.used_keys().first <= note <= strip.used_keys().last
 
   // The step's own label has the flag, and the note is one of its arc's ends.

@@ -2,15 +2,16 @@
 // printed sheets use these same views.
 import ../rules/captions { Caption }
 import ../rules/curves { in_mm }
+import ../rules/key_marks { KeyFlag }
 import ../rules/labels { Figure, baseline }
-import ../rules/layout { KeyFlag, Strip, face_height }
+import ../rules/layout { Strip, face_height }
 import ../rules/lettering
 import ../rules/notes { Note, Span }
 import ../rules/sequence { Action }
 
 const ink_count = 8
 
-pub fn ink(caption: Caption) -> Int { (caption.number - 1) % ink_count }
+pub fn ink(step_number: Int) -> Int { (step_number - 1) % ink_count }
 
 pub table kind(action: Action) -> Literal {
   :tune(_)   => "tune"
@@ -70,16 +71,16 @@ view KeyMark(strip: Strip, note: Note) {
   >
     <rect x={in_mm(left)} width={in_mm(right - left)} height={height}/>
     <circle class="dot" cx={x} r="0.9"/>
-    if strip.key_flag(note) is some(flag) { <Pennant flag={flag} x={x}/> }
+    if key_marks.flag(strip.figures, note) is some(flag) { <Pennant flag={flag} x={x}/> }
     <text x={x} y="11.2">{notes.name(note)}</text>
     <path d="M {x} {height} v -5"/>
     if is_fork {
       <text class="set-by" x={x} y="15.9" font-size="2.8">"FORK"</text>
-    } else if strip.first_to_set(note) is some(caption) {
-      size = lettering.bold_size_to_fit("{caption.number}", 2800, 4200)
-      <circle class="disc ink-{ink(caption)}" cx={x} cy="14.9" r="2.4"/>
-      <text class="set-by on-disc" x={x} y="15.9" font-size={in_mm(size)}>"{caption.number}"</text>
-    } else if strip.earlier_to_set(note) is some(number) {
+    } else if strip.key_number(note) is some(:this_stage(number)) {
+      size = lettering.bold_size_to_fit("{number}", 2800, 4200)
+      <circle class="disc ink-{ink(number)}" cx={x} cy="14.9" r="2.4"/>
+      <text class="set-by on-disc" x={x} y="15.9" font-size={in_mm(size)}>"{number}"</text>
+    } else if strip.key_number(note) is some(:earlier_stage(number)) {
       <text class="set-by earlier" x={x} y="15.9" font-size="3">"{number}"</text>
     }
   </g>
@@ -97,7 +98,7 @@ view Pennant(flag: KeyFlag, x: F64) {
 
 pub view Arc(figure: Figure, ...g) {
   <g
-    class="arc {kind(figure.caption.step.action)} ink-{ink(figure.caption)}"
+    class="arc {kind(figure.caption.step.action)} ink-{ink(figure.caption.number)}"
     data-step={figure.caption.number}
     ...
   >
@@ -119,7 +120,7 @@ pub view Label(figure: Figure, ...g) {
   headline_size =
     lettering.bold_size_to_fit(caption.headline(), labels.headline_size, labels.headline_width)
   <g
-    class="label {kind(caption.step.action)} ink-{ink(caption)}"
+    class="label {kind(caption.step.action)} ink-{ink(caption.number)}"
     data-step={caption.number}
     transform="translate({in_mm(frame.left())} {in_mm(frame.top())})"
     font-size={in_mm(labels.small_size)}

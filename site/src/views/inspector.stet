@@ -15,7 +15,7 @@ import ./field { Field }
 import ./icon_button { IconButton }
 
 pub view Inspector(caption: Caption) {
-  <section class="inspector ink-{ink(caption)}" aria-label="Selected step">
+  <section class="inspector ink-{ink(caption.number)}" aria-label="Selected step">
     <div class="row">
       <h3>"{caption.number}. {caption.instruction()}"</h3>
       <IconButton

@@ -57,7 +57,7 @@ view ListedStep(row: Row) {
   (kind, named) = caption.kind_and_notes()
 
   <g
-    class="listed ink-{ink(caption)}"
+    class="listed ink-{ink(caption.number)}"
     data-step={caption.number}
     transform="translate(0 {in_mm(row.top) + 4.6})"
   >

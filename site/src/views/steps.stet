@@ -109,7 +109,7 @@ view StepRow(caption: Caption) {
 
   <button
     id="step-{id}"
-    class="plain step {kind(caption.step.action)} ink-{ink(caption)}"
+    class="plain step {kind(caption.step.action)} ink-{ink(caption.number)}"
     data-step={caption.number}
     aria-pressed={editor.selected_id == id}
     on.click={editor.select(if editor.selected_id == id { none } else { id })}
