@@ -1,4 +1,5 @@
 // Sets variants beside each other.
+import ./extent
 import ./layout { Strip }
 import ./notes { Span }
 import ./sequence { Step }
@@ -35,7 +36,7 @@ pub fn steps_using(variant: Variant, interval: Span) -> List<Int> {
 
 // The keys that take in all of these strips, so that they can be drawn to one scale.
 pub fn common_keys(strips: [Strip]) -> Span? {
-  spans = strips.map(strip => strip.used_keys())
+  spans = strips.map(strip => extent.used_keys(strip))
   Span {
     first: try spans.map(span => span.first).min(),
     last: try spans.map(span => span.last).max(),

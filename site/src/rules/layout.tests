@@ -1,25 +1,9 @@
-import ./keyboard { Width }
 import ./sequence { Action, Pair, Pin }
 import ./starters { Starter }
 import ./tuning { Tuning }
 
 test "no starter has labels that overlap, on any keyboard" (keyboard: Keyboard, starter: Starter) {
   expect lay_out(starter.variant(), keyboard)[0].crowded() == []
-}
-
-test "nothing is drawn off the strip" (keyboard: Keyboard, steps: [(Action, Pin?); 6]) {
-  var made = Variant("Test")
-  for (action, pin) in steps { made.pin(made.append(action, wording: "Listen well"), pin) }
-
-  strip = lay_out(made, keyboard)[0]
-  (left, right) =
-    (keyboard.tail_left(strip.used_keys().first), keyboard.tail_right(strip.used_keys().last))
-  expect right - left >= min_title_width
-  for figure in strip.figures {
-    expect left <= figure.label.left() and figure.label.right() <= right
-    expect 14 * mm <= figure.label.top() and figure.label.bottom() < labels.baseline
-    expect left < figure.from_x < right and left < figure.to_x < right
-  }
 }
 
 test "a label stays where it's dropped, and only those that it covers make way" {
@@ -63,28 +47,6 @@ test "labels stay put when the temperament changes" (temperament: tuning.Tempera
   expect lay_out(made, Keyboard {})[0].figures.map(figure => figure.label) == before
 }
 
-expect lay_out(Variant("Test"), Keyboard { compass: :to_a7 })[0].every_key()
-  == Span { first: 1, last: 85 }
-
-test "on 85 keys, no label makes the strip run past the end of the piano" (
-  width: Width,
-  pin: Pin?,
-) {
-  var made = Variant("Test")
-  made.pin(made.append(:remind(85), wording: "Go gently"), pin)
-  strip = lay_out(made, Keyboard { width, compass: :to_a7 })[0]
-  expect strip.used_keys().last == 85 and strip.every_key().last == 85
-  expect strip.figures[0].label.right() < strip.keyboard.tail_right(85)
-}
-
-test "on 85 keys, the strip passes A7 only for a step that names a higher key" {
-  var made = Variant("Test")
-  made.append(:remind(85))
-  expect lay_out(made, Keyboard { width: 900 * mm, compass: :to_a7 })[0].used_keys().last == 85
-  made.append(:tune(Pair { from: 75, to: 87 }))
-  expect lay_out(made, Keyboard { compass: :to_a7 })[0].used_keys().last == 87
-}
-
 test "the first starter has room for a check on each of its thirds, with a sentence for each" {
   var made = Starter.circle.variant()
   for note in notes.named("F3")..=notes.named("C♯4") {
@@ -123,16 +85,4 @@ test "a stage's labels are placed as if the other stages weren't there" {
   strips = lay_out(staged(List.filled_by(6, at => (fifth, none, at == 3))), Keyboard {})
   expect strips[0].figures.map(it => it.label) == strips[1].figures.map(it => it.label)
   expect strips.all(strip => strip.crowded() == [])
-}
-
-test "a later stage's strip has room for its title on any key, and little more" (
-  keyboard: Keyboard,
-) {
-  for note in 1..=keyboard.compass.top {
-    strip = lay_out(staged([(:remind(49), none, false), (:remind(note), none, true)]), keyboard)[1]
-    keys = strip.used_keys()
-    expect keys.first <= note <= keys.last <= keyboard.compass.top
-    expect keyboard.tail_right(keys.last) - keyboard.tail_left(keys.first) >= 130 * mm
-    expect keyboard.tail_left(keys.last) - keyboard.tail_right(keys.first) <= 138 * mm
-  }
 }

@@ -2,12 +2,14 @@
 // printed sheets use these same views.
 import ../rules/captions { Caption }
 import ../rules/curves { in_mm }
+import ../rules/extent
 import ../rules/key_marks { KeyFlag }
 import ../rules/labels { Figure, baseline }
 import ../rules/layout { Strip, face_height }
 import ../rules/lettering
 import ../rules/notes { Note, Span }
 import ../rules/sequence { Action }
+import ../rules/titles
 
 const ink_count = 8
 
@@ -20,7 +22,7 @@ pub table kind(action: Action) -> Literal {
 }
 
 pub view Drawing(strip: Strip, keys: Span) {
-  live figures = strip.figures_above(keys)
+  live figures = extent.figures_above(strip, keys)
 
   <Face strip={strip} keys={keys}/>
   for figure in @figures key figure.caption.step.id { <Arc figure={figure}/> }
@@ -40,11 +42,9 @@ pub view Face(strip: Strip, keys: Span) {
 }
 
 view Title(strip: Strip) {
-  room = strip.title_width() - 2 * layout.edge_padding
-  size = lettering.bold_size_to_fit(strip.whole_title(), 4600, room)
-  x = in_mm(strip.keyboard.tail_left(strip.used_keys().first) + layout.edge_padding)
+  x = in_mm(strip.keyboard.tail_left(extent.used_keys(strip).first) + layout.edge_padding)
 
-  <text class="strip-title" x={x} y="7.4" font-size={in_mm(size)}>
+  <text class="strip-title" x={x} y="7.4" font-size={in_mm(titles.type_size(strip))}>
     {strip.title}
     if not strip.stage_title.is_empty() {
       " · " <tspan class="strip-stage">{strip.stage_title}</tspan>

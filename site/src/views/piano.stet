@@ -4,6 +4,7 @@ import extra/zoomable/buttons
 import ../desk
 import ../editor
 import ../rules/curves { in_mm }
+import ../rules/extent
 import ../rules/notes { Note }
 import ../viewing
 import ./keys { Keys }
@@ -30,7 +31,7 @@ fn center_the_strip() {
     return center_on(frame, desk.keyboard.mark(notes.named("E4")))
   }
 
-  used = viewing.strip.used_keys()
+  used = extent.used_keys(viewing.strip)
   center_on(frame, (desk.keyboard.mark(used.first) + desk.keyboard.mark(used.last)) / 2)
 }
 

@@ -4,6 +4,7 @@ import ../desk
 import ../rules/captions { step_numbers }
 import ../rules/curves { in_mm }
 import ../rules/entries
+import ../rules/extent
 import ../rules/layout { Strip }
 import ../rules/listing { Row }
 import ../rules/notes { Span }
@@ -16,7 +17,7 @@ import ./sheet { Sheet }
 var is_gray = false
 
 fn keys_of(strip: Strip) -> Span {
-  if desk.work.prints_every_key { strip.every_key() } else { strip.used_keys() }
+  if desk.work.prints_every_key { extent.every_key(strip) } else { extent.used_keys(strip) }
 }
 
 fn pieces_of(strip: Strip) -> List<Piece> {

@@ -5,6 +5,7 @@ import ../desk
 import ../editor
 import ../rules/beats
 import ../rules/curves { in_mm }
+import ../rules/extent
 import ../rules/keyboard { mm }
 import ../rules/labels { Figure }
 import ../rules/layout { face_height }
@@ -81,7 +82,7 @@ pub view StandingStrip(aimed_at: Note?) {
     on.touchmove={if @drag.is_lifted { event.prevent_default() }}
   >
     <g role="presentation" on.click={editor.select(none)}>
-      <Face strip={@shown} keys={@shown.used_keys()}/>
+      <Face strip={@shown} keys={extent.used_keys(@shown)}/>
     </g>
     for figure in @shown.figures key figure.caption.step.id {
       <Arc figure={figure} class.selected={editor.selected_id == figure.caption.step.id}/>
