@@ -5,7 +5,6 @@ import ./key_marks { KeyNumber }
 import ./keyboard { Keyboard, mm }
 import ./labels { Figure, draws }
 import ./notes
-import ./placing
 import ./variant { Variant }
 
 pub const face_height = 128 * mm
@@ -89,27 +88,7 @@ pub fn lay_out(variant: Variant, keyboard: Keyboard) -> List<Strip> {
   })
 }
 
-// The numbers of the steps whose labels lie on one another.
-pub fn Strip.crowded(self) -> List<Int> {
-  // No rate or flag is hidden under another label without a warning.
-  claim every at, figure in @figures {
-    every other_at, other in @figures {
-      if other_at != at and placing.overlap(figure.label, other.label) {
-        result.has(figure.caption.number)
-      }
-    }
-  }
-
-  frames = @figures.map(figure => figure.label)
-  var numbers = List<Int>()
-  for at, figure in @figures {
-    if placing.is_covered(frames, at) { numbers.push(figure.caption.number) }
-  }
-
-  numbers
-}
-
-// The numbers of the steps that lean on a note that isn't set.
+// The numbers of the steps that have a flag.
 pub fn Strip.flagged(self) -> List<Int> {
   claim result.size == @figures.count(figure => figure.caption.flag() is not none)
   claim every figure in @figures {
@@ -117,19 +96,6 @@ pub fn Strip.flagged(self) -> List<Int> {
   }
 
   @figures.filter(figure => figure.caption.flag() is not none).map(figure => figure.caption.number)
-}
-
-// The numbers of the steps that name a key above the piano's top one.
-pub fn Strip.past_the_end(self) -> List<Int> {
-  claim every figure in @figures {
-    if figure.from_x > @keyboard.width or figure.to_x > @keyboard.width {
-      result.has(figure.caption.number)
-    }
-  }
-
-  @figures
-    .filter(figure => max(figure.from_x, figure.to_x) > @keyboard.width)
-    .map(figure => figure.caption.number)
 }
 
 pub fn Strip.key_number(self, note: notes.Note) -> KeyNumber? { @key_numbers[note - 1] }
@@ -159,20 +125,4 @@ pub proof fn steps_are_on_one_strip(variant: Variant, keyboard: Keyboard, at: Si
   }
 
   prove variant.stages[own].start <= at < variant.end_of(own)
-}
-
-pub proof fn missing_keys_are_reported(variant: Variant, keyboard: Keyboard, at: Size) {
-  require at < variant.steps.size and keyboard.compass == :to_a7
-  require lay_out(variant, keyboard) returns _
-
-  spec ends = variant.steps[at].action.ends()
-  spec strip = lay_out(variant, keyboard)[variant.stage_of(at)]
-
-  claim if ends.0 > 85 or ends.1 > 85 { strip.past_the_end().has(at + 1) }
-
-  steps_are_on_one_strip(variant, keyboard, at)
-  figure = strip.figures[at - variant.stages[variant.stage_of(at)].start]
-  prove strip.keyboard == keyboard and figure.caption.number == at + 1
-  prove if ends.0 > 85 { figure.from_x > keyboard.width }
-  prove if ends.1 > 85 { figure.to_x > keyboard.width }
 }

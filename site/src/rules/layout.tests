@@ -1,9 +1,10 @@
 import ./sequence { Action, Pair, Pin }
 import ./starters { Starter }
 import ./tuning { Tuning }
+import ./warnings { crowded }
 
 test "no starter has labels that overlap, on any keyboard" (keyboard: Keyboard, starter: Starter) {
-  expect lay_out(starter.variant(), keyboard)[0].crowded() == []
+  expect crowded(lay_out(starter.variant(), keyboard)[0]) == []
 }
 
 test "a label stays where it's dropped, and only those that it covers make way" {
@@ -14,7 +15,7 @@ test "a label stays where it's dropped, and only those that it covers make way" 
   made.pin(id, dragged.pin())
   after = lay_out(made, Keyboard {})[0]
   expect after.figures[2].label == dragged.label
-  expect after.crowded() == []
+  expect crowded(after) == []
   for at, figure in before {
     if at == 2 { continue }
     expect (after.figures[at].label != figure.label) == figure.label.is_within(0, dragged.label)
@@ -30,14 +31,14 @@ test "forty steps in any one octave can all be read" (start: u8, steps: [(u8, u8
     made.append(:tune(pair), wording: "listen ".repeat(words % 8))
   }
 
-  expect lay_out(made, Keyboard {})[0].crowded() == []
+  expect crowded(lay_out(made, Keyboard {})[0]) == []
 }
 
 test "labels that can't all fit are reported" {
   var made = Variant("Test")
   for _ in 0..250 { made.append(:tune(Pair { from: 49, to: 42 })) }
 
-  expect lay_out(made, Keyboard {})[0].crowded().has(250)
+  expect crowded(lay_out(made, Keyboard {})[0]).has(250)
 }
 
 test "labels stay put when the temperament changes" (temperament: tuning.Temperament) {
@@ -54,7 +55,7 @@ test "the first starter has room for a check on each of its thirds, with a sente
     made.append(:check(third), wording: "A little faster than the third below it")
   }
 
-  expect lay_out(made, Keyboard {})[0].crowded() == []
+  expect crowded(lay_out(made, Keyboard {})[0]) == []
 }
 
 // Every step but the first starts a stage, if its Bool says so.
@@ -84,5 +85,5 @@ test "a stage's labels are placed as if the other stages weren't there" {
   fifth = Action.tune(Pair { from: 49, to: 42 })
   strips = lay_out(staged(List.filled_by(6, at => (fifth, none, at == 3))), Keyboard {})
   expect strips[0].figures.map(it => it.label) == strips[1].figures.map(it => it.label)
-  expect strips.all(strip => strip.crowded() == [])
+  expect strips.all(strip => crowded(strip) == [])
 }

@@ -10,6 +10,7 @@ import ../rules/listing { Row }
 import ../rules/notes { Span }
 import ../rules/printout
 import ../rules/sheets { Paper, Piece }
+import ../rules/warnings
 import ../viewing
 import ./list_page { ListPage }
 import ./sheet { Sheet }
@@ -172,8 +173,8 @@ view Choices(strips: [Strip], children: view()) {
 // These cover every stage, whichever is printed.
 view Warnings() {
   flagged = desk.strips.flat_map(strip => strip.flagged())
-  crowded = desk.strips.flat_map(strip => strip.crowded())
-  past_the_end = desk.strips.flat_map(strip => strip.past_the_end())
+  crowded = desk.strips.flat_map(strip => warnings.crowded(strip))
+  past_the_end = desk.strips.flat_map(strip => warnings.past_the_end(strip))
 
   if not past_the_end.is_empty() {
     <p class="alert danger">
