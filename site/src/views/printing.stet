@@ -2,13 +2,12 @@
 import icons { Icon }
 import ../desk
 import ../rules/captions { step_numbers }
-import ../rules/curves { in_mm }
 import ../rules/entries
 import ../rules/extent
 import ../rules/layout { Strip }
 import ../rules/listing { Row }
 import ../rules/notes { Span }
-import ../rules/printout
+import ../rules/printout { Tally }
 import ../rules/sheets { Paper, Piece }
 import ../rules/warnings
 import ../viewing
@@ -31,24 +30,22 @@ fn list_of(strips: [Strip]) -> List<List<Row>> {
 
 pub view Printing() {
   live strips = printout.strips(desk.strips, viewing.stage_to_print)
+  live tally = Tally {
+    pieces: @strips.map(strip => pieces_of(strip)),
+    pages: list_of(@strips).size,
+  }
 
   <div class="printing">
-    <Choices strips={@strips}>
-      if desk.variant.stages.size > 1 {
-        <label>
-          "Stages"
-          <select
-            value="{viewing.stage_to_print.map(at => "{at}") else "all"}"
-            on.change={viewing.choose_stage_to_print(value.to_int().map(at => Size(at)))}
-          >
-            <option value="all">"Every stage"</option>
-            for strip in desk.strips key strip.stage {
-              <option value="{strip.stage}">{strip.stage_title}</option>
-            }
-          </select>
-        </label>
-      }
-    </Choices>
+    <aside class="choices card stack" aria-label="Printing">
+      <Summary tally={@tally}/>
+      <Warnings/>
+      if desk.variant.stages.size > 1 { <StageChoice/> }
+      <Settings/>
+      <button class="primary" disabled={@strips.is_empty()} on.click={Window.print()}>
+        <Icon name={icons.printer}/>"Print the sheets"
+      </button>
+      <Instructions needs_glue={@tally.needs_glue()}/>
+    </aside>
     <Sheets strips={@strips}/>
   </div>
 }
@@ -107,67 +104,13 @@ view Leaf(children: view(), ...div) {
   </div>
 }
 
-// `children` is the choice of a stage.
-view Choices(strips: [Strip], children: view()) {
-  live pieces = strips.map(strip => pieces_of(strip))
-  live pages = list_of(strips).size
-
-  lengths = @pieces.map(own => in_mm(own.sum(piece => piece.join_at())).to_fixed(0))
+view Summary(tally: Tally) {
   width = "{entries.show_width(desk.keyboard.width, desk.work.unit)} {desk.work.unit.label}"
 
-  <aside class="choices card stack" aria-label="Printing">
-    <h2>
-      {@pieces.sum(own => own.size).with_noun("sheet", "sheets")}
-      if @pages > 0 { " and a list of {@pages.with_noun("page", "pages")}" }
-    </h2>
-    if lengths.last() is some(last) {
-      <p id="print-summary">
-        if lengths.size == 1 {
-          "The strip is"
-        } else {
-          "The strips are {lengths[..lengths.size - 1].join(", ")} and"
-        }
-        " {last} mm long, for a keyboard that measures {width}."
-      </p>
-    }
-    <Warnings/>
-    children()
-    <label>
-      "Paper"
-      <select value={desk.work.paper} on.change={desk.change(it => it.paper = value)}>
-        for paper in Paper.all { <option value={paper.name}>{paper.label}</option> }
-      </select>
-    </label>
-    <label>
-      <input
-        type="checkbox"
-        checked={desk.work.prints_every_key}
-        on.change={desk.change(it => it.prints_every_key = checked)}
-      />
-      "Cover the whole keyboard"
-    </label>
-    <label>
-      <input
-        type="checkbox"
-        checked={desk.work.lists_steps}
-        on.change={desk.change(it => it.lists_steps = checked)}
-      />
-      "List the steps"
-    </label>
-    <label><input type="checkbox" checked={edit @is_gray}/>"Preview in gray"</label>
-    <button class="primary" disabled={strips.is_empty()} on.click={Window.print()}>
-      <Icon name={icons.printer}/>"Print the sheets"
-    </button>
-    <ol class="muted">
-      <li>"Print in landscape at 100%, and not “fit to page”. Thin card stands best."</li>
-      <li>"Check each sheet’s ruler with a real one."</li>
-      <li>"Cut on the solid outline."</li>
-      if @pieces.any(own => own.size > 1) {
-        <li>"Glue each piece over the tab before it, so that the diamonds are whole."</li>
-      }
-      <li>"Fold the foot back, and stand the strip behind the keys."</li>
-    </ol>
-  </aside>
+  <h2>{tally.heading()}</h2>
+  if tally.lengths() is some(lengths) {
+    <p id="print-summary">"{lengths}, for a keyboard that measures {width}."</p>
+  }
 }
 
 // These cover every stage, whichever is printed.
@@ -189,4 +132,57 @@ view Warnings() {
   if not crowded.is_empty() {
     <p class="alert warning">"Labels overlap in {step_numbers(crowded)}. Drag them apart first."</p>
   }
+}
+
+view StageChoice() {
+  <label>
+    "Stages"
+    <select
+      value="{viewing.stage_to_print.map(at => "{at}") else "all"}"
+      on.change={viewing.choose_stage_to_print(value.to_int().map(at => Size(at)))}
+    >
+      <option value="all">"Every stage"</option>
+      for strip in desk.strips key strip.stage {
+        <option value="{strip.stage}">{strip.stage_title}</option>
+      }
+    </select>
+  </label>
+}
+
+view Settings() {
+  <label>
+    "Paper"
+    <select value={desk.work.paper} on.change={desk.change(it => it.paper = value)}>
+      for paper in Paper.all { <option value={paper.name}>{paper.label}</option> }
+    </select>
+  </label>
+  <label>
+    <input
+      type="checkbox"
+      checked={desk.work.prints_every_key}
+      on.change={desk.change(it => it.prints_every_key = checked)}
+    />
+    "Cover the whole keyboard"
+  </label>
+  <label>
+    <input
+      type="checkbox"
+      checked={desk.work.lists_steps}
+      on.change={desk.change(it => it.lists_steps = checked)}
+    />
+    "List the steps"
+  </label>
+  <label><input type="checkbox" checked={edit @is_gray}/>"Preview in gray"</label>
+}
+
+view Instructions(needs_glue: Bool) {
+  <ol class="muted">
+    <li>"Print in landscape at 100%, and not “fit to page”. Thin card stands best."</li>
+    <li>"Check each sheet’s ruler with a real one."</li>
+    <li>"Cut on the solid outline."</li>
+    if needs_glue {
+      <li>"Glue each piece over the tab before it, so that the diamonds are whole."</li>
+    }
+    <li>"Fold the foot back, and stand the strip behind the keys."</li>
+  </ol>
 }
