@@ -1,5 +1,5 @@
 import test_tabs { css, open_blank_tab, open_tab, role }
-import ./helpers { open_empty, play, step_row }
+import ./helpers { add_variant, enter_in, mark, on_strip, open_empty, play, step_row }
 
 with test_tabs
 
@@ -9,6 +9,25 @@ test "the first visit shows a finished strip, with its rates" {
     == ["A4 = 440 Hz · Equal temperament · rates in beats a second"]
   expect tab.texts(css(".label .subject"))[..4] == ["at A4", "A4 → A3", "A3 → D4", "A3 → E4"]
   expect tab.texts(css(".label .headline"))[..4] == ["Reminder", "pure", "1.0 wide", "0.7 narrow"]
+}
+
+test "the first strip in README.md comes out as it says" {
+  set_time_limit(120s)
+  tab = open_tab("/")
+  add_variant(tab, "Blank strip")
+  enter_in(tab, "Measured width", "1232")
+  play(tab, "A4 A3 A3 D4 A3 E4")
+  tab.click("Check")
+  play(tab, "F3 A3")
+  expect on_strip(tab, "subject") == ["A4 → A3", "A3 → D4", "A3 → E4", "check F3 – A3"]
+  expect on_strip(tab, "headline") == ["pure", "1.0 wide", "0.7 narrow", "6.9 wide"]
+  expect on_strip(tab, "flag") == ["F3 isn’t set yet"]
+  mark(tab, "F3")
+  expect on_strip(tab, "flag") == [] and on_strip(tab, "remark") == ["test note F3"]
+  tab.click(role(:tab, "Print"))
+  expect tab.texts(css(".choices :is(h2, p)"))
+    == ["1 sheet", "The strip is 234 mm long, for a keyboard that measures 1232 mm."]
+  expect tab.has_text(css(".placing"), "left side of F3,")
 }
 
 test "on the screen, a black key's mark is over the middle of that key" {
